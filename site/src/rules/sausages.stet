@@ -1,0 +1,149 @@
+// Where every sausage is. The string can be broken, dropped, picked up, confiscated and carried
+// offstage, and only this file can do any of those.
+import ./rope { Knot, Pin }
+import ./stage { Stage }
+import ./vector { Vector }
+
+const snatching_distance = 42.0
+
+// There is one sausage between each knot and the next. `grip` is the knot that's in the
+// crocodile's jaws, if he has this piece.
+pub data Piece { knots: List<Knot>, grip: Int? = none }
+
+pub fn Piece.links(self) -> Int { @knots.size - 1 }
+pub fn Piece.is_held(self) -> Bool { @grip is not none }
+
+pub fn Piece.middles(self) -> List<Vector> {
+  List.filled_by(@links(), i => @knots[i].at.toward(@knots[i + 1].at, 0.5))
+}
+
+fn Piece.nearest_knot(self, point: Vector) -> Int {
+  var nearest = 0
+  for i, knot in @knots {
+    if knot.at.distance_to(point) < @knots[nearest].at.distance_to(point) { nearest = i }
+  }
+
+  nearest
+}
+
+// The part of a piece from one knot to another, which is held only if the grip is within it.
+fn Piece.section(self, first: Int, last: Int) -> Piece {
+  require 0 <= first < last < @knots.size
+  claim result.links() == last - first
+
+  var section = Piece { knots: @knots[first..last + 1] }
+  if @grip is some(grip) and first <= grip <= last { section.grip = grip - first }
+  section
+}
+
+pub type Sausages {
+  pub readonly total: Int,
+  pub readonly pieces: List<Piece>,
+  pub readonly stolen: Int = 0,
+  pub readonly confiscated: Int = 0,
+}
+  // However the string has broken, its pieces add up to the original number of sausages.
+  claim @pieces.sum(piece => piece.links()) + @stolen + @confiscated == @total
+  // The sum isn't kept by an empty piece or a debt.
+  claim every piece in @pieces { piece.links() >= 1 }
+  claim @stolen >= 0 and @confiscated >= 0
+  claim every piece in @pieces {
+    if piece.grip is some(knot) { 0 <= knot <= piece.links() }
+  }
+
+// One string, folded in a heap, with its first knot in the crocodile's jaws.
+pub fn Sausages.new(total: Int, jaws: Vector) -> Sausages {
+  require total >= 1
+  claim result.total == total and result.pieces.size == 1 and result.pieces[0].links() == total
+
+  knots =
+    List.filled_by(total + 1, i => Knot { at: jaws + Vector.from_degrees(F64(i) * 137.0) * 16.0 })
+  Sausages { total, pieces: [Piece { knots, grip: 0 }] }
+}
+
+pub fn Sausages.held(self) -> Int {
+  @pieces.sum(piece => if piece.is_held() { piece.links() } else { 0 })
+}
+
+pub fn Sausages.dropped(self) -> Int {
+  @pieces.sum(piece => if piece.is_held() { 0 } else { piece.links() })
+}
+
+// These are the four figures that the page shows.
+pub proof fn the_counts_add_up(sausages: Sausages) {
+  claim sausages.held() + sausages.dropped() + sausages.stolen + sausages.confiscated
+    == sausages.total
+}
+
+// The first piece that has a sausage within this distance of a point.
+pub fn Sausages.piece_near(self, point: Vector, distance: F64, is_held: Bool) -> Int? {
+  @pieces.find_where(
+    piece => piece.is_held() == is_held
+      and piece.middles().any(link => link.distance_to(point) <= distance)
+  )
+}
+
+pub fn Sausages.swing(edit self, jaws: Vector, set: Stage) {
+  for edit piece in @pieces {
+    var pins = List<Pin>()
+    if piece.grip is some(knot) { pins.push(Pin { knot, at: jaws }) }
+    rope.swing(edit piece.knots, pins, set)
+  }
+}
+
+// Breaks a piece in two at one of its inner knots.
+fn Sausages.split(edit self, index: Int, knot: Int) {
+  require 0 <= index < @pieces.size and 0 < knot < @pieces[index].links()
+  claim @pieces.size == old @pieces.size + 1
+  claim @pieces[index].links() == knot
+  claim @pieces[index].links() + @pieces[@pieces.size - 1].links() == old @pieces[index].links()
+  claim @total == old @total and @stolen == old @stolen and @confiscated == old @confiscated
+
+  rest = @pieces[index].section(knot, @pieces[index].links())
+  @pieces[index] = @pieces[index].section(0, knot)
+  @pieces.push(rest)
+}
+
+// Breaks a piece as near to a point as it can. A lone sausage is knocked loose instead.
+pub fn Sausages.break_at(edit self, index: Int, point: Vector) {
+  links = @pieces[index].links()
+  if links == 1 {
+    @pieces[index].grip = none
+  } else {
+    @split(index, @pieces[index].nearest_knot(point).clamp(1, links - 1))
+  }
+}
+
+pub fn Sausages.drop_all(edit self) {
+  for edit piece in @pieces { piece.grip = none }
+}
+
+// Takes hold of a loose piece that's close to the jaws, and says whether there was one.
+pub fn Sausages.snatch(edit self, jaws: Vector) -> Bool {
+  index = @piece_near(jaws, snatching_distance, false) else return false
+  @pieces[index].grip = @pieces[index].nearest_knot(jaws)
+  true
+}
+
+// Takes one sausage from a loose piece, which closes up over the gap. Says whether there was one.
+pub fn Sausages.confiscate(edit self, hand: Vector) -> Bool {
+  claim @confiscated == old @confiscated + (if result { 1 } else { 0 })
+
+  index = @piece_near(hand, snatching_distance, false) else return false
+  if @pieces[index].links() == 1 {
+    _ = @pieces.remove(index)
+  } else {
+    knot = @pieces[index].nearest_knot(hand)
+    _ = @pieces[index].knots.remove(knot)
+  }
+
+  @confiscated += 1
+  true
+}
+
+// A piece counts as stolen once the last of it has been pulled into the wings.
+pub fn Sausages.bank_offstage(edit self) {
+  index = @pieces.find_where(piece => piece.knots.all(knot => knot.at.x > stage.right)) else return
+  @stolen += @pieces[index].links()
+  _ = @pieces.remove(index)
+}

@@ -1,0 +1,68 @@
+// A string along the floor, held at x = 800, with a knot every 30 pixels to the left of that.
+pub fn laid_out(links: Int) -> Sausages {
+  knots = List.filled_by(links + 1, i => Knot { at: on_floor(800 - 30 * i) })
+  Sausages { total: links, pieces: [Piece { knots, grip: 0 }] }
+}
+
+fn on_floor(x: Int) -> Vector { Vector(F64(x), 492.0) }
+fn lengths(sausages: Sausages) -> List<Int> { sausages.pieces.map(piece => piece.links()) }
+
+test "a break leaves the near part in the jaws, and the far part can be snatched back" {
+  var sausages = laid_out(10)
+  sausages.break_at(0, on_floor(712))
+  expect lengths(sausages) == [3, 7] and sausages.held() == 3 and sausages.dropped() == 7
+  expect not sausages.snatch(on_floor(800))
+  expect sausages.snatch(on_floor(650))
+  expect sausages.held() == 10 and sausages.pieces[1].grip == 2
+
+  sausages.break_at(1, on_floor(680))
+  expect lengths(sausages) == [3, 1, 6] and sausages.pieces[2].grip == 1 and sausages.dropped() == 1
+}
+
+test "a break at the very end takes off one sausage, and a lone sausage is dropped whole" {
+  var sausages = laid_out(2)
+  sausages.break_at(0, on_floor(0))
+  expect lengths(sausages) == [1, 1] and sausages.held() == 1
+  sausages.break_at(0, on_floor(0))
+  expect lengths(sausages) == [1, 1] and sausages.held() == 0
+}
+
+test "a piece is confiscated a sausage at a time, but not while it's held" {
+  var sausages = laid_out(2)
+  expect not sausages.confiscate(on_floor(770))
+  sausages.drop_all()
+  expect sausages.confiscate(on_floor(770))
+  expect lengths(sausages) == [1] and sausages.confiscated == 1
+  expect sausages.confiscate(on_floor(770))
+  expect sausages.pieces.is_empty() and sausages.confiscated == 2
+}
+
+test "nothing is stolen until the whole piece is offstage" {
+  var sausages = laid_out(5)
+  for x in 800..1300 {
+    sausages.swing(on_floor(x), Stage {})
+    sausages.bank_offstage()
+    if x < 1240 { expect sausages.stolen == 0 }
+  }
+
+  expect sausages.stolen == 5 and sausages.pieces.is_empty()
+}
+
+type Mishap = broken(u8) | dropped | snatched(u8) | confiscated(u8) | dragged(u8)
+
+test "the sausages add up after any run of mishaps" (mishaps: List<Mishap>) {
+  var sausages = laid_out(8)
+  for i, mishap in mishaps {
+    if sausages.pieces.is_empty() { break }
+    index = i % sausages.pieces.size
+    match mishap {
+      :broken(x) => sausages.break_at(index, on_floor(800 - Int(x)))
+      :dropped => sausages.drop_all()
+      :snatched(x) => _ = sausages.snatch(on_floor(800 - Int(x)))
+      :confiscated(x) => _ = sausages.confiscate(on_floor(800 - Int(x)))
+      :dragged(x) => sausages.swing(on_floor(800 - Int(x)), Stage {})
+    }
+
+    expect sausages.pieces.flat_map(piece => piece.middles()).size + sausages.confiscated == 8
+  }
+}
