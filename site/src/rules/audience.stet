@@ -1,0 +1,119 @@
+// The children, who take turns to shout about whatever they can see.
+import ./scenery { Prop }
+import ./sight { Part, Seat, Stance, child_sees }
+import ./stage { Stage }
+import ./vector { Vector }
+
+// A child has to see something for this many ticks before they find their voice.
+const reaction_ticks = 18
+pub const ticks_between_shouts = 84
+
+pub type Hint =
+  | behind_you
+  | above_you
+  | in_front
+  | by_prop(Prop)
+  | by_trapdoor
+  | up_high
+  | over_there
+
+pub data Shout { seat: Seat, part: Part, hint: Hint }
+
+// `stare` counts the ticks for which a child has had something in sight without shouting.
+pub data Child { seat: Seat, watching: Part? = none, stare: Int = 0 }
+
+pub type Audience {
+  pub readonly children: List<Child>,
+  pub readonly latest: Shout? = none,
+  pub readonly ticks_since_shout: Int = ticks_between_shouts,
+  pub readonly shout_count: Int = 0,
+}
+
+pub fn Audience.new() -> Audience {
+  claim result.latest is none
+
+  Audience { children: Seat.all.map(seat => Child { seat }) }
+}
+
+pub fn Audience.watchers(self) -> Int { @children.count(child => child.watching is not none) }
+
+// Shows the children one tick of the play, and returns a new shout if there is one. The most
+// exciting parts come first in the list.
+pub fn Audience.watch(edit self, parts: [Part], set: Stage, policeman: Stance) -> Shout? {
+  // A shout is about something that is really there, and is visible now from the shouter's seat.
+  claim if result is some(shout) {
+    (any part in parts { identical(part, shout.part) })
+      and child_sees(shout.seat, shout.part.at, set, policeman.x)
+  }
+
+  // No other shout gets into the speech bubble.
+  claim identical(@latest, if result is none { old @latest } else { result })
+
+  for edit child in @children {
+    child.watching = first_in_sight(child.seat, parts, set, policeman.x)
+    child.stare = if child.watching is none { 0 } else { child.stare + 1 }
+  }
+
+  @ticks_since_shout += 1
+  index = try @next_to_shout()
+  seat = @children[index].seat
+  part = try first_in_sight(seat, parts, set, policeman.x)
+  @children[index].stare = 0
+  @ticks_since_shout = 0
+  @shout_count += 1
+  @latest = Shout { seat, part, hint: hint_for(part.at, set, policeman) }
+  @latest
+}
+
+fn first_in_sight(seat: Seat, parts: [Part], set: Stage, policeman_x: F64) -> Part? {
+  claim (result is none)
+    == (every part in parts { not child_sees(seat, part.at, set, policeman_x) })
+
+  parts.first_where(part => child_sees(seat, part.at, set, policeman_x))
+}
+
+// It's the turn of whoever has been bursting to tell for longest, or among equals the nearest.
+fn Audience.next_to_shout(self) -> Int? {
+  if @ticks_since_shout < ticks_between_shouts { return none }
+  ready = @children.filter(child => child.stare >= reaction_ticks)
+  keenest = try ready.max_by(
+    child => (child.stare, -((child.watching?.at.x else 0.0) - child.seat.x).abs())
+  )
+  Int(keenest.seat)
+}
+
+fn hint_for(point: Vector, set: Stage, policeman: Stance) -> Hint {
+  ahead = policeman.ahead(point)
+  height = stage.floor - point.y
+  is_overhead = height > sight.policeman_height
+  if is_overhead and ahead.abs() < 130.0 { return :above_you }
+  if -280.0 < ahead < 0.0 { return :behind_you }
+  if not is_overhead and 0.0 <= ahead < 200.0 { return :in_front }
+  if height < 70.0 and set.trapdoors.any(x => (x - point.x).abs() < 80.0) { return :by_trapdoor }
+
+  beside = [-70.0, 70.0].map(offset => point + Vector(offset, 0.0))
+  if set.flats.first_where(flat => beside.any(spot => flat.covers(spot))) is some(flat) {
+    return :by_prop(flat.prop)
+  }
+
+  if is_overhead { :up_high } else { :over_there }
+}
+
+pub fn Shout.words(self) -> Text {
+  place = match @hint {
+    :behind_you => "BEHIND you"
+    :above_you => "over your HEAD"
+    :in_front => "right in FRONT of you"
+    :by_prop(prop) => "by the {prop.noun.upper_ascii()}"
+    :by_trapdoor => "by the TRAPDOOR"
+    :up_high => "up in the AIR"
+    :over_there => "over THERE"
+  }
+
+  match @part.kind {
+    :crocodile => "He’s {place}!"
+    :tail => "His tail’s {place}!"
+    :held_sausage => "Sausages, {place}!"
+    :dropped_sausage => "He’s left some {place}!"
+  }
+}
