@@ -1,0 +1,178 @@
+// The policeman's mind. This file knows nothing of the crocodile or the sausages: all that he has
+// to go on is what his lantern lights and what the children shout.
+import ./sight { Part, Stance, policeman_sees }
+import ./stage { Stage }
+import ./vector { Vector }
+
+// He takes this many ticks to understand a shout.
+pub const beat = 48
+
+pub const wind_up_ticks = 26
+pub const swing_ticks = 34
+const startle_ticks = 16
+const pocket_ticks = 36
+const puzzle_ticks = 80
+
+const reach = 150.0
+const shoulder_height = 92.0
+const patrol_start = 420.0
+const patrol_end = 1000.0
+
+// He can't be distracted from a duty that he's absorbed in. Speeds are in pixels a tick.
+pub table Duty  | speed: F64 | is_absorbing: Bool {
+  patrolling    | 1.1        | false
+  investigating | 2.4        | false
+  puzzled       | 0.0        | false
+  chasing       | 3.4        | false
+  startled      | 0.0        | true
+  winding_up    | 0.0        | true
+  swinging      | 0.0        | true
+  pocketing     | 0.0        | true
+}
+
+pub type Deed = whistle | give_up | strike(Vector) | grab(Vector)
+
+pub type Policeman {
+  pub readonly stance: Stance,
+  pub readonly duty: Duty = :patrolling,
+  pub readonly duty_ticks: Int = 0,
+  // What he's acting on, as it was when it was seen or shouted about.
+  pub readonly lead: Part? = none,
+  // The latest shout, while it's still sinking in.
+  pub readonly heard: Part? = none,
+  pub readonly ticks_since_heard: Int = 0,
+  pace: F64,
+}
+
+pub fn Policeman.new(stance: Stance, pace: F64) -> Policeman {
+  claim result.lead is none and result.heard is none
+
+  Policeman { stance, pace }
+}
+
+// Plays his part for one tick. `shouted` is what a child has just shouted about, if anything.
+pub fn Policeman.react(edit self, parts: [Part], set: Stage, shouted: Part?) -> Deed? {
+  // A new lead is something that he sees now, or that was shouted on an earlier tick.
+  claim identical(@lead, old @lead) or identical(@lead, old @heard) or any part in parts {
+    identical(@lead, some(part)) and policeman_sees(old @stance, part.at, set)
+  }
+
+  claim @heard is none or identical(@heard, if shouted is none { old @heard } else { shouted })
+  claim if shouted is not none { identical(@heard, shouted) }
+
+  @act_on(@sightings(parts, set), shouted)
+}
+
+fn Policeman.sightings(self, parts: [Part], set: Stage) -> List<Part> {
+  parts.filter(part => policeman_sees(@stance, part.at, set))
+}
+
+fn reaction(
+  take policeman: Policeman,
+  parts: [Part],
+  set: Stage,
+  shouted: Part?,
+) -> (Policeman, Deed?) {
+  deed = policeman.react(parts, set, shouted)
+  (policeman, deed)
+}
+
+// Add, remove or move anything that he can't see, and he does exactly the same.
+pub proof fn he_cannot_cheat(
+  policeman: Policeman,
+  parts: [Part],
+  others: [Part],
+  set: Stage,
+  shouted: Part?,
+) {
+  require identical(
+    parts.filter(part => policeman_sees(policeman.stance, part.at, set)),
+    others.filter(part => policeman_sees(policeman.stance, part.at, set)),
+  )
+
+  claim identical(
+    reaction(policeman, parts, set, shouted),
+    reaction(policeman, others, set, shouted),
+  )
+}
+
+fn Policeman.act_on(edit self, seen: [Part], shouted: Part?) -> Deed? {
+  @duty_ticks += 1
+  @ticks_since_heard += 1
+  if shouted is not none {
+    @heard = shouted
+    @ticks_since_heard = 0
+  }
+
+  if not @duty.is_absorbing { @choose_lead(seen) }
+  @carry_on()
+}
+
+// He trusts his eyes before his ears.
+fn Policeman.choose_lead(edit self, seen: [Part]) {
+  // While he sees nothing, he takes up a shout when a whole beat has passed, and no sooner.
+  claim if seen.is_empty() {
+    identical(
+      @lead,
+      if old @heard is not none and @ticks_since_heard >= beat { old @heard } else { old @lead },
+    )
+  }
+
+  if seen.first() is some(first) {
+    @lead = seen.first_where(part => @can_reach(part.at)) else first
+    if @duty != :chasing { @begin(:startled) }
+  } else if @ticks_since_heard >= beat and @heard is some(clue) {
+    @stance.facing = if clue.at.x < @stance.x { :left } else { :right }
+    @lead = @heard.take()
+    @begin(:investigating)
+  } else if @duty == :chasing {
+    @begin(:investigating)
+  }
+}
+
+fn Policeman.carry_on(edit self) -> Deed? {
+  @stance.x += @stance.facing.sign * @duty.speed * @pace
+  if @duty == :patrolling {
+    if @stance.x <= patrol_start { @stance.facing = :right }
+    if @stance.x >= patrol_end { @stance.facing = :left }
+  }
+
+  @stance.x = @stance.x.clamp(stage.left + 50.0, stage.right - 50.0)
+  @follow_up(try @lead)
+}
+
+fn Policeman.follow_up(edit self, lead: Part) -> Deed? {
+  has_arrived = @stance.ahead(lead.at) < 60.0
+  match @duty {
+    :startled if @duty_ticks == 0 => return :whistle
+    :startled if @duty_ticks >= startle_ticks => @begin(:chasing)
+    :chasing if @can_reach(lead.at) =>
+      @begin(if lead.kind == :dropped_sausage { :pocketing } else { :winding_up })
+    :winding_up if @duty_ticks >= wind_up_ticks => {
+      @begin(:swinging)
+      return :strike(lead.at)
+    }
+    :swinging if @duty_ticks >= swing_ticks => @begin(:chasing)
+    :pocketing if @duty_ticks >= pocket_ticks => {
+      @begin(:chasing)
+      return :grab(lead.at)
+    }
+    :investigating if has_arrived => {
+      @begin(:puzzled)
+      return :give_up
+    }
+    :puzzled if @duty_ticks >= puzzle_ticks => @begin(:patrolling)
+    else => return none
+  }
+
+  none
+}
+
+fn Policeman.begin(edit self, duty: Duty) {
+  @duty = duty
+  @duty_ticks = 0
+}
+
+pub fn Policeman.shoulder(self) -> Vector { Vector(@stance.x, stage.floor - shoulder_height) }
+
+fn Policeman.can_reach(self, point: Vector) -> Bool { @shoulder().distance_to(point) <= reach }
