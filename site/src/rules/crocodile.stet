@@ -1,0 +1,107 @@
+// The crocodile is a head that swoops after the puppeteer's hand, and a felt body that follows it.
+import ./sight { Facing, Part }
+import ./stage { Stage }
+import ./vector { Vector }
+
+const top_speed = 9.0
+const head_radius = 24.0
+const snout_length = 44.0
+const joint_length = 19.0
+const dazed_ticks = 50
+
+// After a bonk, he can't be bonked again for this many ticks.
+const mercy_ticks = 190
+
+// Each joint is nudged down by this much a tick, which curls his tail up when he's still.
+const droops = [2.2, 1.6, 0.5, -0.7, -2.0]
+
+pub data Crocodile {
+  at: Vector,
+  // His joints, from his shoulders to the tip of his tail.
+  spine: List<Vector>,
+  velocity: Vector = Vector {},
+  facing: Facing = :right,
+  ticks_since_bonk: Int = mercy_ticks,
+}
+
+pub fn Crocodile.new(at: Vector, set: Stage) -> Crocodile {
+  var crocodile = Crocodile { at, spine: List.filled(droops.size, at) }
+  for _ in 0..60 { crocodile.trail_body(set) }
+  crocodile
+}
+
+pub fn Crocodile.is_dazed(self) -> Bool { @ticks_since_bonk < dazed_ticks }
+pub fn Crocodile.can_be_bonked(self) -> Bool { @ticks_since_bonk >= mercy_ticks }
+
+// How many degrees below level his snout points.
+pub fn Crocodile.pitch(self) -> F64 { (@velocity.y * 7.0).clamp(-55.0, 55.0) }
+
+fn Crocodile.along_snout(self, distance: F64) -> Vector {
+  heading = Vector.from_degrees(@pitch())
+  @at + Vector(heading.x * @facing.sign, heading.y) * distance
+}
+
+pub fn Crocodile.jaws(self) -> Vector { @along_snout(12.0) + Vector(0.0, 8.0) }
+
+pub fn Crocodile.parts(self) -> List<Part> {
+  [
+    Part { kind: :crocodile, at: @at },
+    Part { kind: :crocodile, at: @along_snout(snout_length) },
+    Part { kind: :crocodile, at: @spine[1] },
+    Part { kind: :tail, at: @spine[3] },
+    Part { kind: :tail, at: @spine[4] },
+  ]
+}
+
+// Moves him for one tick. With no hand to follow, he glides to a stop.
+pub fn Crocodile.swoop(edit self, hand: Vector?, set: Stage) {
+  var wanted = Vector {}
+  if hand is some(target) and not @is_dazed() {
+    speed = min(@at.distance_to(target) * 0.13, top_speed)
+    wanted = (@next_waypoint(target, set) - @at).with_length(speed)
+    if wanted.x.abs() > 1.5 {
+      @facing = if wanted.x < 0.0 { :left } else { :right }
+    }
+  }
+
+  @velocity = @velocity.toward(wanted, if @is_dazed() { 0.06 } else { 0.24 })
+  @at = set.make_room(@at + @velocity, head_radius)
+  @trail_body(set)
+}
+
+// If the hand is on the other side of the floor, he goes round by the nearest trapdoor.
+fn Crocodile.next_waypoint(self, target: Vector, set: Stage) -> Vector {
+  is_going_down = target.y > stage.cellar_top and @at.y < stage.cellar_top
+  is_going_up = target.y < stage.floor and @at.y > stage.floor
+  if not (is_going_down or is_going_up) { return target }
+
+  trapdoor = set.nearest_trapdoor(@at.x) else return target
+  is_lined_up = (@at.x - trapdoor).abs() < stage.trapdoor_half_width
+  Vector(
+    trapdoor,
+    if is_going_down == is_lined_up { stage.cellar_top + 40.0 } else { stage.floor - 40.0 },
+  )
+}
+
+fn Crocodile.trail_body(edit self, set: Stage) {
+  var leader = @at
+  for i, droop in droops {
+    drifted = @spine[i] + Vector(-@facing.sign, droop)
+    joint = leader + (drifted - leader).with_length(joint_length)
+    leader = set.make_room(joint, 10.0, right_wall: max(stage.right, @at.x))
+    @spine[i] = leader
+  }
+}
+
+// Once he's through the door, he just keeps walking, and hauls the string after him.
+pub fn Crocodile.haul(edit self, set: Stage) {
+  @facing = :right
+  @velocity = Vector(5.5, (stage.door.y - @at.y) * 0.1)
+  @at += @velocity
+  @trail_body(set)
+}
+
+pub fn Crocodile.bonk(edit self, from_x: F64) {
+  @ticks_since_bonk = 0
+  @velocity = Vector(if @at.x < from_x { -13.0 } else { 13.0 }, -7.0)
+}

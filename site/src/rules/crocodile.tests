@@ -1,0 +1,36 @@
+const boards = Stage { trapdoors: [400.0, 900.0] }
+
+fn Crocodile.follow(edit self, hand: Vector?, ticks: Int) {
+  for _ in 0..ticks { @swoop(hand, boards) }
+}
+
+test "he swoops to the hand, and his tail trails behind him" {
+  var crocodile = Crocodile(Vector(800.0, 400.0), boards)
+  expect crocodile.spine[4].x < 780.0
+  crocodile.follow(Vector(300.0, 200.0), 120)
+  expect crocodile.at.distance_to(Vector(300.0, 200.0)) < 1.0
+  expect crocodile.facing == :left and crocodile.spine[4].x > 320.0
+}
+
+test "he finds his way to the cellar and back, and only by a trapdoor" (from: u8, to: u8) {
+  above = Vector(130.0 + F64(from) * 3.6, 400.0)
+  below = Vector(130.0 + F64(to) * 3.6, 580.0)
+  var crocodile = Crocodile(above, boards)
+  for hand in [below, above] {
+    for _ in 0..220 {
+      crocodile.swoop(hand, boards)
+      if 490.0 < crocodile.at.y < 536.0 {
+        expect boards.trapdoors.any(x => (x - crocodile.at.x).abs() < 48.0)
+      }
+    }
+
+    expect crocodile.at.distance_to(hand) < 2.0
+  }
+}
+
+test "a bonk knocks him away, and he ignores the hand until he comes round" {
+  var crocodile = Crocodile(Vector(600.0, 400.0), boards)
+  crocodile.bonk(650.0)
+  crocodile.follow(Vector(1000.0, 400.0), 40)
+  expect crocodile.at.x < 450.0 and crocodile.is_dazed() and not crocodile.can_be_bonked()
+}
