@@ -1,0 +1,143 @@
+// One act as it's being played, which moves on by a tick at a time.
+import ./acts { Act }
+import ./audience { Audience, Shout }
+import ./crocodile { Crocodile }
+import ./policeman { Deed, Policeman }
+import ./sausages { Sausages }
+import ./sight { Kind, Part, Seat, Stance, child_sees, policeman_sees }
+import ./stage
+import ./vector { Vector }
+
+pub const ticks_per_second = 60
+pub const bonks_allowed = 3
+pub const blow_radius = 34.0
+
+pub type Ending = escaped | nicked | empty_jawed
+pub type Progress = sneaking | leaving | over(Ending)
+
+// Something that happened on this tick, and deserves a sound.
+pub type Cue = shout(Seat) | whistle | swish | snap | bonk | chomp | pocket
+
+pub type Show {
+  pub readonly act: Act,
+  pub readonly crocodile: Crocodile,
+  pub readonly sausages: Sausages,
+  pub readonly policeman: Policeman,
+  pub readonly audience: Audience,
+  pub readonly progress: Progress = :sneaking,
+  pub readonly ticks: Int = 0,
+  pub readonly bonks: Int = 0,
+  pub readonly cues: List<Cue> = [],
+}
+  claim @sausages.total == @act.sausages
+
+pub fn Show.new(act: Act) -> Show {
+  crocodile = Crocodile(acts.opening_mark, act.set())
+  Show {
+    act,
+    sausages: Sausages(act.sausages, crocodile.jaws()),
+    crocodile,
+    policeman: Policeman(Stance { x: 520.0, facing: :right }, act.pace),
+    audience: Audience(),
+  }
+}
+
+// Everything that could be seen, with the most exciting first.
+pub fn Show.parts(self) -> List<Part> {
+  @crocodile.parts() + links_of(@sausages, :held_sausage) + links_of(@sausages, :dropped_sausage)
+}
+
+fn links_of(string: Sausages, kind: Kind) -> List<Part> {
+  pieces = string.pieces.filter(piece => piece.is_held() == (kind == :held_sausage))
+  pieces.flat_map(piece => piece.middles()).map(at => Part { kind, at })
+}
+
+// `hand` is where the player wants the crocodile to go.
+pub fn Show.tick(edit self, hand: Vector?) {
+  @cues.clear()
+  if @progress is :over(_) { return }
+
+  @ticks += 1
+  @move_thief(hand)
+  if @let_everyone_look(@parts()) is some(deed) { @carry_out(deed) }
+  @check_progress()
+}
+
+fn Show.move_thief(edit self, hand: Vector?) {
+  set = @act.set()
+  @crocodile.ticks_since_bonk += 1
+  if @progress == :leaving { @crocodile.haul(set) } else { @crocodile.swoop(hand, set) }
+  if sight.policeman_covers(@policeman.stance.x, @crocodile.at)
+      and set.is_in_the_open(@crocodile.at) {
+    @bonk()
+  }
+
+  if not @crocodile.is_dazed() and @sausages.snatch(@crocodile.jaws()) { @cues.push(:chomp) }
+  @sausages.swing(@crocodile.jaws(), set)
+}
+
+// This is the only place where the children or the policeman learn anything.
+fn Show.let_everyone_look(edit self, parts: [Part]) -> Deed? {
+  // Whatever reaches the policeman's ears is what's in the speech bubble, and is something that
+  // the child who shouted could see.
+  claim @policeman.heard is none
+    or identical(@policeman.heard, old @policeman.heard)
+    or (@audience.latest is some(shout)
+      and identical(@policeman.heard, some(shout.part))
+      and child_sees(shout.seat, shout.part.at, @act.set(), old @policeman.stance.x))
+
+  shout = @audience.watch(parts, @act.set(), @policeman.stance)
+  if shout is some(cry) { @cues.push(:shout(cry.seat)) }
+  @policeman.react(parts, @act.set(), shout?.part)
+}
+
+fn Show.carry_out(edit self, deed: Deed) {
+  match deed {
+    :whistle => @cues.push(:whistle)
+    :strike(at) => @land_blow(at)
+    :grab(at) => if @sausages.confiscate(at) { @cues.push(:pocket) }
+    :give_up => return
+  }
+}
+
+// The truncheon can't hurt a crocodile who has got behind a flat.
+fn Show.land_blow(edit self, at: Vector) {
+  is_hit = @crocodile.parts().any(
+    part => part.kind == :crocodile
+      and part.at.distance_to(at) <= blow_radius
+      and @act.set().is_in_the_open(part.at)
+  )
+  if is_hit and @crocodile.can_be_bonked() and @progress == :sneaking {
+    @bonk()
+  } else if @sausages.piece_near(at, blow_radius, true) is some(piece) {
+    @sausages.break_at(piece, at)
+    @cues.push(:snap)
+  } else {
+    @cues.push(:swish)
+  }
+}
+
+fn Show.bonk(edit self) {
+  if @progress != :sneaking or not @crocodile.can_be_bonked() { return }
+  @bonks += 1
+  @crocodile.bonk(@policeman.stance.x)
+  @sausages.drop_all()
+  @cues.push(:bonk)
+}
+
+fn Show.check_progress(edit self) {
+  if @progress == :leaving {
+    @sausages.bank_offstage()
+    if @sausages.held() == 0 {
+      @progress = :over(if @sausages.stolen > 0 { :escaped } else { :empty_jawed })
+    }
+  } else if @bonks >= bonks_allowed {
+    @progress = :over(:nicked)
+  } else if @sausages.pieces.is_empty() {
+    @progress = :over(:empty_jawed)
+  } else if @is_at_door() and @sausages.held() > 0 {
+    @progress = :leaving
+  }
+}
+
+pub fn Show.is_at_door(self) -> Bool { @crocodile.at.distance_to(stage.door) < 62.0 }

@@ -1,0 +1,84 @@
+fn Show.follow(edit self, x: F64, y: F64, ticks: Int) -> ignorable List<Cue> {
+  var cues = List<Cue>()
+  for _ in 0..ticks {
+    @tick(Vector(x, y))
+    cues.extend(@cues)
+  }
+
+  cues
+}
+
+test "a crocodile who stays on his mark is never noticed" {
+  var show = Show(each(Act.all))
+  expect show.follow(235.0, 410.0, 1200).is_empty()
+  expect show.policeman.lead is none and show.sausages.held() == show.act.sausages
+}
+
+test "coming out brings a shout, then a whistle, then a bonk that costs him the string" {
+  var show = Show(:high_street)
+  cues = show.follow(400.0, 420.0, 190)
+  expect cues[0] == :shout(:otis)
+  expect cues.filter(cue => cue is not :shout(_)) == [:whistle, :bonk]
+  expect show.bonks == 1 and show.sausages.dropped() == 12
+}
+
+test "flying into the policeman is a bonk, but only one" {
+  var show = Show(:high_street)
+  for _ in 0..150 { show.tick(Vector(show.policeman.stance.x, 400.0)) }
+  expect show.bonks == 1
+}
+
+test "the third bonk ends the act, and then nothing moves" {
+  var show = Show(:high_street)
+  show.bonks = 2
+  show.follow(400.0, 420.0, 190)
+  expect show.progress == :over(:nicked) and show.sausages.stolen == 0
+  ended = copy show
+  show.follow(900.0, 200.0, 10)
+  expect show == ended
+}
+
+test "the act ends once the policeman has picked up every sausage" {
+  var show = Show(:high_street)
+  show.sausages = Sausages(12, Vector(1040.0, 470.0))
+  show.sausages.drop_all()
+  show.follow(235.0, 410.0, 2500)
+  expect show.progress == :over(:empty_jawed) and show.sausages.confiscated == 12
+}
+
+test "a blow that lands on the string breaks it, and one that lands on nothing is a swish" {
+  var show = Show(:high_street)
+  show.follow(150.0, 150.0, 60)
+  show.cues.clear()
+  show.land_blow(Vector(800.0, 300.0))
+  show.land_blow(show.sausages.pieces[0].knots[5].at)
+  expect show.cues == [:swish, :snap] and show.sausages.held() == 5 and show.sausages.dropped() == 7
+}
+
+// The claims cover each role by itself. This checks them together, against the real puppets.
+test "every shout and every lead can be traced, wherever the hand goes" (
+  act: Act,
+  route: [(u8, u8); 6],
+) {
+  var show = Show(act), shouted = List<Part>()
+  for (x, y) in route {
+    for _ in 0..50 {
+      before = copy show.policeman
+      show.tick(Vector(1100.0 - F64(x) * 4.0, 120.0 + F64(y) * 2.0))
+      places = show.parts().map(part => part.at)
+      if show.cues.any(cue => cue is :shout(_)) and show.audience.latest is some(shout) {
+        expect child_sees(shout.seat, shout.part.at, act.set(), before.stance.x)
+        expect places.has(shout.part.at) or show.cues.has(:pocket)
+        shouted.push(shout.part)
+      }
+
+      if show.policeman.lead != before.lead and show.policeman.lead is some(lead) {
+        expect shouted.last() == lead
+          or (places.has(lead.at) and policeman_sees(before.stance, lead.at, act.set()))
+      }
+
+      links = show.parts().count(part => part.kind is :held_sausage | :dropped_sausage)
+      expect links + show.sausages.stolen + show.sausages.confiscated == act.sausages
+    }
+  }
+}
