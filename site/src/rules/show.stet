@@ -1,6 +1,7 @@
 // One act as it's being played, which moves on by a tick at a time.
 import ./acts { Act }
 import ./audience { Audience, Shout }
+import ./comedy { Comedy, Gag }
 import ./crocodile { Crocodile }
 import ./policeman { Deed, Policeman }
 import ./sausages { Sausages }
@@ -16,7 +17,16 @@ pub type Ending = escaped | nicked | empty_jawed
 pub type Progress = sneaking | leaving | over(Ending)
 
 // Something that happened on this tick, and deserves a sound.
-pub type Cue = shout(Seat) | whistle | swish | snap | bonk | chomp | pocket
+pub type Cue =
+  | shout(Seat)
+  | laugh(Gag, size: Int)
+  | unlock
+  | whistle
+  | swish
+  | snap
+  | bonk
+  | chomp
+  | pocket
 
 pub type Show {
   pub readonly act: Act,
@@ -24,6 +34,7 @@ pub type Show {
   pub readonly sausages: Sausages,
   pub readonly policeman: Policeman,
   pub readonly audience: Audience,
+  pub readonly comedy: Comedy,
   pub readonly progress: Progress = :sneaking,
   pub readonly ticks: Int = 0,
   pub readonly bonks: Int = 0,
@@ -39,6 +50,7 @@ pub fn Show.new(act: Act) -> Show {
     crocodile,
     policeman: Policeman(Stance { x: 520.0, facing: :right }, act.pace),
     audience: Audience(),
+    comedy: Comedy(),
   }
 }
 
@@ -60,13 +72,16 @@ pub fn Show.tick(edit self, hand: Vector?) {
   @ticks += 1
   @move_thief(hand)
   if @let_everyone_look(@parts()) is some(deed) { @carry_out(deed) }
+  if @comedy.spot_gag(@crocodile.at, @policeman.stance, @act.set()) is some(gag) { @play_gag(gag) }
   @check_progress()
 }
 
 fn Show.move_thief(edit self, hand: Vector?) {
   set = @act.set()
+  start = copy @crocodile.at
   @crocodile.ticks_since_bonk += 1
   if @progress == :leaving { @crocodile.haul(set) } else { @crocodile.swoop(hand, set) }
+  @comedy.pass_time(start.distance_to(@crocodile.at))
   if sight.policeman_covers(@policeman.stance.x, @crocodile.at)
       and set.is_in_the_open(@crocodile.at) {
     @bonk()
@@ -96,7 +111,7 @@ fn Show.carry_out(edit self, deed: Deed) {
     :whistle => @cues.push(:whistle)
     :strike(at) => @land_blow(at)
     :grab(at) => if @sausages.confiscate(at) { @cues.push(:pocket) }
-    :give_up => return
+    :give_up => if @crocodile.at.distance_to(@policeman.shoulder()) < 330.0 { @play_gag(:too_late) }
   }
 }
 
@@ -114,6 +129,9 @@ fn Show.land_blow(edit self, at: Vector) {
     @cues.push(:snap)
   } else {
     @cues.push(:swish)
+    if @parts().any(part => part.kind != :dropped_sausage and part.at.distance_to(at) < 200.0) {
+      @play_gag(:whiff)
+    }
   }
 }
 
@@ -125,6 +143,18 @@ fn Show.bonk(edit self) {
   @cues.push(:bonk)
 }
 
+// It isn't a near miss while the crocodile can't be hit.
+fn Show.play_gag(edit self, gag: Gag) {
+  if not @crocodile.can_be_bonked() { return }
+  before = @comedy.laughs
+  @comedy.land(gag, @crocodile.at)
+  if @comedy.laughs > before { @cues.push(:laugh(gag, @comedy.laughs - before)) }
+  if before < @act.laughs and @is_door_open() { @cues.push(:unlock) }
+}
+
+// No puppet leaves the stage until he has had his laughs.
+pub fn Show.is_door_open(self) -> Bool { @comedy.laughs >= @act.laughs }
+
 fn Show.check_progress(edit self) {
   if @progress == :leaving {
     @sausages.bank_offstage()
@@ -135,7 +165,7 @@ fn Show.check_progress(edit self) {
     @progress = :over(:nicked)
   } else if @sausages.pieces.is_empty() {
     @progress = :over(:empty_jawed)
-  } else if @is_at_door() and @sausages.held() > 0 {
+  } else if @is_at_door() and @is_door_open() and @sausages.held() > 0 {
     @progress = :leaving
   }
 }

@@ -55,6 +55,26 @@ test "a blow that lands on the string breaks it, and one that lands on nothing i
   expect show.cues == [:swish, :snap] and show.sausages.held() == 5 and show.sausages.dropped() == 7
 }
 
+test "a low swoop over the policeman gets three laughs" {
+  var show = Show(:high_street)
+  show.follow(300.0, 270.0, 30)
+  expect show.follow(800.0, 270.0, 60).has(:laugh(:swoop, 3))
+  expect show.comedy.laughs == 3
+}
+
+test "the door stays shut until the act has had its laughs" {
+  var show = Show(:high_street)
+  show.follow(1070.0, 150.0, 110)
+  show.follow(1070.0, 430.0, 50)
+  expect show.is_at_door() and show.progress == :sneaking
+
+  show.cues.clear()
+  for gag in Gag.all { show.play_gag(gag) }
+  expect show.cues.count(cue => cue == :unlock) == 1
+  show.follow(1070.0, 430.0, 150)
+  expect show.progress == :over(:escaped) and show.sausages.stolen == 12
+}
+
 // The claims cover each role by itself. This checks them together, against the real puppets.
 test "every shout and every lead can be traced, wherever the hand goes" (
   act: Act,

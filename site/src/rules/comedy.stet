@@ -1,0 +1,69 @@
+// Near misses, and the laughs that they earn.
+import ./sight { Stance }
+import ./stage { Stage }
+import ./vector { Vector }
+
+pub table Gag | title: Str        | recipe: Str {
+  swoop       | "Over his head"   | "Skim across his helmet."
+  lurk        | "He’s behind you" | "Linger right at his back."
+  stroll      | "Under his nose"  | "Pass him while you’re behind scenery."
+  whiff       | "Missed me"       | "Dodge the truncheon."
+  too_late    | "Too late"        | "Be close by when he checks a stale clue."
+}
+
+// The crocodile has to travel this far to set a gag up again, so sitting still earns nothing.
+const set_up_distance = 260.0
+const lurk_ticks = 45
+
+// `ready_at` is what the distance traveled has to reach before the gag works again.
+data Routine { times: Int = 0, ready_at: F64 = set_up_distance / 2.0 }
+
+pub data Laugh { gag: Gag, size: Int, at: Vector, age: Int = 0 }
+
+pub type Comedy {
+  pub readonly laughs: Int = 0,
+  pub readonly latest: Laugh? = none,
+  routines: List<Routine>,
+  traveled: F64 = 0.0,
+  lurked: Int = 0,
+  was_on_his_left: Bool = true,
+}
+
+pub fn Comedy.new() -> Comedy { Comedy { routines: Gag.all.map(_ => Routine {}) } }
+
+// A fresh gag gets three laughs and then two, and after that it's always good for one.
+pub fn Comedy.worth(self, gag: Gag) -> Int { max(3 - @routines[Int(gag)].times, 1) }
+
+// Gets a laugh for a gag, if it has been set up.
+pub fn Comedy.land(edit self, gag: Gag, at: Vector) {
+  claim @laughs >= old @laughs
+
+  if @traveled < @routines[Int(gag)].ready_at { return }
+  size = @worth(gag)
+  @laughs += size
+  @latest = Laugh { gag, size, at }
+  @routines[Int(gag)].times += 1
+  @routines[Int(gag)].ready_at = @traveled + set_up_distance
+}
+
+pub fn Comedy.pass_time(edit self, distance: F64) {
+  @traveled += distance
+  if edit @latest is some(laugh) { laugh.age += 1 }
+}
+
+// Looks for the gags that depend only on where the two puppets are. Call it once a tick.
+pub fn Comedy.spot_gag(edit self, crocodile: Vector, policeman: Stance, set: Stage) -> Gag? {
+  is_on_his_left = crocodile.x < policeman.x
+  has_passed = is_on_his_left != @was_on_his_left
+  @was_on_his_left = is_on_his_left
+
+  clearance = stage.floor - sight.policeman_height - crocodile.y
+  is_in_the_open = set.is_in_the_open(crocodile)
+  is_lurking = is_in_the_open and clearance < 0.0 and -170.0 < policeman.ahead(crocodile) < 0.0
+  @lurked = if is_lurking { @lurked + 1 } else { 0 }
+
+  if @lurked == lurk_ticks { return :lurk }
+  if not has_passed or not stage.is_onstage(crocodile) { return none }
+  if is_in_the_open and 0.0 < clearance < 110.0 { return :swoop }
+  if not is_in_the_open and clearance <= 0.0 { :stroll } else { none }
+}
