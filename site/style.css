@@ -31,3 +31,21 @@ body {
   font-weight: 700;
   text-anchor: middle;
 }
+
+.outlined {
+  fill: #fff;
+  stroke: var(--ink);
+  stroke-width: 7;
+  stroke-linejoin: round;
+  paint-order: stroke;
+}
+
+.picture {
+  touch-action: none;
+  user-select: none;
+}
+
+.turning, .helmet, .flap { transition: transform 0.14s }
+.turning.leftward { transform: scaleX(-1) }
+.helmet.popped { transform: translateY(-22px) rotate(-4deg) }
+.trapdoor.open .flap { transform: rotate(96deg) }

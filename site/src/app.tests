@@ -1,8 +1,56 @@
-import test_tabs { css, open_tab }
+import test_tabs { css, open_tab, wait }
+import ./helpers { aim_at, position }
+import ./rules/vector { Vector }
 
 with test_tabs
 
 test "the page opens on the set of the first act" {
   tab = open_tab("/")
   expect tab.has_text(css("svg"), "BUTCHER") and tab.count(css(".trapdoor")) == 2
+}
+
+test "nothing moves until the player takes hold, and then the crocodile follows the pointer" {
+  tab = open_tab("/")
+  aim_at(tab, 300.0, 200.0)
+  wait(1s)
+  expect position(tab, ".crocodile") == Vector(235.0, 410.0)
+  tab.pointer_down()
+  tab.pointer_up()
+  wait(1.5s)
+  expect position(tab, ".crocodile") == Vector(300.0, 200.0)
+  expect tab.count(css(".piece .sausage")) == 12
+}
+
+test "he moves while a key is held, and stops when it's let go" {
+  tab = open_tab("/")
+  key = each("up", "w")
+  tab.key_down(key)
+  wait(300ms)
+  tab.key_up(key)
+  wait(1s)
+  at = position(tab, ".crocodile")
+  expect at.x == 235.0 and 240.0 < at.y < 290.0
+}
+
+test "P pauses the show and starts it again" {
+  tab = open_tab("/")
+  tab.press("p")
+  wait(1s)
+  tab.press("p")
+  paused_at = position(tab, ".policeman").x
+  expect paused_at.is_near(579.0, 2.0)
+  wait(2s)
+  expect position(tab, ".policeman").x == paused_at
+}
+
+test "leaving the tab pauses the show, and lets go of a key that was held" {
+  tab = open_tab("/")
+  tab.key_down("right")
+  tab.hide()
+  tab.show()
+  wait(1s)
+  expect position(tab, ".policeman").x < 525.0
+  tab.press("p")
+  wait(1s)
+  expect position(tab, ".policeman").x > 570.0 and position(tab, ".crocodile").x < 260.0
 }

@@ -1,7 +1,9 @@
 // The whole picture of one moment of a show, from the back of the booth to the front.
 import ./backdrops { Backdrop }
 import ./booth
+import ./constable { Beam, PolicemanPuppet }
 import ./flats { BlindSpots, Cords, Flats }
+import ./thief { CrocodilePuppet, Strings }
 import ../rules/show { Show }
 import ../rules/stage
 import ../rules/vector { Vector }
@@ -15,9 +17,19 @@ pub view Theater(show: Show) {
   <booth.Beach/>
   <Backdrop act={@act}/>
   <booth.Cellar/>
-  <BlindSpots flats={@set.flats}/>
-  <Cords flats={@set.flats}/>
-  <Flats flats={@set.flats}/>
+  <clipPath id="inside"><rect x="100" y="120" width="1000" height="510"/></clipPath>
+  <g clip-path="url(#inside)">
+    <BlindSpots flats={@set.flats}/>
+    <Beam stance={show.policeman.stance}/>
+    <Cords flats={@set.flats}/>
+    <Flats flats={@set.flats}/>
+    <Strings pieces={show.sausages.pieces}/>
+    <CrocodilePuppet puppet={show.crocodile}/>
+
+    // A second, thinner coat of scenery lets the player see what's hiding behind it.
+    <g opacity="0.45"><Flats flats={@set.flats}/></g>
+    <PolicemanPuppet puppet={show.policeman}/>
+  </g>
   <booth.Floor trapdoors={@set.trapdoors}/>
   for i, x in @set.trapdoors key i {
     <booth.Trapdoor

@@ -1,0 +1,14 @@
+import test_tabs { BrowserTab, css }
+import ./rules/vector { Vector }
+
+// Points at a place in the picture, whatever size it's drawn at.
+pub fn aim_at(tab: BrowserTab, x: F64, y: F64) { tab.point_at(css(".picture"), x, y) }
+
+// Reads where something is drawn from its transform, which begins "translate(X Y)".
+pub fn position(tab: BrowserTab, selector: Str) -> Vector {
+  transform = tab.attribute(css(selector), "transform") else panic("there's no transform")
+  (inside, _) = (transform.strip_prefix("translate(") else "").cut(')')
+  [x, y] =
+    inside.words().list().filter_map(word => word.to_float()) else panic("it isn't a translation")
+  Vector(x, y)
+}
