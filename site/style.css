@@ -49,3 +49,19 @@ body {
 .turning.leftward { transform: scaleX(-1) }
 .helmet.popped { transform: translateY(-22px) rotate(-4deg) }
 .trapdoor.open .flap { transform: rotate(96deg) }
+.caption { fill: #ffdf7e }
+.bubble { animation: pop 0.22s ease-out }
+.beckoning { animation: beckon 0.5s ease-in-out infinite alternate }
+
+@keyframes pop {
+  from { scale: 0.4 }
+  70% { scale: 1.08 }
+}
+
+@keyframes beckon {
+  to { translate: 8px 0 }
+}
+
+@media (prefers-reduced-motion: reduce) {
+  * { animation: none !important }
+}

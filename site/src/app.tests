@@ -1,5 +1,5 @@
 import test_tabs { css, open_tab, wait }
-import ./helpers { aim_at, position }
+import ./helpers { aim_at, lead, position }
 import ./rules/vector { Vector }
 
 with test_tabs
@@ -53,4 +53,28 @@ test "leaving the tab pauses the show, and lets go of a key that was held" {
   tab.press("p")
   wait(1s)
   expect position(tab, ".policeman").x > 570.0 and position(tab, ".crocodile").x < 260.0
+}
+
+test "the children point and shout once he shows himself, and the policeman turns a beat later" {
+  tab = open_tab("/")
+  lead(tab, 235.0, 410.0, 2s)
+  expect tab.count(css(".bubble")) == 0 and tab.count(css(".pointing")) == 0
+
+  lead(tab, 235.0, 150.0, 800ms)
+  expect tab.texts(css(".bubble")) == ["He’s up in the AIR!"] and tab.count(css(".pointing")) == 6
+  expect position(tab, ".spotted").distance_to(Vector(235.0, 150.0)) < 30.0
+  expect tab.count(css(".policeman .leftward")) == 0 and tab.texts(css(".thought")) == ["Eh?"]
+  wait(800ms)
+  expect tab.count(css(".policeman .leftward")) == 1 and tab.texts(css(".thought")) == ["Aha!"]
+  expect tab.attribute(css(".beam"), "transform")
+    == "translate({position(tab, ".policeman").x} 500) scale(-1 1)"
+}
+
+test "a swoop sets the children laughing, and counts toward the door" {
+  tab = open_tab("/")
+  expect tab.texts(css(".door text")) == ["10", "laughs", "to open"]
+  lead(tab, 300.0, 270.0, 500ms)
+  lead(tab, 800.0, 270.0, 1s)
+  expect tab.texts(css(".caption")) == ["Over his head! +3"] and tab.count(css(".giggle")) == 6
+  expect tab.texts(css(".door text")) == ["7", "laughs", "to open"]
 }

@@ -1,4 +1,4 @@
-import test_tabs { BrowserTab, css }
+import test_tabs { BrowserTab, css, wait }
 import ./rules/vector { Vector }
 
 // Points at a place in the picture, whatever size it's drawn at.
@@ -11,4 +11,12 @@ pub fn position(tab: BrowserTab, selector: Str) -> Vector {
   [x, y] =
     inside.words().list().filter_map(word => word.to_float()) else panic("it isn't a translation")
   Vector(x, y)
+}
+
+// Takes hold of the crocodile if need be, and leads him toward a place for a while.
+pub fn lead(tab: BrowserTab, x: F64, y: F64, time: Duration) {
+  aim_at(tab, x, y)
+  tab.pointer_down()
+  tab.pointer_up()
+  wait(time)
 }

@@ -1,8 +1,10 @@
 // The whole picture of one moment of a show, from the back of the booth to the front.
 import ./backdrops { Backdrop }
 import ./booth
+import ./children { FrontRow }
 import ./constable { Beam, PolicemanPuppet }
 import ./flats { BlindSpots, Cords, Flats }
+import ./signs { GagCaption, StageDoor }
 import ./thief { CrocodilePuppet, Strings }
 import ../rules/show { Show }
 import ../rules/stage
@@ -20,6 +22,7 @@ pub view Theater(show: Show) {
   <clipPath id="inside"><rect x="100" y="120" width="1000" height="510"/></clipPath>
   <g clip-path="url(#inside)">
     <BlindSpots flats={@set.flats}/>
+    <StageDoor laughs_wanted={show.act.laughs - show.comedy.laughs}/>
     <Beam stance={show.policeman.stance}/>
     <Cords flats={@set.flats}/>
     <Flats flats={@set.flats}/>
@@ -38,4 +41,10 @@ pub view Theater(show: Show) {
     />
   }
   <booth.Front/>
+  if show.comedy.ringing is some(laugh) { <GagCaption laugh={laugh}/> }
+  <FrontRow
+    audience={show.audience}
+    mood={if show.comedy.ringing is none { :attentive } else { :laughing }}
+    ticks={show.ticks}
+  />
 }

@@ -35,6 +35,11 @@ pub fn Audience.new() -> Audience {
   Audience { children: Seat.all.map(seat => Child { seat }) }
 }
 
+// The latest shout, for as long as it hangs in the air.
+pub fn Audience.ringing(self) -> Shout? {
+  if @ticks_since_shout < ticks_between_shouts + 20 { @latest } else { none }
+}
+
 pub fn Audience.watchers(self) -> Int { @children.count(child => child.watching is not none) }
 
 // Shows the children one tick of the play, and returns a new shout if there is one. The most

@@ -14,6 +14,7 @@ pub table Gag | title: Str        | recipe: Str {
 // The crocodile has to travel this far to set a gag up again, so sitting still earns nothing.
 const set_up_distance = 260.0
 const lurk_ticks = 45
+const laugh_ticks = 80
 
 // `ready_at` is what the distance traveled has to reach before the gag works again.
 data Routine { times: Int = 0, ready_at: F64 = set_up_distance / 2.0 }
@@ -22,7 +23,7 @@ pub data Laugh { gag: Gag, size: Int, at: Vector, age: Int = 0 }
 
 pub type Comedy {
   pub readonly laughs: Int = 0,
-  pub readonly latest: Laugh? = none,
+  pub readonly ringing: Laugh? = none,
   routines: List<Routine>,
   traveled: F64 = 0.0,
   lurked: Int = 0,
@@ -41,14 +42,15 @@ pub fn Comedy.land(edit self, gag: Gag, at: Vector) {
   if @traveled < @routines[Int(gag)].ready_at { return }
   size = @worth(gag)
   @laughs += size
-  @latest = Laugh { gag, size, at }
+  @ringing = Laugh { gag, size, at }
   @routines[Int(gag)].times += 1
   @routines[Int(gag)].ready_at = @traveled + set_up_distance
 }
 
 pub fn Comedy.pass_time(edit self, distance: F64) {
   @traveled += distance
-  if edit @latest is some(laugh) { laugh.age += 1 }
+  if edit @ringing is some(laugh) { laugh.age += 1 }
+  if @ringing?.age == laugh_ticks { @ringing = none }
 }
 
 // Looks for the gags that depend only on where the two puppets are. Call it once a tick.

@@ -1,0 +1,48 @@
+// The things on stage that are there to tell the player something.
+import ./svg
+import ../rules/comedy { Laugh }
+import ../rules/stage
+import ../rules/vector { Vector }
+
+pub view StageDoor(laughs_wanted: Int) {
+  <g class="door ink" transform="translate({stage.door.x} {stage.floor})">
+    <path d="M -46 0 V -128 Q -46 -168 36 -168 V 0 Z" fill="#7a5468"/>
+    <path
+      d="M -36 0 V -124 Q -36 -158 36 -158 V 0 Z"
+      fill={if laughs_wanted > 0 { "#4b3345" } else { "#fff3a1" }}
+    />
+    if laughs_wanted > 0 {
+      <g class="lettering" fill="#ffdf7e" font-size="18">
+        <text y="-88" font-size="40">"{laughs_wanted}"</text>
+        <text y="-64">
+          if laughs_wanted == 1 { "laugh" } else { "laughs" }
+        </text>
+        <text y="-44">"to open"</text>
+      </g>
+    } else {
+      <text class="lettering" y="-104" font-size="24" fill="#b3232a">"EXIT"</text>
+      <path
+        class="beckoning"
+        d="M -28 -76 h 24 v -14 l 28 24 l -28 24 v -14 h -24 Z"
+        fill="#63c132"
+      />
+    }
+  </g>
+}
+
+// A few words above a spot, kept clear of the booth's edges.
+pub view Caption(at: Vector, words: Str) {
+  spot =
+    Vector(at.x.clamp(stage.left + 160.0, stage.right - 160.0), max(at.y - 56.0, stage.top + 46.0))
+
+  <text class="caption lettering outlined" transform={svg.move_to(spot)} font-size="30">
+    {words}
+  </text>
+}
+
+pub view GagCaption(laugh: Laugh) {
+  <Caption
+    at={laugh.at - Vector(0.0, 50.0 + F64(laugh.age) * 0.6)}
+    words="{laugh.gag.title}! +{laugh.size}"
+  />
+}
