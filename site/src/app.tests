@@ -1,4 +1,4 @@
-import test_tabs { css, open_tab, wait }
+import test_tabs { becomes_true, css, open_tab, wait }
 import ./helpers { aim_at, lead, position }
 import ./rules/vector { Vector }
 
@@ -77,4 +77,13 @@ test "a swoop sets the children laughing, and counts toward the door" {
   lead(tab, 800.0, 270.0, 1s)
   expect tab.texts(css(".caption")) == ["Over his head! +3"] and tab.count(css(".giggle")) == 6
   expect tab.texts(css(".door text")) == ["7", "laughs", "to open"]
+}
+
+test "a snag is pointed out, and the warning goes when he eases back" {
+  tab = open_tab("/")
+  lead(tab, 400.0, 145.0, 800ms)
+  aim_at(tab, 1000.0, 145.0)
+  expect becomes_true(2s, () => tab.is_visible("Snagged! Ease back!"))
+  lead(tab, 580.0, 160.0, 700ms)
+  expect not tab.is_visible("Snagged! Ease back!")
 }

@@ -1,6 +1,7 @@
 // The things on stage that are there to tell the player something.
 import ./svg
 import ../rules/comedy { Laugh }
+import ../rules/snag { Snag }
 import ../rules/stage
 import ../rules/vector { Vector }
 
@@ -45,4 +46,31 @@ pub view GagCaption(laugh: Laugh) {
     at={laugh.at - Vector(0.0, 50.0 + F64(laugh.age) * 0.6)}
     words="{laugh.gag.title}! +{laugh.size}"
   />
+}
+
+pub view Hook(at: Vector) {
+  curve = "M 6 -30 V -16 A 14 14 0 1 1 -14 -4"
+
+  <g class="hook ink" transform={svg.move_to(at)} fill="none">
+    <path d="M 6 -34 V {stage.top - at.y}" stroke-width="2"/>
+    <path d={curve} stroke-width="10"/>
+    <path d={curve} stroke="#dfe6ee" stroke-width="5"/>
+    <circle cx="6" cy="-33" r="6" fill="#f4c145" stroke-width="2.5"/>
+  </g>
+}
+
+// The ring closes as the string nears breaking.
+pub view SnagWarning(caught: Snag) {
+  <g transform={svg.place(caught.hook, -90.0)} fill="none">
+    <circle r="32" stroke="#fff" stroke-width="12" opacity="0.85"/>
+    <circle
+      class="strain"
+      r="32"
+      stroke="#e3261c"
+      stroke-width="8"
+      pathLength={snag.breaking_strain}
+      stroke-dasharray="{caught.strain} 100"
+    />
+  </g>
+  <Caption at={caught.hook + Vector(0.0, 128.0)} words="Snagged! Ease back!"/>
 }

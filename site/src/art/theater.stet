@@ -4,7 +4,7 @@ import ./booth
 import ./children { FrontRow }
 import ./constable { Beam, PolicemanPuppet }
 import ./flats { BlindSpots, Cords, Flats }
-import ./signs { GagCaption, StageDoor }
+import ./signs { GagCaption, Hook, SnagWarning, StageDoor }
 import ./thief { CrocodilePuppet, Strings }
 import ../rules/show { Show }
 import ../rules/stage
@@ -27,6 +27,7 @@ pub view Theater(show: Show) {
     <Cords flats={@set.flats}/>
     <Flats flats={@set.flats}/>
     <Strings pieces={show.sausages.pieces}/>
+    for i, hook in @set.hooks key i { <Hook at={hook}/> }
     <CrocodilePuppet puppet={show.crocodile}/>
 
     // A second, thinner coat of scenery lets the player see what's hiding behind it.
@@ -41,6 +42,7 @@ pub view Theater(show: Show) {
     />
   }
   <booth.Front/>
+  if show.sausages.snagged() is some(caught) { <SnagWarning caught={caught}/> }
   if show.comedy.ringing is some(laugh) { <GagCaption laugh={laugh}/> }
   <FrontRow
     audience={show.audience}

@@ -26,14 +26,17 @@ fn build_set(act: Act) -> Stage {
     :high_street => Stage {
       flats: [standing(:shop, 230.0), standing(:hedge, 680.0), hung(:cloud, 890.0, 215.0)],
       trapdoors: [450.0, 900.0],
+      hooks: [Vector(560.0, 235.0)],
     }
     :seaside => Stage {
       flats: [standing(:hut, 230.0), standing(:sandcastle, 840.0), hung(:sun, 540.0, 235.0)],
       trapdoors: [410.0, 660.0],
+      hooks: [Vector(700.0, 275.0), Vector(980.0, 250.0)],
     }
     :rooftops => Stage {
       flats: [standing(:chimney, 230.0), standing(:clock, 610.0), hung(:moon, 900.0, 232.0)],
       trapdoors: [425.0, 810.0],
+      hooks: [Vector(420.0, 255.0), Vector(760.0, 300.0), Vector(1040.0, 260.0)],
     }
   }
 }

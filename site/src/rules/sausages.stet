@@ -1,14 +1,18 @@
 // Where every sausage is. The string can be broken, dropped, picked up, confiscated and carried
 // offstage, and only this file can do any of those.
 import ./rope { Knot, Pin }
+import ./snag { Snag }
 import ./stage { Stage }
 import ./vector { Vector }
 
 const snatching_distance = 42.0
 
+// A string that has just come off a hook gets this many ticks to be pulled clear of it.
+const ticks_to_get_clear = 110
+
 // There is one sausage between each knot and the next. `grip` is the knot that's in the
 // crocodile's jaws, if he has this piece.
-pub data Piece { knots: List<Knot>, grip: Int? = none }
+pub data Piece { knots: List<Knot>, grip: Int? = none, caught: Snag? = none }
 
 pub fn Piece.links(self) -> Int { @knots.size - 1 }
 pub fn Piece.is_held(self) -> Bool { @grip is not none }
@@ -32,7 +36,13 @@ fn Piece.section(self, first: Int, last: Int) -> Piece {
   claim result.links() == last - first
 
   var section = Piece { knots: @knots[first..last + 1] }
-  if @grip is some(grip) and first <= grip <= last { section.grip = grip - first }
+  if @grip is some(grip) and first <= grip <= last {
+    section.grip = grip - first
+    if @caught is some(caught) and first < caught.knot < last {
+      section.caught = Snag { ..caught, knot: caught.knot - first }
+    }
+  }
+
   section
 }
 
@@ -41,6 +51,7 @@ pub type Sausages {
   pub readonly pieces: List<Piece>,
   pub readonly stolen: Int = 0,
   pub readonly confiscated: Int = 0,
+  ticks_since_snag: Int = ticks_to_get_clear,
 }
   // However the string has broken, its pieces add up to the original number of sausages.
   claim @pieces.sum(piece => piece.links()) + @stolen + @confiscated == @total
@@ -87,8 +98,43 @@ pub fn Sausages.swing(edit self, jaws: Vector, set: Stage) {
   for edit piece in @pieces {
     var pins = List<Pin>()
     if piece.grip is some(knot) { pins.push(Pin { knot, at: jaws }) }
+    if piece.caught is some(caught) { pins.push(Pin { knot: caught.knot, at: caught.hook }) }
     rope.swing(edit piece.knots, pins, set)
   }
+}
+
+// Only one piece is ever caught at a time.
+pub fn Sausages.snagged(self) -> Snag? { @pieces.filter_map(piece => piece.caught).first() }
+
+// Says whether a held piece has just caught on a hook.
+pub fn Sausages.catch_on(edit self, hooks: [Vector]) -> Bool {
+  @ticks_since_snag = if @snagged() is none { @ticks_since_snag + 1 } else { 0 }
+  if @ticks_since_snag < ticks_to_get_clear { return false }
+  for edit piece in @pieces {
+    piece.caught = snag.find(piece.knots, piece.grip else continue, hooks)
+    if piece.caught is not none { return true }
+  }
+
+  false
+}
+
+// How far the jaws have to come back to stay on a string that's caught.
+pub fn Sausages.pull_back(self, jaws: Vector) -> Vector {
+  for piece in @pieces {
+    if piece.caught is not none and piece.grip is some(grip) { return piece.knots[grip].at - jaws }
+  }
+
+  Vector {}
+}
+
+// Says whether a caught string has just snapped.
+pub fn Sausages.wear_snag(edit self, is_tugged: Bool) -> Bool {
+  index = @pieces.find_where(piece => piece.caught is not none) else return false
+  var caught = @pieces[index].caught else return false
+  outcome = caught.wear(is_tugged)
+  @pieces[index].caught = if outcome == :holds { caught } else { none }
+  if outcome == :snaps { @break_at(index, caught.hook) }
+  outcome == :snaps
 }
 
 // Breaks a piece in two at one of its inner knots.
@@ -115,7 +161,10 @@ pub fn Sausages.break_at(edit self, index: Int, point: Vector) {
 }
 
 pub fn Sausages.drop_all(edit self) {
-  for edit piece in @pieces { piece.grip = none }
+  for edit piece in @pieces {
+    piece.grip = none
+    piece.caught = none
+  }
 }
 
 // Takes hold of a loose piece that's close to the jaws, and says whether there was one.

@@ -23,6 +23,7 @@ pub type Cue =
   | unlock
   | whistle
   | swish
+  | snag
   | snap
   | bonk
   | chomp
@@ -89,6 +90,15 @@ fn Show.move_thief(edit self, hand: Vector?) {
 
   if not @crocodile.is_dazed() and @sausages.snatch(@crocodile.jaws()) { @cues.push(:chomp) }
   @sausages.swing(@crocodile.jaws(), set)
+  @fight_hooks()
+}
+
+// Nothing new catches once he's leaving, since the player could no longer ease off.
+fn Show.fight_hooks(edit self) {
+  pull = @sausages.pull_back(@crocodile.jaws())
+  @crocodile.at += pull
+  if @sausages.wear_snag(pull.length() > 1.0) { @cues.push(:snap) }
+  if @progress == :sneaking and @sausages.catch_on(@act.set().hooks) { @cues.push(:snag) }
 }
 
 // This is the only place where the children or the policeman learn anything.

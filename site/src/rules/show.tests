@@ -75,6 +75,45 @@ test "the door stays shut until the act has had its laughs" {
   expect show.progress == :over(:escaped) and show.sausages.stolen == 12
 }
 
+// Stands him with his face to the wall, where he can't reach anything.
+fn Show.bench_policeman(edit self) {
+  @policeman = Policeman(Stance { x: 990.0, facing: :right }, 0.0)
+}
+
+// Flies high across the first act, until the string catches on its hook.
+fn snagged_show() -> Show {
+  var show = Show(:high_street)
+  show.bench_policeman()
+  show.follow(400.0, 145.0, 50)
+  while show.sausages.snagged() is none and show.ticks < 200 { show.follow(1000.0, 145.0, 1) }
+  expect show.cues.has(:snag)
+  show
+}
+
+test "a snag holds the crocodile back, and snaps if he keeps tugging" {
+  var show = snagged_show()
+  caught = show.sausages.snagged() else panic("it's snagged")
+  show.follow(1000.0, 145.0, 30)
+  expect show.crocodile.jaws().distance_to(caught.hook) < F64(caught.knot) * 30.0 + 1.0
+  expect show.follow(1000.0, 145.0, 45).has(:snap)
+  expect show.sausages.held() == caught.knot and show.sausages.dropped() == 12 - caught.knot
+}
+
+test "a blow beyond the hook leaves the string caught, and a bonk frees it" {
+  var show = snagged_show()
+  show.land_blow(show.sausages.pieces[0].knots[9].at)
+  expect show.sausages.held() == 9 and show.sausages.snagged() is not none
+  show.bonk()
+  expect show.sausages.snagged() is none
+}
+
+test "a snag slips off if he eases back" {
+  var show = snagged_show()
+  show.follow(1000.0, 145.0, 20)
+  show.follow(600.0, 145.0, 40)
+  expect show.sausages.snagged() is none and show.sausages.held() == 12
+}
+
 // The claims cover each role by itself. This checks them together, against the real puppets.
 test "every shout and every lead can be traced, wherever the hand goes" (
   act: Act,
