@@ -7,6 +7,7 @@ const top_speed = 9.0
 const head_radius = 24.0
 const snout_length = 44.0
 const joint_length = 19.0
+const links_gathered_a_tick = 0.14
 const dazed_ticks = 50
 
 // After a bonk, he can't be bonked again for this many ticks.
@@ -22,6 +23,8 @@ pub data Crocodile {
   velocity: Vector = Vector {},
   facing: Facing = :right,
   ticks_since_bonk: Int = mercy_ticks,
+  // How many links he has reeled in.
+  gathered: F64 = 0.0,
 }
 
 pub fn Crocodile.new(at: Vector, set: Stage) -> Crocodile {
@@ -91,6 +94,12 @@ fn Crocodile.trail_body(edit self, set: Stage) {
     leader = set.make_room(joint, 10.0, right_wall: max(stage.right, @at.x))
     @spine[i] = leader
   }
+}
+
+// While he keeps still in a hiding place, he reels the string in after him.
+pub fn Crocodile.gather(edit self, set: Stage, is_snagged: Bool) {
+  is_lying_low = @velocity.length() < 2.5 and not set.is_in_the_open(@at)
+  @gathered = if is_lying_low and not is_snagged { @gathered + links_gathered_a_tick } else { 0.0 }
 }
 
 // Once he's through the door, he just keeps walking, and hauls the string after him.

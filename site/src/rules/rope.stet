@@ -5,25 +5,26 @@ import ./vector { Vector }
 
 pub const link_length = 30.0
 const knot_radius = 8.0
+const bunch_radius = 26.0
 const gravity = Vector(0.0, 0.36)
 const top_speed = 14.0
 
 // The twist between two sausages, or the end of the string.
 pub data Knot { at: Vector, velocity: Vector = Vector {} }
 
-// A knot that is held in place.
-pub data Pin { knot: Int, at: Vector }
+// A knot that is held in place, with `gathered` links on each side of it bunched up round it.
+pub data Pin { knot: Int, at: Vector, gathered: F64 = 0.0 }
 
 // Moves a string on by one tick. If it's too short to reach both of two pins, the last one wins.
 pub fn swing(edit knots: [Knot], pins: [Pin], set: Stage) {
   before = knots.map(knot => knot.at)
-  anchor = pins.last()
 
   // The string follows whoever holds it out through the door.
-  right_wall = max(stage.right, anchor?.at.x else 0.0)
+  right_wall = max(stage.right, pins.first()?.at.x else 0.0)
   for edit knot in knots { knot.at += knot.velocity }
   for _ in 0..8 {
-    for pin in pins { knots[pin.knot].at = pin.at }
+    for pin in pins { hold(edit knots, pin) }
+    open_folds(edit knots)
     share_tension(edit knots)
     for edit knot in knots {
       knot.at = set.make_room(knot.at, knot_radius, right_wall: right_wall)
@@ -35,8 +36,34 @@ pub fn swing(edit knots: [Knot], pins: [Pin], set: Stage) {
     knots[i].velocity = next_velocity(knots[i].at, knots[i].at - was)
   }
 
-  for pin in pins { knots[pin.knot].at = pin.at }
-  pull_taut(edit knots, anchor?.knot else 0, set, right_wall)
+  for pin in pins {
+    knots[pin.knot].at = pin.at
+    pull_taut(edit knots, pin.knot, set, right_wall)
+  }
+}
+
+fn hold(edit knots: [Knot], pin: Pin) {
+  bunch = pin.at + Vector(0.0, 14.0)
+  for i in 0..knots.size {
+    still_out = F64((i - pin.knot).abs()) - pin.gathered
+    if still_out < 1.0 {
+      knots[i].at = knots[i].at.leashed_to(bunch, bunch_radius + max(still_out, 0.0) * link_length)
+    }
+  }
+
+  knots[pin.knot].at = pin.at
+}
+
+// Sausages are too plump to fold flat against each other.
+fn open_folds(edit knots: [Knot]) {
+  for i in 2..knots.size {
+    span = knots[i].at - knots[i - 2].at
+    if span.length() < knot_radius * 3.0 {
+      push = (span.with_length(knot_radius * 3.0) - span) * 0.1
+      knots[i - 2].at -= push
+      knots[i].at += push
+    }
+  }
 }
 
 fn next_velocity(at: Vector, moved: Vector) -> Vector {

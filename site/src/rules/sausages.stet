@@ -94,10 +94,10 @@ pub fn Sausages.piece_near(self, point: Vector, distance: F64, is_held: Bool) ->
   )
 }
 
-pub fn Sausages.swing(edit self, jaws: Vector, set: Stage) {
+pub fn Sausages.swing(edit self, jaws: Vector, set: Stage, gathered: F64 = 0.0) {
   for edit piece in @pieces {
     var pins = List<Pin>()
-    if piece.grip is some(knot) { pins.push(Pin { knot, at: jaws }) }
+    if piece.grip is some(knot) { pins.push(Pin { knot, at: jaws, gathered }) }
     if piece.caught is some(caught) { pins.push(Pin { knot: caught.knot, at: caught.hook }) }
     rope.swing(edit piece.knots, pins, set)
   }

@@ -89,7 +89,8 @@ fn Show.move_thief(edit self, hand: Vector?) {
   }
 
   if not @crocodile.is_dazed() and @sausages.snatch(@crocodile.jaws()) { @cues.push(:chomp) }
-  @sausages.swing(@crocodile.jaws(), set)
+  @crocodile.gather(set, @sausages.snagged() is not none)
+  @sausages.swing(@crocodile.jaws(), set, gathered: @crocodile.gathered)
   @fight_hooks()
 }
 
@@ -97,7 +98,10 @@ fn Show.move_thief(edit self, hand: Vector?) {
 fn Show.fight_hooks(edit self) {
   pull = @sausages.pull_back(@crocodile.jaws())
   @crocodile.at += pull
-  if @sausages.wear_snag(pull.length() > 1.0) { @cues.push(:snap) }
+
+  // A slack string that swings against him isn't his doing.
+  is_tugging = pull.length() > 1.5 and pull.dot(@crocodile.velocity) < 0.0
+  if @sausages.wear_snag(is_tugging) { @cues.push(:snap) }
   if @progress == :sneaking and @sausages.catch_on(@act.set().hooks) { @cues.push(:snag) }
 }
 

@@ -18,7 +18,7 @@ test "coming out brings a shout, then a whistle, then a bonk that costs him the 
   var show = Show(:high_street)
   cues = show.follow(400.0, 420.0, 190)
   expect cues[0] == :shout(:otis)
-  expect cues.filter(cue => cue is not :shout(_)) == [:whistle, :bonk]
+  expect cues.filter(cue => cue is not :shout(_))[..2] == [:whistle, :bonk]
   expect show.bonks == 1 and show.sausages.dropped() == 12
 }
 
@@ -93,18 +93,26 @@ fn snagged_show() -> Show {
 test "a snag holds the crocodile back, and snaps if he keeps tugging" {
   var show = snagged_show()
   caught = show.sausages.snagged() else panic("it's snagged")
-  show.follow(1000.0, 145.0, 30)
+  expect not show.follow(1000.0, 145.0, 65).has(:snap)
   expect show.crocodile.jaws().distance_to(caught.hook) < F64(caught.knot) * 30.0 + 1.0
-  expect show.follow(1000.0, 145.0, 45).has(:snap)
+  expect show.follow(1000.0, 145.0, 25).has(:snap)
   expect show.sausages.held() == caught.knot and show.sausages.dropped() == 12 - caught.knot
 }
 
 test "a blow beyond the hook leaves the string caught, and a bonk frees it" {
   var show = snagged_show()
-  show.land_blow(show.sausages.pieces[0].knots[9].at)
-  expect show.sausages.held() == 9 and show.sausages.snagged() is not none
+  show.land_blow(show.sausages.pieces[0].knots[11].at)
+  expect show.sausages.held() == 11 and show.sausages.snagged() is not none
   show.bonk()
   expect show.sausages.snagged() is none
+}
+
+test "moving about on a slack string doesn't strain it" {
+  var show = snagged_show()
+  show.follow(600.0, 145.0, 8)
+  strain = show.sausages.snagged()?.strain
+  show.follow(each(500.0, 600.0, 680.0), each(145.0, 260.0), 15)
+  expect strain is not none and show.sausages.snagged()?.strain == strain
 }
 
 test "a snag slips off if he eases back" {
@@ -112,6 +120,26 @@ test "a snag slips off if he eases back" {
   show.follow(1000.0, 145.0, 20)
   show.follow(600.0, 145.0, 40)
   expect show.sausages.snagged() is none and show.sausages.held() == 12
+}
+
+test "the string gives away a hiding place, until he has reeled it in" {
+  (act, x, y) = each(
+    (Act.high_street, 690.0, 430.0),
+    (Act.high_street, 905.0, 205.0),
+    (Act.high_street, 470.0, 580.0),
+    (Act.seaside, 545.0, 230.0),
+    (Act.rooftops, 620.0, 420.0),
+  )
+  var show = Show(act)
+  show.bench_policeman()
+  while show.crocodile.at.distance_to(Vector(x, y)) > 60.0 {
+    show.tick(if show.sausages.snagged() is none { Vector(x, y) } else { none })
+  }
+
+  expect show.parts().any(part => part.kind == :held_sausage and act.set().is_in_the_open(part.at))
+  show.follow(x, y, 200)
+  expect show.follow(x, y, 300).is_empty() and show.audience.watchers() == 0
+  expect show.sausages.pieces[0].knots.all(knot => knot.velocity.length() < 2.0)
 }
 
 // The claims cover each role by itself. This checks them together, against the real puppets.

@@ -9,6 +9,7 @@ pub fn Vector.from_degrees(degrees: F64) -> Vector {
 }
 
 pub fn Vector.length(self) -> F64 { (@x * @x + @y * @y).sqrt() }
+pub fn Vector.dot(self, other: Vector) -> F64 { @x * other.x + @y * other.y }
 pub fn Vector.degrees(self) -> F64 { @y.atan2(@x).to_degrees() }
 pub fn Vector.distance_to(self, other: Vector) -> F64 { (other - self).length() }
 
