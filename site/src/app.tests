@@ -38,7 +38,7 @@ test "P pauses the show and starts it again" {
   wait(1s)
   tab.press("p")
   paused_at = position(tab, ".policeman").x
-  expect paused_at.is_near(579.0, 2.0)
+  expect paused_at.is_near(859.0, 2.0)
   wait(2s)
   expect position(tab, ".policeman").x == paused_at
 }
@@ -49,10 +49,10 @@ test "leaving the tab pauses the show, and lets go of a key that was held" {
   tab.hide()
   tab.show()
   wait(1s)
-  expect position(tab, ".policeman").x < 525.0
+  expect position(tab, ".policeman").x < 805.0
   tab.press("p")
   wait(1s)
-  expect position(tab, ".policeman").x > 570.0 and position(tab, ".crocodile").x < 260.0
+  expect position(tab, ".policeman").x > 850.0 and position(tab, ".crocodile").x < 260.0
 }
 
 test "the children point and shout once he shows himself, and the policeman turns a beat later" {
@@ -72,11 +72,11 @@ test "the children point and shout once he shows himself, and the policeman turn
 
 test "a swoop sets the children laughing, and counts toward the door" {
   tab = open_tab("/")
-  expect tab.texts(css(".door text")) == ["10", "laughs", "to open"]
-  lead(tab, 300.0, 270.0, 500ms)
-  lead(tab, 800.0, 270.0, 1s)
+  expect tab.texts(css(".door text")) == ["15", "laughs", "to open"]
+  lead(tab, 300.0, 295.0, 500ms)
+  lead(tab, 1000.0, 295.0, 1250ms)
   expect tab.texts(css(".caption")) == ["Over his head! +3"] and tab.count(css(".giggle")) == 6
-  expect tab.texts(css(".door text")) == ["7", "laughs", "to open"]
+  expect tab.texts(css(".door text")) == ["12", "laughs", "to open"]
 }
 
 test "a snag is pointed out, and the warning goes when he eases back" {

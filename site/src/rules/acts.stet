@@ -5,9 +5,9 @@ import ./vector { Vector }
 
 // The stage door opens after `laughs`, and `pace` multiplies the policeman's speed.
 pub table Act | numeral: Str | title: Str           | sausages: Int | laughs: Int | pace: F64 {
-  high_street | "I"          | "The High Street"    | 12            | 10          | 0.9
-  seaside     | "II"         | "Beside the Seaside" | 16            | 16          | 1.1
-  rooftops    | "III"        | "Over the Rooftops"  | 22            | 22          | 1.3
+  high_street | "I"          | "The High Street"    | 12            | 15          | 0.9
+  seaside     | "II"         | "Beside the Seaside" | 16            | 25          | 1.1
+  rooftops    | "III"        | "Over the Rooftops"  | 22            | 35          | 1.3
 }
 
 // Every act has a flat for the crocodile to start behind.

@@ -3,12 +3,13 @@ import ./sight { Stance }
 import ./stage { Stage }
 import ./vector { Vector }
 
-pub table Gag | title: Str        | recipe: Str {
-  swoop       | "Over his head"   | "Skim across his helmet."
-  lurk        | "He’s behind you" | "Linger right at his back."
-  stroll      | "Under his nose"  | "Pass him while you’re behind scenery."
-  whiff       | "Missed me"       | "Dodge the truncheon."
-  too_late    | "Too late"        | "Be close by when he checks a stale clue."
+// `fresh` is what a gag earns the first time. The sneaky ones earn most.
+pub table Gag | fresh: Int | title: Str       | recipe: Str {
+  swoop       | 3          | "Over his head"  | "Skim across his helmet."
+  whiff       | 3          | "Missed me"      | "Just dodge the truncheon."
+  lurk        | 4          | "Behind you"     | "Linger at his back, in the open."
+  too_late    | 4          | "Too late"       | "Hide nearby as he checks a clue."
+  stroll      | 5          | "Under his nose" | "Pass him from behind scenery."
 }
 
 // The crocodile has to travel this far to set a gag up again, so sitting still earns nothing.
@@ -32,8 +33,8 @@ pub type Comedy {
 
 pub fn Comedy.new() -> Comedy { Comedy { routines: Gag.all.map(_ => Routine {}) } }
 
-// A fresh gag gets three laughs and then two, and after that it's always good for one.
-pub fn Comedy.worth(self, gag: Gag) -> Int { max(3 - @routines[Int(gag)].times, 1) }
+// A gag earns one less each time, but it's always good for one.
+pub fn Comedy.worth(self, gag: Gag) -> Int { max(gag.fresh - @routines[Int(gag)].times, 1) }
 
 // Gets a laugh for a gag, if it has been set up.
 pub fn Comedy.land(edit self, gag: Gag, at: Vector) {

@@ -42,6 +42,10 @@ pub fn swing(edit knots: [Knot], pins: [Pin], set: Stage) {
   }
 }
 
+pub fn toss(edit knots: [Knot], velocity: Vector) {
+  for edit knot in knots { knot.velocity = velocity }
+}
+
 fn hold(edit knots: [Knot], pin: Pin) {
   bunch = pin.at + Vector(0.0, 14.0)
   for i in 0..knots.size {

@@ -160,10 +160,11 @@ pub fn Sausages.break_at(edit self, index: Int, point: Vector) {
   }
 }
 
-pub fn Sausages.drop_all(edit self) {
+pub fn Sausages.drop_all(edit self, fling: Vector = Vector {}) {
   for edit piece in @pieces {
     piece.grip = none
     piece.caught = none
+    rope.toss(edit piece.knots, fling)
   }
 }
 

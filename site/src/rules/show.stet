@@ -49,7 +49,7 @@ pub fn Show.new(act: Act) -> Show {
     act,
     sausages: Sausages(act.sausages, crocodile.jaws()),
     crocodile,
-    policeman: Policeman(Stance { x: 520.0, facing: :right }, act.pace),
+    policeman: Policeman(Stance { x: 800.0, facing: :right }, act.pace),
     audience: Audience(),
     comedy: Comedy(),
   }
@@ -125,8 +125,13 @@ fn Show.carry_out(edit self, deed: Deed) {
     :whistle => @cues.push(:whistle)
     :strike(at) => @land_blow(at)
     :grab(at) => if @sausages.confiscate(at) { @cues.push(:pocket) }
-    :give_up => if @crocodile.at.distance_to(@policeman.shoulder()) < 330.0 { @play_gag(:too_late) }
+    :give_up => if @is_hiding_nearby() { @play_gag(:too_late) }
   }
+}
+
+fn Show.is_hiding_nearby(self) -> Bool {
+  not @act.set().is_in_the_open(@crocodile.at)
+    and @crocodile.at.distance_to(@policeman.shoulder()) < 330.0
 }
 
 // The truncheon can't hurt a crocodile who has got behind a flat.
@@ -143,7 +148,7 @@ fn Show.land_blow(edit self, at: Vector) {
     @cues.push(:snap)
   } else {
     @cues.push(:swish)
-    if @parts().any(part => part.kind != :dropped_sausage and part.at.distance_to(at) < 200.0) {
+    if @parts().any(part => part.kind != :dropped_sausage and part.at.distance_to(at) < 150.0) {
       @play_gag(:whiff)
     }
   }
@@ -153,7 +158,7 @@ fn Show.bonk(edit self) {
   if @progress != :sneaking or not @crocodile.can_be_bonked() { return }
   @bonks += 1
   @crocodile.bonk(@policeman.stance.x)
-  @sausages.drop_all()
+  @sausages.drop_all(fling: @crocodile.velocity * 0.7)
   @cues.push(:bonk)
 }
 

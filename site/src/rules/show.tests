@@ -16,7 +16,7 @@ test "a crocodile who stays on his mark is never noticed" {
 
 test "coming out brings a shout, then a whistle, then a bonk that costs him the string" {
   var show = Show(:high_street)
-  cues = show.follow(400.0, 420.0, 190)
+  cues = show.follow(400.0, 420.0, 300)
   expect cues[0] == :shout(:otis)
   expect cues.filter(cue => cue is not :shout(_))[..2] == [:whistle, :bonk]
   expect show.bonks == 1 and show.sausages.dropped() == 12
@@ -31,7 +31,7 @@ test "flying into the policeman is a bonk, but only one" {
 test "the third bonk ends the act, and then nothing moves" {
   var show = Show(:high_street)
   show.bonks = 2
-  show.follow(400.0, 420.0, 190)
+  show.follow(400.0, 420.0, 300)
   expect show.progress == :over(:nicked) and show.sausages.stolen == 0
   ended = copy show
   show.follow(900.0, 200.0, 10)
@@ -57,9 +57,26 @@ test "a blow that lands on the string breaks it, and one that lands on nothing i
 
 test "a low swoop over the policeman gets three laughs" {
   var show = Show(:high_street)
-  show.follow(300.0, 270.0, 30)
-  expect show.follow(800.0, 270.0, 60).has(:laugh(:swoop, 3))
+  show.follow(300.0, 295.0, 30)
+  expect show.follow(1000.0, 295.0, 75).has(:laugh(:swoop, 3))
   expect show.comedy.laughs == 3
+}
+
+test "a stale clue is funny only if the crocodile is hiding close to it" {
+  (x, y, laughs) = each((680.0, 430.0, 4), (800.0, 580.0, 4), (680.0, 200.0, 0), (235.0, 410.0, 0))
+  var show = Show(:high_street)
+  show.comedy.pass_time(300.0)
+  show.crocodile.at = Vector(x, y)
+  show.carry_out(:give_up)
+  expect show.comedy.laughs == laughs
+}
+
+test "a blow is funny only if it nearly lands" {
+  (x, laughs) = each((380.0, 3), (500.0, 0))
+  var show = Show(:high_street)
+  show.comedy.pass_time(300.0)
+  show.land_blow(Vector(x, 410.0))
+  expect show.comedy.laughs == laughs and show.bonks == 0
 }
 
 test "the door stays shut until the act has had its laughs" {
