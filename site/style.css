@@ -1,4 +1,5 @@
 @import "stet/look";
+@import "./panel.css";
 
 @palette { color: #b3232a; gray: warm }
 
@@ -16,6 +17,20 @@ body {
   margin: 0;
   background: var(--paper);
   color: var(--ink);
+}
+
+main {
+  display: grid;
+  grid-template: "panel beach" 100dvh / clamp(16.5rem, 23vw, 26rem) 1fr;
+  outline: none;
+}
+
+.beach {
+  grid-area: beach;
+  container-type: size;
+  display: grid;
+  place-items: center;
+  overflow: clip;
 }
 
 /* The outline round everything in the picture that's solid. */
@@ -41,6 +56,8 @@ body {
 }
 
 .picture {
+  width: min(97cqw, 99cqh * 1200 / 840);
+  overflow: visible;
   touch-action: none;
   user-select: none;
 }
@@ -52,6 +69,11 @@ body {
 .caption { fill: #ffdf7e }
 .bubble { animation: pop 0.22s ease-out }
 .beckoning { animation: beckon 0.5s ease-in-out infinite alternate }
+.pulsing { animation: pulse 0.7s ease-in-out infinite alternate }
+
+@keyframes pulse {
+  to { scale: 1.12 }
+}
 
 @keyframes pop {
   from { scale: 0.4 }
@@ -64,4 +86,9 @@ body {
 
 @media (prefers-reduced-motion: reduce) {
   * { animation: none !important }
+}
+
+/* In a tall window, the panel goes under the booth. */
+@media (max-aspect-ratio: 1 / 1) {
+  main { grid-template: "beach" 74vw "panel" 1fr / 100%; min-height: 100dvh }
 }

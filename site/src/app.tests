@@ -1,16 +1,40 @@
-import test_tabs { becomes_true, css, open_tab, wait }
-import ./helpers { aim_at, lead, position }
+import test_tabs { becomes_true, css, open_blank_tab, open_tab, wait }
+import ./helpers { aim_at, lead, open_act, position }
 import ./rules/vector { Vector }
 
 with test_tabs
 
-test "the page opens on the set of the first act" {
+test "the understudy performs beside the playbill, and ignores the player" {
   tab = open_tab("/")
-  expect tab.has_text(css("svg"), "BUTCHER") and tab.count(css(".trapdoor")) == 2
+  lead(tab, 150.0, 580.0, 3s)
+  expect position(tab, ".crocodile").x > 800.0 and tab.count(css(".ticket")) == 3
+}
+
+test "the playbill keeps still for someone who prefers less motion" {
+  tab = open_blank_tab()
+  tab.set_reduced_motion(true)
+  tab.visit("/")
+  wait(1s)
+  expect position(tab, ".crocodile") == Vector(235.0, 410.0)
+}
+
+test "each ticket opens its own act, with nothing left over from the understudy" {
+  (ticket, sausages, laughs, hooks) = each(
+    ("Play act I: The High Street", 12, 15, 1),
+    ("Play act II: Beside the Seaside", 16, 25, 2),
+    ("Play act III: Over the Rooftops", 22, 35, 3),
+  )
+  tab = open_tab("/")
+  wait(5s)
+  tab.click(ticket)
+  expect tab.is_visible("Pick up the crocodile") and tab.count(css(".bubble")) == 0
+  expect tab.count(css(".piece .sausage")) == sausages and tab.count(css(".hook")) == hooks
+  expect tab.texts(css(".ledger")) == ["{sausages} held"]
+    and tab.texts(css(".laughs")) == ["0 of {laughs}"]
 }
 
 test "nothing moves until the player takes hold, and then the crocodile follows the pointer" {
-  tab = open_tab("/")
+  tab = open_act()
   aim_at(tab, 300.0, 200.0)
   wait(1s)
   expect position(tab, ".crocodile") == Vector(235.0, 410.0)
@@ -22,7 +46,7 @@ test "nothing moves until the player takes hold, and then the crocodile follows 
 }
 
 test "he moves while a key is held, and stops when it's let go" {
-  tab = open_tab("/")
+  tab = open_act()
   key = each("up", "w")
   tab.key_down(key)
   wait(300ms)
@@ -33,7 +57,7 @@ test "he moves while a key is held, and stops when it's let go" {
 }
 
 test "P pauses the show and starts it again" {
-  tab = open_tab("/")
+  tab = open_act()
   tab.press("p")
   wait(1s)
   tab.press("p")
@@ -44,7 +68,7 @@ test "P pauses the show and starts it again" {
 }
 
 test "leaving the tab pauses the show, and lets go of a key that was held" {
-  tab = open_tab("/")
+  tab = open_act()
   tab.key_down("right")
   tab.hide()
   tab.show()
@@ -56,12 +80,13 @@ test "leaving the tab pauses the show, and lets go of a key that was held" {
 }
 
 test "the children point and shout once he shows himself, and the policeman turns a beat later" {
-  tab = open_tab("/")
+  tab = open_act()
   lead(tab, 235.0, 410.0, 2s)
   expect tab.count(css(".bubble")) == 0 and tab.count(css(".pointing")) == 0
 
   lead(tab, 235.0, 150.0, 800ms)
   expect tab.texts(css(".bubble")) == ["He’s up in the AIR!"] and tab.count(css(".pointing")) == 6
+  expect tab.texts(css(".watchers")) == ["6 children"]
   expect position(tab, ".spotted").distance_to(Vector(235.0, 150.0)) < 30.0
   expect tab.count(css(".policeman .leftward")) == 0 and tab.texts(css(".thought")) == ["Eh?"]
   wait(800ms)
@@ -71,19 +96,58 @@ test "the children point and shout once he shows himself, and the policeman turn
 }
 
 test "a swoop sets the children laughing, and counts toward the door" {
-  tab = open_tab("/")
+  tab = open_act()
   expect tab.texts(css(".door text")) == ["15", "laughs", "to open"]
   lead(tab, 300.0, 295.0, 500ms)
   lead(tab, 1000.0, 295.0, 1250ms)
   expect tab.texts(css(".caption")) == ["Over his head! +3"] and tab.count(css(".giggle")) == 6
   expect tab.texts(css(".door text")) == ["12", "laughs", "to open"]
+  expect tab.texts(css(".laughs")) == ["3 of 15"]
+    and tab.texts(css(".landed b")) == ["Over his head"]
+  expect tab.texts(css(".worth")) == ["+2", "+3", "+4", "+4", "+5"]
 }
 
 test "a snag is pointed out, and the warning goes when he eases back" {
-  tab = open_tab("/")
+  tab = open_act()
   lead(tab, 400.0, 145.0, 800ms)
   aim_at(tab, 1000.0, 145.0)
   expect becomes_true(2s, () => tab.is_visible("Snagged! Ease back!"))
   lead(tab, 580.0, 160.0, 700ms)
   expect not tab.is_visible("Snagged! Ease back!")
+}
+
+test "a broken string is drawn in two pieces, and the ledger agrees with the picture" {
+  tab = open_act()
+  lead(tab, 400.0, 145.0, 800ms)
+  aim_at(tab, 1000.0, 145.0)
+  expect becomes_true(4s, () => tab.count(css(".piece")) == 2)
+  dropped = tab.count(css(".piece.dropped .sausage"))
+  expect 0 < dropped < 12 and tab.count(css(".piece .sausage")) == 12
+  expect tab.texts(css(".ledger")) == ["{12 - dropped} held + {dropped} dropped"]
+  expect tab.texts(css(".tag")) == ["{dropped}"] and tab.count(css(".pip.dropped")) == dropped
+  expect tab.is_visible("Touch the dropped sausages to snatch them back.")
+}
+
+test "bumping the policeman costs a bonk and the string, and Restart gives them back" {
+  tab = open_act()
+  tab.key_down("right")
+  expect becomes_true(3s, () => tab.texts(css(".bonks")) == ["1 of 3"])
+  expect tab.texts(css(".ledger")) == ["12 dropped"]
+  tab.click("Restart")
+  wait(1s)
+  expect tab.texts(css(".bonks")) == ["0 of 3"] and tab.texts(css(".ledger")) == ["12 held"]
+  expect position(tab, ".crocodile") == Vector(235.0, 410.0)
+}
+
+test "on a phone, the page fits and the crocodile rides above the finger" {
+  tab = open_blank_tab()
+  tab.add_touch_screen()
+  tab.resize(390, 800)
+  tab.visit("/")
+  tab.tap("Play act III: Over the Rooftops")
+  expect not tab.overflows_horizontally(css("html"))
+  tab.finger_down(css(".picture"), 235.0, 410.0)
+  tab.finger_move(css(".picture"), 300.0, 270.0)
+  wait(1.5s)
+  expect position(tab, ".crocodile").distance_to(Vector(300.0, 200.0)) < 4.0
 }

@@ -1,14 +1,29 @@
 // The state of the page, and the clock that drives the show.
 import ./controls
+import ./rules/acts { Act }
 import ./rules/show { Show, ticks_per_second }
+import ./rules/understudy
 
 const tick_ms = 1000.0 / F64(ticks_per_second)
 
 // The show is `waiting` whenever nobody has hold of the crocodile, which is also how it pauses.
-pub type Phase = waiting | playing
+pub type Phase = playbill | waiting | playing
 
-pub var phase = Phase.waiting
+pub var phase = Phase.playbill
 pub var current = Show(:high_street)
+
+var prefers_stillness = Window.matches_media("(prefers-reduced-motion: reduce)")
+
+pub fn open(act: Act) {
+  @current = Show(act)
+  @phase = :waiting
+  controls.let_go()
+}
+
+pub fn show_playbill() {
+  @current = Show(@current.act)
+  @phase = :playbill
+}
 
 pub fn take_hold() {
   if @phase == :waiting { @phase = :playing }
@@ -19,8 +34,12 @@ pub fn pause() {
   controls.let_go()
 }
 
+pub fn toggle_pause() {
+  if @phase == :playing { pause() } else { take_hold() }
+}
+
 task keep_time {
-  run while @phase != :waiting
+  run while @phase != :waiting and not (@phase == :playbill and @prefers_stillness)
 
   var last_frame = await Window.next_frame()
 
@@ -37,7 +56,22 @@ task keep_time {
   }
 }
 
-fn tick() { @current.tick(controls.hand(@current.crocodile.at)) }
+fn tick() {
+  match @phase {
+    :playbill => rehearse()
+    :playing => perform()
+    :waiting => return
+  }
+}
+
+fn rehearse() {
+  @current.tick(understudy.hand(@current))
+  if @current.progress is :over(_) or @current.ticks > 40 * ticks_per_second {
+    @current = Show(@current.act.next() else :high_street)
+  }
+}
+
+fn perform() { @current.tick(controls.hand(@current.crocodile.at)) }
 
 task pause_when_away {
   loop {

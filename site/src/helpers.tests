@@ -1,4 +1,4 @@
-import test_tabs { BrowserTab, css, wait }
+import test_tabs { BrowserTab, css, open_tab, wait }
 import ./rules/vector { Vector }
 
 // Points at a place in the picture, whatever size it's drawn at.
@@ -19,4 +19,10 @@ pub fn lead(tab: BrowserTab, x: F64, y: F64, time: Duration) {
   tab.pointer_down()
   tab.pointer_up()
   wait(time)
+}
+
+pub fn open_act() -> BrowserTab {
+  tab = open_tab("/")
+  tab.click("Play act I: The High Street")
+  tab
 }

@@ -1,6 +1,7 @@
 // The things on stage that are there to tell the player something.
 import ./svg
 import ../rules/comedy { Laugh }
+import ../rules/sausages { Piece }
 import ../rules/snag { Snag }
 import ../rules/stage
 import ../rules/vector { Vector }
@@ -73,4 +74,27 @@ pub view SnagWarning(caught: Snag) {
     />
   </g>
   <Caption at={caught.hook + Vector(0.0, 128.0)} words="Snagged! Ease back!"/>
+}
+
+// Points out a dropped piece, which may be lying behind a flat or the policeman.
+pub view DroppedTag(piece: Piece) {
+  <g class="tag ink" transform={svg.move_to(piece.knots[piece.knots.size / 2].at)}>
+    <path d="M 0 -12 l -12 -18 a 17 17 0 1 1 24 0 Z" fill="#ffdf7e"/>
+    <text class="lettering" y="-35" font-size="21" fill="#33202a">"{piece.links()}"</text>
+  </g>
+}
+
+pub view Prompt(at: Vector, has_begun: Bool) {
+  <g transform={svg.move_to(at)}>
+    <circle class="pulsing" r="78" fill="none" stroke="#ffdf7e" stroke-width="7"/>
+  </g>
+  <g class="ink" transform="translate(600 622)">
+    <rect x="-310" y="-56" width="620" height="112" rx="16" fill="#fff4dc"/>
+    <text class="lettering" y="-6" font-size="38" fill="#b3232a">
+      if has_begun { "Paused" } else { "Pick up the crocodile" }
+    </text>
+    <text class="lettering" y="32" font-size="23" fill="#33202a">
+      "Click him, touch him or press an arrow key."
+    </text>
+  </g>
 }

@@ -4,7 +4,7 @@ import ./booth
 import ./children { FrontRow }
 import ./constable { Beam, PolicemanPuppet }
 import ./flats { BlindSpots, Cords, Flats }
-import ./signs { GagCaption, Hook, SnagWarning, StageDoor }
+import ./signs { DroppedTag, GagCaption, Hook, SnagWarning, StageDoor }
 import ./thief { CrocodilePuppet, Strings }
 import ../rules/show { Show }
 import ../rules/stage
@@ -42,6 +42,9 @@ pub view Theater(show: Show) {
     />
   }
   <booth.Front/>
+  for i, piece in show.sausages.pieces key i {
+    if not piece.is_held() { <DroppedTag piece={piece}/> }
+  }
   if show.sausages.snagged() is some(caught) { <SnagWarning caught={caught}/> }
   if show.comedy.ringing is some(laugh) { <GagCaption laugh={laugh}/> }
   <FrontRow

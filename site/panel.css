@@ -1,0 +1,129 @@
+/* The panel beside the booth, which looks like a printed playbill. */
+aside {
+  grid-area: panel;
+  display: flex;
+  flex-direction: column;
+  gap: 0.85em;
+  padding: 1.1em 1.25em;
+  overflow-y: auto;
+  border: 0.45em double var(--red);
+  font-size: clamp(14px, min(2.35vh, 1.22vw), 22px);
+  background: var(--paper);
+  color: var(--ink);
+  line-height: 1.3;
+
+  > * { flex: none; margin: 0 }
+  header { text-align: center }
+  h2 { margin: 0; font-size: 1.65em; font-weight: 700; line-height: 1.1; text-wrap: balance }
+  ul { display: grid; padding: 0; list-style: none }
+  li { margin: 0 }
+  small { font-size: 0.9em }
+}
+
+.kicker {
+  margin: 0 0 0.3em;
+  color: var(--red);
+  font-size: 0.85em;
+  font-weight: 700;
+  letter-spacing: 0.16em;
+  text-transform: uppercase;
+}
+
+.blurb { font-size: 1.08em; font-style: italic; text-align: center }
+.acts, .lessons { display: grid; gap: 0.65em }
+.lessons b { color: var(--red) }
+
+.ticket {
+  display: grid;
+  justify-items: center;
+  gap: 0.1em;
+  padding: 0.6em;
+  border: 2px solid var(--ink);
+  border-radius: 0.5em;
+  background: #fffdf6;
+  box-shadow: 0 3px 0 var(--ink);
+  font-size: 1em;
+  cursor: pointer;
+  transition: translate 0.1s;
+
+  strong { font-size: 1.3em; font-weight: 700 }
+  small { color: inherit }
+  &:hover { translate: 0 -2px }
+  &.suggested { background: var(--red); color: var(--paper) }
+}
+
+/* This has room for two lines, so that the figures under it don't jump. */
+.advice {
+  display: grid;
+  place-items: center;
+  min-height: 3.6em;
+  padding: 0.4em 0.6em;
+  border-radius: 0.5em;
+  background: var(--teal);
+  color: var(--paper);
+  text-align: center;
+}
+
+.figures {
+  display: grid;
+  grid-template-columns: 100%;
+  gap: 0.35em;
+
+  > div { display: grid; grid-template-columns: 1fr auto; gap: 0.15em }
+  dt, dd { margin: 0; color: inherit; font-size: 1em }
+  dt { font-weight: 700 }
+  .below { grid-column: 1 / -1 }
+  .ledger { font-size: 0.9em; font-style: italic }
+  progress { display: block; width: 100%; height: 0.75em }
+}
+
+.pips { display: flex }
+
+.pip {
+  flex: 1;
+  height: 0.75em;
+  border: 1.5px solid var(--ink);
+  border-radius: 1em;
+  background: #e4674e;
+
+  &.dropped { background: #ffdf7e }
+  &.confiscated { background: #27407f }
+}
+
+.gags {
+  padding-top: 0.5em;
+  border-top: 1px solid #d9c39a;
+
+  li {
+    display: grid;
+    grid-template-columns: 1fr auto;
+    margin-inline: -0.4em;
+    padding: 0.2em 0.4em;
+    border-radius: 0.4em;
+    line-height: 1.2;
+    transition: background 0.3s;
+  }
+
+  .worth { grid-area: 1 / 2 / 3; align-self: center; color: var(--red); font-size: 1.25em; font-weight: 700 }
+  .landed { background: #ffdf7e }
+}
+
+.buttons {
+  display: flex;
+  flex-wrap: wrap;
+  gap: 0.4em;
+
+  button {
+    flex: 1 1 auto;
+    padding-inline: 0.5em;
+    border: 1.5px solid var(--ink);
+    background: #fffdf6;
+    font-size: 1em;
+
+    &:hover { background: #ffdf7e }
+  }
+}
+
+@media (max-aspect-ratio: 1 / 1) {
+  aside { padding-inline: max(1.25em, 50vw - 15em); font-size: 16px }
+}

@@ -1,0 +1,35 @@
+// The first thing that a visitor reads.
+import ../game
+import ../rules/acts { Act }
+
+pub view Playbill() {
+  <header>
+    <p class="kicker">"Today on the sands"</p>
+    <h2>"The crocodile has the sausages again!"</h2>
+  </header>
+  <p class="blurb">
+    "Help him get them offstage, past one slow policeman and six very loud children."
+  </p>
+  <div class="acts">
+    for act in Act.all {
+      <button
+        class="plain ticket"
+        class.suggested={act == :high_street}
+        aria-label="Play act {act.numeral}: {act.title}"
+        on.click={game.open(act)}
+      >
+        <small>"Play act {act.numeral} · {act.sausages} sausages"</small>
+        <strong>{act.title}</strong>
+      </button>
+    }
+  </div>
+  <ul class="lessons">
+    <li><b>"Swoop"</b>" with the pointer, a finger or the arrow keys."</li>
+    <li>
+      <b>"Hide"</b>" behind scenery or down a trapdoor. Keep still there to reel in the string."
+    </li>
+    <li>
+      <b>"Tease"</b>" the policeman. Near misses earn laughs, and laughs open the stage door."
+    </li>
+  </ul>
+}

@@ -1,0 +1,75 @@
+// How the act is going, while it's being played.
+import ../game
+import ../rules/comedy { Gag }
+import ../rules/sausages { Sausages }
+import ../rules/show { Show, bonks_allowed }
+
+pub view Scoreboard(play: Show) {
+  <header>
+    <p class="kicker">"Act {play.act.numeral}"</p>
+    <h2>{play.act.title}</h2>
+  </header>
+  <p class="advice" role="status">{advice(play)}</p>
+  <dl class="figures">
+    <div>
+      <dt>"Laughs"</dt>
+      <dd class="laughs">"{play.comedy.laughs} of {play.act.laughs}"</dd>
+      <dd class="below">
+        <progress aria-label="Laughs" max={play.act.laughs} value={play.comedy.laughs}></progress>
+      </dd>
+    </div>
+    <div><dt>"Sausages"</dt><Ledger string={play.sausages}/></div>
+    <div><dt>"Bonks"</dt><dd class="bonks">"{play.bonks} of {bonks_allowed}"</dd></div>
+    <div>
+      <dt>"Seen by"</dt>
+      <dd class="watchers">{play.audience.watchers().with_noun("child", "children")}</dd>
+    </div>
+  </dl>
+  <ul class="gags" aria-label="Ways to get a laugh">
+    for gag in Gag.all {
+      <li class.landed={play.comedy.ringing?.gag == gag}>
+        <b>{gag.title}</b>
+        <small>{gag.recipe}</small>
+        <span class="worth">"+{play.comedy.worth(gag)}"</span>
+      </li>
+    }
+  </ul>
+  <div class="buttons">
+    <button on.click={game.toggle_pause()}>
+      if game.phase == :playing { "Pause" } else { "Play" }
+    </button>
+    <button on.click={game.open(play.act)}>"Restart"</button>
+    <button on.click={game.show_playbill()}>"Playbill"</button>
+  </div>
+}
+
+fn advice(play: Show) -> Str {
+  if play.progress != :sneaking { return "Heave! Every link has to clear the door." }
+  if play.sausages.snagged() is not none { return "Snagged! Give it slack, or it will snap." }
+  if play.sausages.dropped() > 0 { return "Touch the dropped sausages to snatch them back." }
+  if play.is_door_open() {
+    return "The stage door is open! Leave now, or stay for more laughs."
+  }
+
+  "Earn laughs to open the stage door, but don’t bump the policeman."
+}
+
+// Accounts for every sausage, in words and with a pip for each.
+pub view Ledger(string: Sausages) {
+  live counts = [
+    (string.stolen, Fate.stolen),
+    (string.held(), Fate.held),
+    (string.dropped(), Fate.dropped),
+    (string.confiscated, Fate.confiscated),
+  ].filter(((count, _)) => count > 0)
+
+  <dd>"{string.total} in all"</dd>
+  <dd class="below pips" aria-hidden="true">
+    for (count, fate) in @counts key fate {
+      for i in 0..count key i { <i class="pip {fate.name}"></i> }
+    }
+  </dd>
+  <dd class="below ledger">{@counts.map(((count, fate)) => "{count} {fate.name}").join(" + ")}</dd>
+}
+
+type Fate = stolen | held | dropped | confiscated
