@@ -22,8 +22,8 @@ pub view Theater(show: Show) {
   <clipPath id="inside"><rect x="100" y="120" width="1000" height="510"/></clipPath>
   <g clip-path="url(#inside)">
     <BlindSpots flats={@set.flats}/>
-    <StageDoor laughs_wanted={show.act.laughs - show.comedy.laughs}/>
     <Beam stance={show.policeman.stance}/>
+    <StageDoor laughs_wanted={show.act.laughs - show.comedy.laughs}/>
     <Cords flats={@set.flats}/>
     <Flats flats={@set.flats}/>
     <Strings pieces={show.sausages.pieces}/>

@@ -5,6 +5,7 @@ import ./vector { Vector }
 
 const top_speed = 9.0
 const head_radius = 24.0
+const ceiling = stage.top + 46.0
 const snout_length = 44.0
 const joint_length = 19.0
 const links_gathered_a_tick = 0.14
@@ -69,6 +70,7 @@ pub fn Crocodile.swoop(edit self, hand: Vector?, set: Stage) {
 
   @velocity = @velocity.toward(wanted, if @is_dazed() { 0.06 } else { 0.24 })
   @at = set.make_room(@at + @velocity, head_radius)
+  @at.y = max(@at.y, ceiling)
   @trail_body(set)
 }
 

@@ -58,11 +58,12 @@ fn hold(edit knots: [Knot], pin: Pin) {
   knots[pin.knot].at = pin.at
 }
 
-// Sausages are too plump to fold flat against each other.
+// Sausages at rest are too plump to fold flat against each other. A moving string has to be able
+// to, or a loop could never be pulled out of it.
 fn open_folds(edit knots: [Knot]) {
   for i in 2..knots.size {
     span = knots[i].at - knots[i - 2].at
-    if span.length() < knot_radius * 3.0 {
+    if span.length() < knot_radius * 3.0 and knots[i - 1].velocity.length() < 1.5 {
       push = (span.with_length(knot_radius * 3.0) - span) * 0.1
       knots[i - 2].at -= push
       knots[i].at += push
@@ -72,7 +73,10 @@ fn open_folds(edit knots: [Knot]) {
 
 fn next_velocity(at: Vector, moved: Vector) -> Vector {
   is_dragging = [stage.floor, stage.cellar_bottom].any(y => (at.y + knot_radius - y).abs() < 0.5)
-  (moved * (if is_dragging { 0.75 } else { 0.985 }) + gravity).at_most(top_speed)
+
+  // The air holds back a fast string, so that it streams out, and lets a slow one go on swinging.
+  in_the_air = 0.995 - min(moved.length(), top_speed) * 0.006
+  (moved * (if is_dragging { 0.75 } else { in_the_air }) + gravity).at_most(top_speed)
 }
 
 // Each link moves both of its ends until it's the right length.

@@ -39,3 +39,14 @@ test "a string follows its leader through a trapdoor, and never through the boar
 
   expect knots.all(knot => knot.at.y > 513.0)
 }
+
+test "a coiled string pays out to its full length behind a fast leader" {
+  var hand = Vector(200.0, 200.0)
+  var knots = List.filled_by(13, i => Knot { at: hand + Vector.from_degrees(F64(i) * 76.0) * 23.0 })
+  for _ in 0..80 {
+    hand.x += 9.0
+    swing(edit knots, [Pin { knot: 0, at: hand }], boards)
+  }
+
+  expect knots[12].at.distance_to(hand) > 340.0
+}

@@ -62,13 +62,16 @@ pub type Sausages {
     if piece.grip is some(knot) { 0 <= knot <= piece.links() }
   }
 
-// One string, folded in a heap, with its first knot in the crocodile's jaws.
+// One string, wound in a coil, with its first knot in the crocodile's jaws.
 pub fn Sausages.new(total: Int, jaws: Vector) -> Sausages {
   require total >= 1
   claim result.total == total and result.pieces.size == 1 and result.pieces[0].links() == total
 
-  knots =
-    List.filled_by(total + 1, i => Knot { at: jaws + Vector.from_degrees(F64(i) * 137.0) * 16.0 })
+  coil = jaws + Vector(6.0, 44.0)
+  knots = List.filled_by(total + 1, i => Knot {
+    at: coil + Vector.from_degrees(F64(i) * 76.0 - 90.0) * 23.0,
+  })
+
   Sausages { total, pieces: [Piece { knots, grip: 0 }] }
 }
 

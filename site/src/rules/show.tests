@@ -40,7 +40,7 @@ test "the third bonk ends the act, and then nothing moves" {
 
 test "the act ends once the policeman has picked up every sausage" {
   var show = Show(:high_street)
-  show.sausages = Sausages(12, Vector(1040.0, 470.0))
+  show.sausages = Sausages(12, Vector(1040.0, 410.0))
   show.sausages.drop_all()
   show.follow(235.0, 410.0, 2500)
   expect show.progress == :over(:empty_jawed) and show.sausages.confiscated == 12
@@ -81,8 +81,8 @@ test "a blow is funny only if it nearly lands" {
 
 test "the door stays shut until the act has had its laughs" {
   var show = Show(:high_street)
-  show.follow(1070.0, 150.0, 110)
-  show.follow(1070.0, 430.0, 50)
+  show.bench_policeman()
+  show.follow(1070.0, 430.0, 160)
   expect show.is_at_door() and show.progress == :sneaking
 
   show.cues.clear()
@@ -94,7 +94,7 @@ test "the door stays shut until the act has had its laughs" {
 
 // Stands him with his face to the wall, where he can't reach anything.
 fn Show.bench_policeman(edit self) {
-  @policeman = Policeman(Stance { x: 990.0, facing: :right }, 0.0)
+  @policeman = Policeman(Stance { x: 150.0, facing: :left }, 0.0)
 }
 
 // Flies high across the first act, until the string catches on its hook.
@@ -128,7 +128,9 @@ test "moving about on a slack string doesn't strain it" {
   var show = snagged_show()
   show.follow(600.0, 145.0, 8)
   strain = show.sausages.snagged()?.strain
-  show.follow(each(500.0, 600.0, 680.0), each(145.0, 260.0), 15)
+
+  // These are all within three links of the hook, which is the shortest tether.
+  show.follow(each(520.0, 560.0, 600.0), each(180.0, 260.0), 15)
   expect strain is not none and show.sausages.snagged()?.strain == strain
 }
 
