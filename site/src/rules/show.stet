@@ -3,6 +3,7 @@ import ./acts { Act }
 import ./audience { Audience, Shout }
 import ./comedy { Comedy, Gag }
 import ./crocodile { Crocodile }
+import ./cues { Cue, noise_after }
 import ./policeman { Deed, Policeman }
 import ./sausages { Sausages }
 import ./sight { Kind, Part, Seat, Stance, child_sees, policeman_sees }
@@ -16,19 +17,6 @@ pub const blow_radius = 34.0
 pub type Ending = escaped | nicked | empty_jawed
 pub type Progress = sneaking | leaving | over(Ending)
 
-// Something that happened on this tick, and deserves a sound.
-pub type Cue =
-  | shout(Seat)
-  | laugh(Gag, size: Int)
-  | unlock
-  | whistle
-  | swish
-  | snag
-  | snap
-  | bonk
-  | chomp
-  | pocket
-
 pub type Show {
   pub readonly act: Act,
   pub readonly crocodile: Crocodile,
@@ -39,7 +27,9 @@ pub type Show {
   pub readonly progress: Progress = :sneaking,
   pub readonly ticks: Int = 0,
   pub readonly bonks: Int = 0,
+  // What happened on the latest tick.
   pub readonly cues: List<Cue> = [],
+  pub readonly noise: Int = 0,
 }
   claim @sausages.total == @act.sausages
 
@@ -74,6 +64,7 @@ pub fn Show.tick(edit self, hand: Vector?) {
   @move_thief(hand)
   if @let_everyone_look(@parts()) is some(deed) { @carry_out(deed) }
   if @comedy.spot_gag(@crocodile.at, @policeman.stance, @act.set()) is some(gag) { @play_gag(gag) }
+  @noise = noise_after(@noise, @cues)
   @check_progress()
 }
 
@@ -181,7 +172,8 @@ fn Show.check_progress(edit self) {
       @progress = :over(if @sausages.stolen > 0 { :escaped } else { :empty_jawed })
     }
   } else if @bonks >= bonks_allowed {
-    @progress = :over(:nicked)
+    // The last bonk gets to play out before the curtain falls.
+    if not @crocodile.is_dazed() { @progress = :over(:nicked) }
   } else if @sausages.pieces.is_empty() {
     @progress = :over(:empty_jawed)
   } else if @is_at_door() and @is_door_open() and @sausages.held() > 0 {

@@ -31,7 +31,7 @@ test "flying into the policeman is a bonk, but only one" {
 test "the third bonk ends the act, and then nothing moves" {
   var show = Show(:high_street)
   show.bonks = 2
-  show.follow(400.0, 420.0, 300)
+  show.follow(400.0, 420.0, 350)
   expect show.progress == :over(:nicked) and show.sausages.stolen == 0
   ended = copy show
   show.follow(900.0, 200.0, 10)
