@@ -67,9 +67,16 @@ main {
 .helmet.popped { transform: translateY(-22px) rotate(-4deg) }
 .trapdoor.open .flap { transform: rotate(96deg) }
 .caption { fill: #ffdf7e }
-.bubble { animation: pop 0.22s ease-out }
+.curtain { transform: scaleX(0.01); transition: transform 0.6s ease-in-out }
+.curtain.closed { transform: none }
+.bows { animation: appear 0.3s 0.5s backwards }
+.bubble, .popping { animation: pop 0.22s ease-out }
 .beckoning { animation: beckon 0.5s ease-in-out infinite alternate }
 .pulsing { animation: pulse 0.7s ease-in-out infinite alternate }
+
+@keyframes appear {
+  from { opacity: 0 }
+}
 
 @keyframes pulse {
   to { scale: 1.12 }
@@ -85,7 +92,7 @@ main {
 }
 
 @media (prefers-reduced-motion: reduce) {
-  * { animation: none !important }
+  * { animation: none !important; transition: none !important }
 }
 
 /* In a tall window, the panel goes under the booth. */

@@ -1,23 +1,34 @@
 // The state of the page, and the clock that drives the show.
 import ./controls
 import ./rules/acts { Act }
+import ./rules/finale { Finale }
+import ./rules/reel { Reel }
 import ./rules/show { Show, ticks_per_second }
 import ./rules/understudy
 
 const tick_ms = 1000.0 / F64(ticks_per_second)
 
 // The show is `waiting` whenever nobody has hold of the crocodile, which is also how it pauses.
-pub type Phase = playbill | waiting | playing
+pub type Phase = playbill | waiting | playing | curtain_call
 
 pub var phase = Phase.playbill
 pub var current = Show(:high_street)
+pub var film = Reel(Show(:high_street))
+pub var call = Finale(0)
+
+pub live is_replaying = @phase == :curtain_call and @call.segment == :replaying
+pub live on_stage = if @is_replaying { @film.clip[@call.frame].value } else { @current }
 
 var prefers_stillness = Window.matches_media("(prefers-reduced-motion: reduce)")
 
 pub fn open(act: Act) {
   @current = Show(act)
+  @film = Reel(@current)
   @phase = :waiting
   controls.let_go()
+
+  // On a phone, the button that was pressed may be a long way below the booth.
+  Window.scroll_into_view("beach")
 }
 
 pub fn show_playbill() {
@@ -37,6 +48,8 @@ pub fn pause() {
 pub fn toggle_pause() {
   if @phase == :playing { pause() } else { take_hold() }
 }
+
+pub fn replay() { @call.replay() }
 
 task keep_time {
   run while @phase != :waiting and not (@phase == :playbill and @prefers_stillness)
@@ -60,6 +73,7 @@ fn tick() {
   match @phase {
     :playbill => rehearse()
     :playing => perform()
+    :curtain_call => @call.tick(@film)
     :waiting => return
   }
 }
@@ -71,7 +85,14 @@ fn rehearse() {
   }
 }
 
-fn perform() { @current.tick(controls.hand(@current.crocodile.at)) }
+fn perform() {
+  @current.tick(controls.hand(@current.crocodile.at))
+  @film.record(@current)
+  if @current.progress is :over(_) {
+    @call = Finale(@current.sausages.stolen)
+    @phase = :curtain_call
+  }
+}
 
 task pause_when_away {
   loop {

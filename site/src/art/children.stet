@@ -63,7 +63,7 @@ pub view Spectator(seat: Seat, mood: Mood, ticks: Int, pointing_at: Vector? = no
     <circle r="35" fill={outfit.skin}/>
     <g fill={outfit.hair}><Hair seat={seat}/></g>
     if mood == :laughing {
-      <text class="lettering outlined giggle" x="78" y={-4.0 - wave * 5.0} font-size="22">
+      <text class="lettering outlined giggle" x="58" y={-38.0 - wave * 5.0} font-size="22">
         if Int(seat) % 2 == 0 { "ha ha!" } else { "hee!" }
       </text>
     }

@@ -44,6 +44,19 @@ pub view PolicemanPuppet(puppet: Policeman) {
   if puppet.lead is some(lead) { <Aim puppet={puppet} at={lead.at}/> }
 }
 
+// `depth` goes from 0, when he's upright, to 1.
+pub view BowingPoliceman(depth: F64) {
+  hand = Vector(-36.0, -126.0 - depth * 18.0)
+
+  <g class="ink" transform="skewX({(-depth * 16.0).round_to(1)})">
+    <Tunic/>
+    <Head is_alarmed={false}/>
+    <g transform={svg.move_to(Vector(0.0, -depth * 18.0))}><Helmet/></g>
+    <Sleeve from={Vector(-8.0, -78.0)} to={hand}/>
+    <circle transform={svg.move_to(hand)} r="10" fill="#fff"/>
+  </g>
+}
+
 table thought(duty: Duty, is_listening: Bool) -> Str {
   :startled or :chasing    | _    => "Oi!"
   :winding_up or :swinging | _    => ""
@@ -100,12 +113,16 @@ view Arm(puppet: Policeman) {
     else => (Vector(34.0, -50.0), -58.0)
   }
 
-  <path d={svg.line(shoulder, hand)} stroke-width="22"/>
-  <path d={svg.line(shoulder, hand)} stroke="#35539e" stroke-width="16"/>
+  <Sleeve from={shoulder} to={hand}/>
   <g transform={svg.place(hand, degrees)}>
     <path d="M -14 -4 L {truncheon_length - 8.0} -8 a 8 8 0 0 1 0 16 L -14 4 Z" fill="#9a5a2b"/>
     <circle r="10" fill="#fff"/>
   </g>
+}
+
+view Sleeve(from: Vector, to: Vector) {
+  <path d={svg.line(from, to)} stroke-width="22"/>
+  <path d={svg.line(from, to)} stroke="#35539e" stroke-width="16"/>
 }
 
 view Tunic() {

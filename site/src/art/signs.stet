@@ -2,9 +2,21 @@
 import ./svg
 import ../rules/comedy { Laugh }
 import ../rules/sausages { Piece }
+import ../rules/show { Show, bonks_allowed }
 import ../rules/snag { Snag }
 import ../rules/stage
 import ../rules/vector { Vector }
+
+pub view Signs(show: Show) {
+  for i, piece in show.sausages.pieces key i {
+    if not piece.is_held() { <DroppedTag piece={piece}/> }
+  }
+  if show.sausages.snagged() is some(caught) { <SnagWarning caught={caught}/> }
+  if show.crocodile.is_dazed() {
+    <Caption at={show.crocodile.at} words="Bonk! {show.bonks} of {bonks_allowed}"/>
+  }
+  if show.comedy.ringing is some(laugh) { <GagCaption laugh={laugh}/> }
+}
 
 pub view StageDoor(laughs_wanted: Int) {
   <g class="door ink" transform="translate({stage.door.x} {stage.floor})">
@@ -33,7 +45,7 @@ pub view StageDoor(laughs_wanted: Int) {
 }
 
 // A few words above a spot, kept clear of the booth's edges.
-pub view Caption(at: Vector, words: Str) {
+view Caption(at: Vector, words: Str) {
   spot =
     Vector(at.x.clamp(stage.left + 160.0, stage.right - 160.0), max(at.y - 56.0, stage.top + 46.0))
 
@@ -42,7 +54,7 @@ pub view Caption(at: Vector, words: Str) {
   </text>
 }
 
-pub view GagCaption(laugh: Laugh) {
+view GagCaption(laugh: Laugh) {
   <Caption
     at={laugh.at - Vector(0.0, 50.0 + F64(laugh.age) * 0.6)}
     words="{laugh.gag.title}! +{laugh.size}"
@@ -61,7 +73,7 @@ pub view Hook(at: Vector) {
 }
 
 // The ring closes as the string nears breaking.
-pub view SnagWarning(caught: Snag) {
+view SnagWarning(caught: Snag) {
   <g transform={svg.place(caught.hook, -90.0)} fill="none">
     <circle r="32" stroke="#fff" stroke-width="12" opacity="0.85"/>
     <circle
@@ -77,7 +89,7 @@ pub view SnagWarning(caught: Snag) {
 }
 
 // Points out a dropped piece, which may be lying behind a flat or the policeman.
-pub view DroppedTag(piece: Piece) {
+view DroppedTag(piece: Piece) {
   <g class="tag ink" transform={svg.move_to(piece.knots[piece.knots.size / 2].at)}>
     <path d="M 0 -12 l -12 -18 a 17 17 0 1 1 24 0 Z" fill="#ffdf7e"/>
     <text class="lettering" y="-35" font-size="21" fill="#33202a">"{piece.links()}"</text>

@@ -1,16 +1,20 @@
 // The whole picture of one moment of a show, from the back of the booth to the front.
 import ./backdrops { Backdrop }
 import ./booth
-import ./children { FrontRow }
+import ./children { FrontRow, Spectator }
 import ./constable { Beam, PolicemanPuppet }
+import ./curtain { Bows, Curtains }
 import ./flats { BlindSpots, Cords, Flats }
-import ./signs { DroppedTag, GagCaption, Hook, SnagWarning, StageDoor }
+import ./signs { Hook, Signs, StageDoor }
 import ./thief { CrocodilePuppet, Strings }
+import ../rules/finale { Finale }
 import ../rules/show { Show }
+import ../rules/sight { Seat }
 import ../rules/stage
 import ../rules/vector { Vector }
 
-pub view Theater(show: Show) {
+// Given a `call`, the curtains close and the cast comes out in front of them.
+pub view Theater(show: Show, call: Finale?) {
   // The scenery is redrawn only when the act changes, and not on every tick.
   live act = show.act
   live set = @act.set()
@@ -41,15 +45,19 @@ pub view Theater(show: Show) {
       is_open={@parts.any(part => part.at.distance_to(Vector(x, stage.floor + 13.0)) < 66.0)}
     />
   }
+  <Curtains are_closed={call is not none}/>
   <booth.Front/>
-  for i, piece in show.sausages.pieces key i {
-    if not piece.is_held() { <DroppedTag piece={piece}/> }
+  if call is some(finale) {
+    <Bows call={finale} total={show.sausages.total}/>
+    for seat in Seat.all {
+      <Spectator seat={seat} mood={:cheering} ticks={finale.ticks}/>
+    }
+  } else {
+    <Signs show={show}/>
+    <FrontRow
+      audience={show.audience}
+      mood={if show.comedy.ringing is none { :attentive } else { :laughing }}
+      ticks={show.ticks}
+    />
   }
-  if show.sausages.snagged() is some(caught) { <SnagWarning caught={caught}/> }
-  if show.comedy.ringing is some(laugh) { <GagCaption laugh={laugh}/> }
-  <FrontRow
-    audience={show.audience}
-    mood={if show.comedy.ringing is none { :attentive } else { :laughing }}
-    ticks={show.ticks}
-  />
 }

@@ -16,7 +16,7 @@ pub type Cue =
 
 pub fn Cue.loudness(self) -> Int {
   match self {
-    :laugh(_, size) => 200 + 120 * size
+    :laugh(_, size) => 100 + 40 * size * size
     :bonk => 500
     :snap => 350
     :shout(_) => 150

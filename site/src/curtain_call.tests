@@ -1,0 +1,75 @@
+// Whole acts, played through the page as far as the curtain call.
+import test_tabs { BrowserTab, becomes_true, css, wait }
+import ./helpers { lead, open_act, position }
+
+with test_tabs
+
+// Runs into the policeman until the act is over.
+pub fn blunder(tab: BrowserTab) {
+  for _ in 0..60 {
+    if tab.is_visible("Watch the replay") { return }
+    lead(tab, position(tab, ".policeman").x, 350.0, 700ms)
+  }
+}
+
+// Swoops to and fro until the door opens, and then leaves by it.
+pub fn triumph(tab: BrowserTab) {
+  for turn in 0..60 {
+    if tab.is_visible("EXIT") { break }
+    x = position(tab, ".policeman").x + (if turn % 2 == 0 { -250.0 } else { 250.0 })
+    lead(tab, x.clamp(130.0, 1070.0), 280.0, 1100ms)
+  }
+
+  lead(tab, 1070.0, 280.0, 1s)
+  lead(tab, 1070.0, 430.0, 100ms)
+  expect becomes_true(6s, () => tab.is_visible("Watch the replay"))
+}
+
+test "a getaway is counted out link by link, then replayed, and leads to the next act" {
+  set_time_limit(120s)
+  tab = open_act()
+  tab.set_frame_rate(20)
+  triumph(tab)
+  expect tab.is_visible("Not a sausage left!") and tab.texts(css(".ledger")) == ["12 stolen"]
+  expect tab.texts(css(".count text")) == ["0", "of 12 links stolen"]
+  wait(1750ms)
+  expect tab.texts(css(".count text"))[0] == "5" and tab.count(css(".garland .sausage")) == 5
+  wait(2s)
+  expect tab.texts(css(".count text"))[0] == "12" and tab.count(css(".garland .sausage")) == 12
+
+  wait(1500ms)
+  expect tab.texts(css(".replay text"))[1..] == tab.texts(css(".loudest"))
+  expect tab.count(css(".curtain.closed")) == 0
+  wait(6s)
+  expect tab.count(css(".curtain.closed")) == 2 and tab.texts(css(".count text"))[0] == "12"
+
+  tab.click("On to act II")
+  expect tab.is_visible("Beside the Seaside") and tab.count(css(".curtain.closed")) == 0
+}
+
+test "three bonks steal nothing, and the replay shows the moment that it names" {
+  set_time_limit(120s)
+  tab = open_act()
+  tab.set_frame_rate(20)
+  blunder(tab)
+  expect tab.is_visible("You’re nicked!") and tab.is_focused("Play it again")
+  expect tab.texts(css(".count text"))[0] == "0" and tab.count(css(".pip")) == 12
+
+  tab.click("Watch the replay")
+  title = tab.texts(css(".loudest"))[0]
+  expect becomes_true(4s, () => tab.texts(css(".caption")).any(words => words.starts_with(title)))
+}
+
+test "leaving in the middle of a replay starts clean, even with a key still down" {
+  set_time_limit(120s)
+  tab = open_act()
+  tab.set_frame_rate(20)
+  blunder(tab)
+  tab.click("Watch the replay")
+  tab.key_down("right")
+  wait(3s)
+  tab.click("Play it again")
+  tab.click("Play")
+  wait(1s)
+  expect tab.count(css(".replay")) == 0 and position(tab, ".crocodile").x == 235.0
+}
