@@ -90,7 +90,7 @@ aside {
   &.confiscated { background: #27407f }
 }
 
-.gags {
+aside .gags {
   padding-top: 0.5em;
   border-top: 1px solid #d9c39a;
 
@@ -107,6 +107,20 @@ aside {
   .worth { grid-area: 1 / 2 / 3; align-self: center; color: var(--red); font-size: 1.25em; font-weight: 700 }
   .landed { background: #ffdf7e }
 }
+
+aside .stars {
+  padding-block: 0.5em;
+  border-block: 1px solid #d9c39a;
+
+  li { display: flex; align-items: center; gap: 0.5em; color: #75625c }
+  span { font-size: 1.9em; line-height: 1.2 }
+  b { font-weight: 400 }
+  .earned { color: var(--ink) }
+  .earned b { font-weight: 700 }
+  .earned span { color: #e09a12 }
+}
+
+.upright-only { display: none }
 
 .buttons {
   display: flex;
@@ -126,4 +140,5 @@ aside {
 
 @media (max-aspect-ratio: 1 / 1) {
   aside { padding-inline: max(1.25em, 50vw - 15em); font-size: 16px }
+  .upright-only { display: block }
 }

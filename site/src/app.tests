@@ -151,3 +151,12 @@ test "on a phone, the page fits and the crocodile rides above the finger" {
   wait(1.5s)
   expect position(tab, ".crocodile").distance_to(Vector(300.0, 200.0)) < 4.0
 }
+
+test "a scrapbook that can't be read is ignored" {
+  tab = open_tab("/")
+  tab.store(:local, "scrapbook", `{"best":{"seaside":{"stolen":16,"laughs":50}}}`)
+  expect tab.texts(css(".best")) == ["★★★ 16 stolen, 50 laughs"]
+  tab.store(:local, "scrapbook", "sausages")
+  tab.reload()
+  expect tab.count(css(".best")) == 0 and tab.count(css(".ticket")) == 3
+}

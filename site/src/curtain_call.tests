@@ -25,7 +25,7 @@ pub fn triumph(tab: BrowserTab) {
   expect becomes_true(6s, () => tab.is_visible("Watch the replay"))
 }
 
-test "a getaway is counted out link by link, then replayed, and leads to the next act" {
+test "a getaway is counted out link by link, replayed and remembered" {
   set_time_limit(120s)
   tab = open_act()
   tab.set_frame_rate(20)
@@ -43,8 +43,14 @@ test "a getaway is counted out link by link, then replayed, and leads to the nex
   wait(6s)
   expect tab.count(css(".curtain.closed")) == 2 and tab.texts(css(".count text"))[0] == "12"
 
+  expect tab.texts(css(".earned b")) == ["Get away with some supper", "Get away with all 12 links"]
+  laughs = tab.texts(css(".laughs"))[0]
   tab.click("On to act II")
   expect tab.is_visible("Beside the Seaside") and tab.count(css(".curtain.closed")) == 0
+
+  tab.reload()
+  expect tab.texts(css(".best")) == ["★★☆ 12 stolen, {laughs} laughs"]
+  expect tab.texts(css(".suggested strong")) == ["Beside the Seaside"]
 }
 
 test "three bonks steal nothing, and the replay shows the moment that it names" {

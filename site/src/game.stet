@@ -1,8 +1,10 @@
 // The state of the page, and the clock that drives the show.
+import storage
 import ./controls
 import ./rules/acts { Act }
 import ./rules/finale { Finale }
 import ./rules/reel { Reel }
+import ./rules/reviews { Review, Scrapbook }
 import ./rules/show { Show, ticks_per_second }
 import ./rules/understudy
 
@@ -15,6 +17,9 @@ pub var phase = Phase.playbill
 pub var current = Show(:high_street)
 pub var film = Reel(Show(:high_street))
 pub var call = Finale(0)
+
+live saved_scrapbook = storage.slot("scrapbook", Scrapbook {})
+pub live scrapbook = @saved_scrapbook.value
 
 pub live is_replaying = @phase == :curtain_call and @call.segment == :replaying
 pub live on_stage = if @is_replaying { @film.clip[@call.frame].value } else { @current }
@@ -88,10 +93,14 @@ fn rehearse() {
 fn perform() {
   @current.tick(controls.hand(@current.crocodile.at))
   @film.record(@current)
-  if @current.progress is :over(_) {
-    @call = Finale(@current.sausages.stolen)
-    @phase = :curtain_call
-  }
+  if @current.progress is :over(_) { ring_down_curtain() }
+}
+
+fn ring_down_curtain() {
+  (act, review) = (@current.act, Review.of(@current))
+  @saved_scrapbook.change(book => book.paste_in(act, review))
+  @call = Finale(review.stolen)
+  @phase = :curtain_call
 }
 
 task pause_when_away {

@@ -1,6 +1,7 @@
 // How the act went, and where to go from here.
 import ./scoreboard { Ledger }
 import ../game
+import ../rules/reviews { Review, Star }
 import ../rules/show { Ending, Show }
 
 table headline(ending: Ending, has_every_link: Bool) -> (Str, Str) {
@@ -25,6 +26,17 @@ pub view Notices(play: Show) {
     <div><dt>"Laughs"</dt><dd class="laughs">"{play.comedy.laughs}"</dd></div>
     <div><dt>"Loudest moment"</dt><dd class="loudest">{game.film.title()}</dd></div>
   </dl>
+  <ul class="stars">
+    for star in Star.all {
+      is_earned = Review.of(play).earns(star, play.act)
+      <li class.earned={is_earned}>
+        <span role="img" aria-label={if is_earned { "Earned" } else { "Not earned" }}>
+          if is_earned { "★" } else { "☆" }
+        </span>
+        <b>{star.challenge(play.act)}</b>
+      </li>
+    }
+  </ul>
   <button class="plain ticket suggested" autofocus on.click={game.open(next else play.act)}>
     <strong>
       if next is some(act) { "On to act {act.numeral}" } else { "Play it again" }

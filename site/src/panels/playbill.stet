@@ -14,12 +14,16 @@ pub view Playbill() {
     for act in Act.all {
       <button
         class="plain ticket"
-        class.suggested={act == :high_street}
+        class.suggested={game.scrapbook.next_to_try() == act}
         aria-label="Play act {act.numeral}: {act.title}"
         on.click={game.open(act)}
       >
         <small>"Play act {act.numeral} · {act.sausages} sausages"</small>
         <strong>{act.title}</strong>
+        if game.scrapbook.best.get(act.name) is some(best) {
+          stars = "★".repeat(best.stars(act)) + "☆".repeat(3 - best.stars(act))
+          <small class="best">"{stars} {best.stolen} stolen, {best.laughs} laughs"</small>
+        }
       </button>
     }
   </div>
@@ -31,5 +35,6 @@ pub view Playbill() {
     <li>
       <b>"Tease"</b>" the policeman. Near misses earn laughs, and laughs open the stage door."
     </li>
+    <li class="upright-only"><b>"Turn"</b>" your screen sideways for a bigger booth."</li>
   </ul>
 }
