@@ -120,6 +120,7 @@ aside .stars {
   .earned span { color: #e09a12 }
 }
 
+aside .sound { align-self: center; margin-top: auto; font-size: 1em; align-items: center }
 .upright-only { display: none }
 
 .buttons {

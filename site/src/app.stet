@@ -28,6 +28,15 @@ view Page() {
         :waiting | :playing => <Scoreboard play={game.current}/>
         :curtain_call => <Notices play={game.current}/>
       }
+      <label class="sound">
+        <input
+          type="checkbox"
+          role="switch"
+          checked={not game.is_muted}
+          on.change={game.set_muted(not checked)}
+        />
+        "Sound"
+      </label>
     </aside>
   </main>
 }

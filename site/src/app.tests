@@ -160,3 +160,13 @@ test "a scrapbook that can't be read is ignored" {
   tab.reload()
   expect tab.count(css(".best")) == 0 and tab.count(css(".ticket")) == 3
 }
+
+test "sound stays off after a reload" {
+  tab = open_tab("/")
+  expect tab.is_checked("Sound")
+  tab.click("Sound")
+  tab.reload()
+  expect not tab.is_checked("Sound")
+}
+
+test "the page survives someone pressing things at random" { open_act().run_random_steps(40) }

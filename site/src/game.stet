@@ -7,6 +7,8 @@ import ./rules/reel { Reel }
 import ./rules/reviews { Review, Scrapbook }
 import ./rules/show { Show, ticks_per_second }
 import ./rules/understudy
+import ./score
+import ./synth { Note }
 
 const tick_ms = 1000.0 / F64(ticks_per_second)
 
@@ -21,6 +23,9 @@ pub var call = Finale(0)
 live saved_scrapbook = storage.slot("scrapbook", Scrapbook {})
 pub live scrapbook = @saved_scrapbook.value
 
+live saved_muting = storage.slot("muted", false)
+pub live is_muted = @saved_muting.value
+
 pub live is_replaying = @phase == :curtain_call and @call.segment == :replaying
 pub live on_stage = if @is_replaying { @film.clip[@call.frame].value } else { @current }
 
@@ -31,6 +36,7 @@ pub fn open(act: Act) {
   @film = Reel(@current)
   @phase = :waiting
   controls.let_go()
+  synth.wake()
 
   // On a phone, the button that was pressed may be a long way below the booth.
   Window.scroll_into_view("beach")
@@ -56,6 +62,8 @@ pub fn toggle_pause() {
 
 pub fn replay() { @call.replay() }
 
+pub fn set_muted(is_wanted: Bool) { @saved_muting.set(is_wanted) }
+
 task keep_time {
   run while @phase != :waiting and not (@phase == :playbill and @prefers_stillness)
 
@@ -78,7 +86,7 @@ fn tick() {
   match @phase {
     :playbill => rehearse()
     :playing => perform()
-    :curtain_call => @call.tick(@film)
+    :curtain_call => take_bows()
     :waiting => return
   }
 }
@@ -93,6 +101,7 @@ fn rehearse() {
 fn perform() {
   @current.tick(controls.hand(@current.crocodile.at))
   @film.record(@current)
+  sound(score.for_tick(@current))
   if @current.progress is :over(_) { ring_down_curtain() }
 }
 
@@ -101,6 +110,18 @@ fn ring_down_curtain() {
   @saved_scrapbook.change(book => book.paste_in(act, review))
   @call = Finale(review.stolen)
   @phase = :curtain_call
+}
+
+fn take_bows() {
+  before = copy @call
+  @call.tick(@film)
+  if @call.counted() > before.counted() { sound([score.for_link(@call.counted())]) }
+  if @call.frame > before.frame { sound(score.for_tick(@on_stage)) }
+}
+
+fn sound(notes: [Note]) {
+  if @is_muted { return }
+  for note in notes { synth.play(note) }
 }
 
 task pause_when_away {
