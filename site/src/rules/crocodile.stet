@@ -69,23 +69,31 @@ pub fn Crocodile.swoop(edit self, hand: Vector?, set: Stage) {
   }
 
   @velocity = @velocity.toward(wanted, if @is_dazed() { 0.06 } else { 0.24 })
-  @at = set.make_room(@at + @velocity, head_radius)
-  @at.y = max(@at.y, ceiling)
+  var next = set.make_room(@at + @velocity, head_radius)
+  next.y = max(next.y, ceiling)
+  @velocity = (next - @at).at_most(@velocity.length())
+  @at = next
   @trail_body(set)
 }
 
 // If the hand is on the other side of the floor, he goes round by the nearest trapdoor.
 fn Crocodile.next_waypoint(self, target: Vector, set: Stage) -> Vector {
-  is_going_down = target.y > stage.cellar_top and @at.y < stage.cellar_top
-  is_going_up = target.y < stage.floor and @at.y > stage.floor
-  if not (is_going_down or is_going_up) { return target }
-
   trapdoor = set.nearest_trapdoor(@at.x) else return target
-  is_lined_up = (@at.x - trapdoor).abs() < stage.trapdoor_half_width
-  Vector(
-    trapdoor,
-    if is_going_down == is_lined_up { stage.cellar_top + 40.0 } else { stage.floor - 40.0 },
-  )
+  (above, below) = (Vector(trapdoor, stage.floor - 40.0), Vector(trapdoor, stage.cellar_top + 40.0))
+  detour = (@at.x - trapdoor).abs()
+  is_lined_up = detour < stage.trapdoor_half_width
+
+  // Someone who only ducks a little too low doesn't mean to be sent across the stage.
+  depth = if detour < 100.0 { stage.cellar_top } else { stage.cellar_top + head_radius }
+  if target.y > depth and @at.y < stage.cellar_top {
+    return if is_lined_up { below } else { above }
+  }
+
+  if target.y < stage.floor and @at.y > stage.floor {
+    return if is_lined_up { above } else { below }
+  }
+
+  target
 }
 
 fn Crocodile.trail_body(edit self, set: Stage) {

@@ -34,3 +34,17 @@ test "a bonk knocks him away, and he ignores the hand until he comes round" {
   crocodile.follow(Vector(1000.0, 400.0), 40)
   expect crocodile.at.x < 450.0 and crocodile.is_dazed() and not crocodile.can_be_bonked()
 }
+
+test "pressed against the cellar floor, he counts as keeping still" {
+  var crocodile = Crocodile(Vector(400.0, 400.0), boards)
+  crocodile.follow(Vector(500.0, 750.0), 120)
+  crocodile.gather(boards, false)
+  expect crocodile.gathered > 0.0
+}
+
+test "ducking with the Down key finds a trapdoor only if there's one close by" {
+  (x, goes_down) = each((650.0, false), (470.0, true))
+  var crocodile = Crocodile(Vector(x, 400.0), boards)
+  for _ in 0..90 { crocodile.swoop(crocodile.at + Vector(0.0, 66.0), boards) }
+  expect (crocodile.at.y > 526.0) == goes_down and (goes_down or crocodile.at.x == x)
+}

@@ -20,8 +20,9 @@ test "only the children at the near end of the row see round the edge of a flat"
   expect witnesses(696.0, 450.0) == [:otis]
 }
 
-test "no child sees the cellar, the wings or what the policeman is standing in front of" {
+test "no child sees the cellar, the wings, behind the valance, or what the policeman is standing in front of" {
   expect witnesses(400.0, 560.0).is_empty()
+  expect witnesses(400.0, 130.0).is_empty()
   expect witnesses(1110.0, 450.0).is_empty()
   expect witnesses(190.0, 450.0).is_empty()
   expect witnesses(190.0, 300.0) == Seat.all

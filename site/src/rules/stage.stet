@@ -5,6 +5,7 @@ import ./vector { Vector }
 pub const left = 100.0
 pub const right = 1100.0
 pub const top = 120.0
+const valance = 137.0
 pub const floor = 500.0
 pub const cellar_top = 526.0
 pub const cellar_bottom = 630.0
@@ -17,7 +18,9 @@ pub const door = Vector(1065.0, 430.0)
 pub data Stage { flats: List<Flat> = [], trapdoors: List<F64> = [], hooks: List<Vector> = [] }
 
 // Whether a point is inside the opening that the audience looks through.
-pub fn is_onstage(point: Vector) -> Bool { left <= point.x <= right and top <= point.y <= floor }
+pub fn is_onstage(point: Vector) -> Bool {
+  left <= point.x <= right and valance <= point.y <= floor
+}
 
 pub fn Stage.is_in_the_open(self, point: Vector) -> Bool {
   is_onstage(point) and not @flats.any(flat => flat.covers(point))
