@@ -88,6 +88,10 @@ fn Audience.next_to_shout(self) -> Int? {
 }
 
 fn hint_for(point: Vector, set: Stage, policeman: Stance) -> Hint {
+  // The children never send him the wrong way.
+  claim if result == :behind_you { policeman.ahead(point) < 0.0 }
+  claim if result == :in_front { policeman.ahead(point) >= 0.0 }
+
   ahead = policeman.ahead(point)
   height = stage.floor - point.y
   is_overhead = height > sight.policeman_height

@@ -60,6 +60,11 @@ pub fn Policeman.react(edit self, parts: [Part], set: Stage, shouted: Part?) -> 
   claim @heard is none or identical(@heard, if shouted is none { old @heard } else { shouted })
   claim if shouted is not none { identical(@heard, shouted) }
 
+  // He strikes and grabs only at his lead.
+  claim if result is some(:strike(at) | :grab(at)) {
+    @lead is some(lead) and identical(at, lead.at)
+  }
+
   @act_on(@sightings(parts, set), shouted)
 }
 

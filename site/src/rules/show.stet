@@ -1,12 +1,12 @@
 // One act as it's being played, which moves on by a tick at a time.
 import ./acts { Act }
-import ./audience { Audience, Shout }
+import ./audience { Audience }
 import ./comedy { Comedy, Gag }
 import ./crocodile { Crocodile }
 import ./cues { Cue, noise_after }
 import ./policeman { Deed, Policeman }
 import ./sausages { Sausages }
-import ./sight { Kind, Part, Seat, Stance, child_sees, policeman_sees }
+import ./sight { Kind, Part, Stance, child_sees, policeman_sees }
 import ./stage
 import ./vector { Vector }
 
@@ -57,6 +57,22 @@ fn links_of(string: Sausages, kind: Kind) -> List<Part> {
 
 // `hand` is where the player wants the crocodile to go.
 pub fn Show.tick(edit self, hand: Vector?) {
+  // A new shout is about a spot that's visible from the shouter's seat.
+  claim identical(@audience.latest, old @audience.latest)
+    or (@audience.latest is some(shout)
+      and child_sees(shout.seat, shout.part.at, @act.set(), old @policeman.stance.x))
+
+  // The policeman hears nothing but what's in the speech bubble.
+  claim @policeman.heard is none
+    or identical(@policeman.heard, old @policeman.heard)
+    or identical(@policeman.heard, @audience.latest?.part)
+
+  // A new lead is what he had already heard, or a spot that he can see.
+  claim identical(@policeman.lead, old @policeman.lead)
+    or identical(@policeman.lead, old @policeman.heard)
+    or (@policeman.lead is some(lead)
+      and policeman_sees(old @policeman.stance, lead.at, @act.set()))
+
   @cues.clear()
   if @progress is :over(_) { return }
 
@@ -98,14 +114,6 @@ fn Show.fight_hooks(edit self) {
 
 // This is the only place where the children or the policeman learn anything.
 fn Show.let_everyone_look(edit self, parts: [Part]) -> Deed? {
-  // Whatever reaches the policeman's ears is what's in the speech bubble, and is something that
-  // the child who shouted could see.
-  claim @policeman.heard is none
-    or identical(@policeman.heard, old @policeman.heard)
-    or (@audience.latest is some(shout)
-      and identical(@policeman.heard, some(shout.part))
-      and child_sees(shout.seat, shout.part.at, @act.set(), old @policeman.stance.x))
-
   shout = @audience.watch(parts, @act.set(), @policeman.stance)
   if shout is some(cry) { @cues.push(:shout(cry.seat)) }
   @policeman.react(parts, @act.set(), shout?.part)
