@@ -67,6 +67,14 @@ test "P pauses the show and starts it again" {
   expect position(tab, ".policeman").x == paused_at
 }
 
+test "the crocodile stays put when Play is pressed, wherever the pointer has been" {
+  tab = open_act()
+  aim_at(tab, 900.0, 400.0)
+  tab.click("Play")
+  wait(1s)
+  expect position(tab, ".crocodile") == Vector(235.0, 410.0) and tab.is_visible("Pause")
+}
+
 test "leaving the tab pauses the show, and lets go of a key that was held" {
   tab = open_act()
   tab.key_down("right")

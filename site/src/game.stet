@@ -51,12 +51,14 @@ pub fn take_hold() {
   if @phase == :waiting { @phase = :playing }
 }
 
-pub fn pause() {
+fn pause() {
   if @phase == :playing { @phase = :waiting }
   controls.let_go()
 }
 
 pub fn toggle_pause() {
+  // The pointer may have wandered during a pause, and he shouldn't dart after it.
+  controls.let_go()
   if @phase == :playing { pause() } else { take_hold() }
 }
 

@@ -106,7 +106,7 @@ pub view Prompt(at: Vector, has_begun: Bool) {
       if has_begun { "Paused" } else { "Pick up the crocodile" }
     </text>
     <text class="lettering" y="32" font-size="23" fill="#33202a">
-      "Click him, touch him or press an arrow key."
+      "Click him, touch him or press an arrow key. P pauses."
     </text>
   </g>
 }
