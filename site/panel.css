@@ -74,7 +74,7 @@ aside {
   dt { font-weight: 700 }
   .below { grid-column: 1 / -1 }
   .ledger { font-size: 0.9em; font-style: italic }
-  progress { display: block; width: 100%; height: 0.75em }
+  progress { display: block; width: 100%; height: 0.75em; background: #ecdab2 }
 }
 
 .pips { display: flex }

@@ -7,7 +7,6 @@
   --ink: #33202a;
   --paper: #fff4dc;
   --red: #b3232a;
-  --gold: #f4c145;
   --teal: #1f5f73;
   --font-sans: "Iowan Old Style", "Palatino Linotype", Georgia, "Liberation Serif", serif;
   --font-heading: var(--font-sans);

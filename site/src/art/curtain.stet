@@ -20,7 +20,7 @@ pub view Curtains(are_closed: Bool) {
     for side in [-1, 1] {
       <g transform="translate(600 120) scale({side} 1) translate(-520 0)">
         <g class="curtain ink" class.closed={are_closed}>
-          <path d="M 0 0 V 372 {"q 26 14 52 0 ".repeat(10)} V 0 Z" fill="#9c1c2b"/>
+          <path d="M 0 0 V 380 H 520 V 0 Z" fill="#9c1c2b"/>
           <path d="M 46 0 {"v 366 m 52 -366 ".repeat(9)}" stroke="#801626" stroke-width="14"/>
           <path d="M 22 0 {"v 360 m 52 -360 ".repeat(10)}" stroke="#b32a33" stroke-width="6"/>
           <path

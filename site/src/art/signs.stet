@@ -98,7 +98,7 @@ view DroppedTag(piece: Piece) {
 
 pub view Prompt(at: Vector, has_begun: Bool) {
   <g transform={svg.move_to(at)}>
-    <circle class="pulsing" r="78" fill="none" stroke="#ffdf7e" stroke-width="7"/>
+    <circle class="pulsing" r="94" fill="none" stroke="#ffdf7e" stroke-width="7"/>
   </g>
   <g class="ink" transform="translate(600 622)">
     <rect x="-310" y="-56" width="620" height="112" rx="16" fill="#fff4dc"/>
