@@ -38,7 +38,7 @@ The proofs are about the code in site/src/rules, and cover the calls that return
 
 **The policeman acts only on what he sees or what the audience has shouted.**
 - Proved: adding, moving or removing anything that he can't see makes no difference to how he
-  reacts. He hears only the children's latest shout. Each new lead is something that he sees or has
+  reacts. He hears nothing but the children's shouts. Each new lead is something that he sees or has
   already heard, and he strikes and grabs only at his lead. He can't see behind him, through the
   floor or behind scenery.
 - Only tested: that he does give chase, that he turns just one beat after a shout, and the shape of

@@ -178,3 +178,27 @@ test "sound stays off after a reload" {
 }
 
 test "the page survives someone pressing things at random" { open_act().run_random_steps(40) }
+
+test "only Otis, at the far end of the row, sees a snout near the edge of the shop" {
+  tab = open_act()
+
+  // His snout comes to x = 314. The shop ends at 340, and Otis's line of sight passes it at 343,
+  // while Mei's, from the next seat, meets it at 336.
+  lead(tab, 270.0, 410.0, 1s)
+  expect tab.count(css(".pointing")) == 1 and tab.count(css("[data-name=Otis] .pointing")) == 1
+  expect tab.texts(css(".bubble")) == ["He’s by the SHOP!"] and position(tab, ".speech").x == 1050.0
+  expect tab.texts(css(".watchers")) == ["1 child"]
+}
+
+test "a trapdoor opens for him, and he takes the whole string down out of sight" {
+  tab = open_act()
+  expect tab.count(css(".trapdoor.open")) == 0
+  lead(tab, 620.0, 580.0, 500ms)
+  expect position(tab, ".trapdoor.open") == Vector(450.0, 500.0)
+  wait(4s)
+  expect tab.count(css(".trapdoor.open")) == 0 and tab.texts(css(".watchers")) == ["0 children"]
+  for link in 1..=12 {
+    expect position(tab, ".piece .sausage:nth-child({link})").distance_to(Vector(620.0, 580.0))
+      < 60.0
+  }
+}

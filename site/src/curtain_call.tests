@@ -59,11 +59,15 @@ test "three bonks steal nothing, and the replay shows the moment that it names" 
   tab.set_frame_rate(20)
   blunder(tab)
   expect tab.is_visible("You’re nicked!") and tab.is_focused("Play it again")
+  wait(2s)
   expect tab.texts(css(".count text"))[0] == "0" and tab.count(css(".pip")) == 12
 
   tab.click("Watch the replay")
   title = tab.texts(css(".loudest"))[0]
-  expect becomes_true(4s, () => tab.texts(css(".caption")).any(words => words.starts_with(title)))
+  lead_in = position(tab, ".crocodile")
+  wait(2s)
+  expect position(tab, ".crocodile") != lead_in
+  expect becomes_true(2s, () => tab.texts(css(".caption")).any(words => words.starts_with(title)))
 }
 
 test "leaving in the middle of a replay starts clean, even with a key still down" {

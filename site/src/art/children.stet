@@ -149,7 +149,7 @@ view Bubble(shout: Shout) {
   half = text_width / 2.0 + 22.0
   middle = shout.seat.x.clamp(half + 14.0, svg.width - half - 14.0) - shout.seat.x
 
-  <g transform="translate({shout.seat.x} 724)">
+  <g class="speech" transform="translate({shout.seat.x} 724)">
     <g class="bubble ink">
       <rect
         x={middle - half}
