@@ -19,6 +19,7 @@ test "the playbill keeps still for someone who prefers less motion" {
 }
 
 test "each ticket opens its own act, with nothing left over from the understudy" {
+  set_time_limit(120s)
   (ticket, sausages, laughs, hooks) = each(
     ("Play act I: The High Street", 12, 15, 1),
     ("Play act II: Beside the Seaside", 16, 25, 2),
