@@ -18,7 +18,20 @@ pub fn Piece.links(self) -> Int { @knots.size - 1 }
 pub fn Piece.is_held(self) -> Bool { @grip is not none }
 
 pub fn Piece.middles(self) -> List<Vector> {
+  claim result.size == @links()
+  claim every i, middle in result {
+    identical(middle, @knots[i].at.toward(@knots[i + 1].at, 0.5))
+  }
+
   List.filled_by(@links(), i => @knots[i].at.toward(@knots[i + 1].at, 0.5))
+}
+
+pub spec fn Piece.is_in_the_wings(self) -> Bool {
+  every knot in @knots { knot.at.x > stage.right }
+}
+
+pub spec fn Piece.is_within(self, distance: F64, point: Vector) -> Bool {
+  any middle in @middles() { middle.distance_to(point) <= distance }
 }
 
 fn Piece.nearest_knot(self, point: Vector) -> Int {
@@ -61,11 +74,16 @@ pub type Sausages {
   claim every piece in @pieces {
     if piece.grip is some(knot) { 0 <= knot <= piece.links() }
   }
+  // Nor is it kept by moving links to the wrong count. There's one way into each.
+  claim every method { @total == old @total }
+  claim every method except [bank_offstage] { @stolen == old @stolen }
+  claim every method except [confiscate] { @confiscated == old @confiscated }
 
 // One string, wound in a coil, with its first knot in the crocodile's jaws.
 pub fn Sausages.new(total: Int, jaws: Vector) -> Sausages {
   require total >= 1
   claim result.total == total and result.pieces.size == 1 and result.pieces[0].links() == total
+  claim result.stolen == 0 and result.confiscated == 0
 
   coil = jaws + Vector(6.0, 44.0)
   knots = List.filled_by(total + 1, i => Knot {
@@ -89,8 +107,19 @@ pub proof fn the_counts_add_up(sausages: Sausages) {
     == sausages.total
 }
 
+// No piece has broken, grown, shrunk or gone.
+spec fn have_same_lengths(before: [Piece], after: [Piece]) -> Bool {
+  after.size == before.size and every i, piece in before { after[i].links() == piece.links() }
+}
+
 // The first piece that has a sausage within this distance of a point.
 pub fn Sausages.piece_near(self, point: Vector, distance: F64, is_held: Bool) -> Int? {
+  claim if result is some(i) {
+    0 <= i < @pieces.size
+      and @pieces[i].is_held() == is_held
+      and @pieces[i].is_within(distance, point)
+  }
+
   @pieces.find_where(
     piece => piece.is_held() == is_held
       and piece.middles().any(link => link.distance_to(point) <= distance)
@@ -98,6 +127,8 @@ pub fn Sausages.piece_near(self, point: Vector, distance: F64, is_held: Bool) ->
 }
 
 pub fn Sausages.swing(edit self, jaws: Vector, set: Stage, gathered: F64 = 0.0) {
+  claim have_same_lengths(old @pieces, @pieces)
+
   for edit piece in @pieces {
     var pins = List<Pin>()
     if piece.grip is some(knot) { pins.push(Pin { knot, at: jaws, gathered }) }
@@ -111,6 +142,8 @@ pub fn Sausages.snagged(self) -> Snag? { @pieces.filter_map(piece => piece.caugh
 
 // Says whether a held piece has just caught on a hook.
 pub fn Sausages.catch_on(edit self, hooks: [Vector]) -> Bool {
+  claim have_same_lengths(old @pieces, @pieces)
+
   @ticks_since_snag = if @snagged() is none { @ticks_since_snag + 1 } else { 0 }
   if @ticks_since_snag < ticks_to_get_clear { return false }
   for edit piece in @pieces {
@@ -132,6 +165,8 @@ pub fn Sausages.pull_back(self, jaws: Vector) -> Vector {
 
 // Says whether a caught string has just snapped.
 pub fn Sausages.wear_snag(edit self, is_tugged: Bool) -> Bool {
+  claim if not result { have_same_lengths(old @pieces, @pieces) }
+
   index = @pieces.find_where(piece => piece.caught is not none) else return false
   var caught = @pieces[index].caught else return false
   outcome = caught.wear(is_tugged)
@@ -146,7 +181,7 @@ fn Sausages.split(edit self, index: Int, knot: Int) {
   claim @pieces.size == old @pieces.size + 1
   claim @pieces[index].links() == knot
   claim @pieces[index].links() + @pieces[@pieces.size - 1].links() == old @pieces[index].links()
-  claim @total == old @total and @stolen == old @stolen and @confiscated == old @confiscated
+  claim every i, piece in old @pieces { i == index or identical(@pieces[i], piece) }
 
   rest = @pieces[index].section(knot, @pieces[index].links())
   @pieces[index] = @pieces[index].section(0, knot)
@@ -155,6 +190,19 @@ fn Sausages.split(edit self, index: Int, knot: Int) {
 
 // Breaks a piece as near to a point as it can. A lone sausage is knocked loose instead.
 pub fn Sausages.break_at(edit self, index: Int, point: Vector) {
+  require 0 <= index < @pieces.size
+
+  // The halves add up to the piece that broke, and no other piece is touched.
+  spec whole = old @pieces[index].links()
+  claim if whole == 1 {
+    have_same_lengths(old @pieces, @pieces) and not @pieces[index].is_held()
+  } else {
+    @pieces.size == old @pieces.size + 1
+      and @pieces[index].links() + @pieces[@pieces.size - 1].links() == whole
+  }
+
+  claim every i, piece in old @pieces { i == index or identical(@pieces[i], piece) }
+
   links = @pieces[index].links()
   if links == 1 {
     @pieces[index].grip = none
@@ -164,6 +212,9 @@ pub fn Sausages.break_at(edit self, index: Int, point: Vector) {
 }
 
 pub fn Sausages.drop_all(edit self, fling: Vector = Vector {}) {
+  claim have_same_lengths(old @pieces, @pieces)
+  claim every piece in @pieces { not piece.is_held() and piece.caught is none }
+
   for edit piece in @pieces {
     piece.grip = none
     piece.caught = none
@@ -173,6 +224,8 @@ pub fn Sausages.drop_all(edit self, fling: Vector = Vector {}) {
 
 // Takes hold of a loose piece that's close to the jaws, and says whether there was one.
 pub fn Sausages.snatch(edit self, jaws: Vector) -> Bool {
+  claim have_same_lengths(old @pieces, @pieces)
+
   index = @piece_near(jaws, snatching_distance, false) else return false
   @pieces[index].grip = @pieces[index].nearest_knot(jaws)
   true
@@ -181,6 +234,14 @@ pub fn Sausages.snatch(edit self, jaws: Vector) -> Bool {
 // Takes one sausage from a loose piece, which closes up over the gap. Says whether there was one.
 pub fn Sausages.confiscate(edit self, hand: Vector) -> Bool {
   claim @confiscated == old @confiscated + (if result { 1 } else { 0 })
+  claim @held() == old @held()
+  claim if result {
+    any piece in old @pieces {
+      not piece.is_held() and piece.is_within(snatching_distance, hand)
+    }
+  } else {
+    identical(self, old self)
+  }
 
   index = @piece_near(hand, snatching_distance, false) else return false
   if @pieces[index].links() == 1 {
@@ -196,6 +257,16 @@ pub fn Sausages.confiscate(edit self, hand: Vector) -> Bool {
 
 // A piece counts as stolen once the last of it has been pulled into the wings.
 pub fn Sausages.bank_offstage(edit self) {
+  claim if any piece in old @pieces { piece.is_in_the_wings() } {
+    any i, piece in old @pieces {
+      piece.is_in_the_wings()
+        and @stolen == old @stolen + piece.links()
+        and identical(@pieces, (old @pieces)[..i] + (old @pieces)[i + 1..])
+    }
+  } else {
+    identical(self, old self)
+  }
+
   index = @pieces.find_where(piece => piece.knots.all(knot => knot.at.x > stage.right)) else return
   @stolen += @pieces[index].links()
   _ = @pieces.remove(index)
