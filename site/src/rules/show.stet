@@ -32,6 +32,13 @@ pub type Show {
   pub readonly noise: Int = 0,
 }
   claim @sausages.total == @act.sausages
+  // Nothing is stolen while the door is shut, or by a crocodile who is still sneaking or was
+  // caught.
+  claim if @sausages.stolen > 0 { @progress is :leaving | :over(:escaped) }
+  claim if @progress is :leaving | :over(:escaped) {
+    @comedy.laughs >= @act.laughs and @bonks < bonks_allowed
+  }
+  claim if @progress == :over(:escaped) { @sausages.stolen > 0 }
 
 pub fn Show.new(act: Act) -> Show {
   crocodile = Crocodile(acts.opening_mark, act.set())
@@ -72,6 +79,15 @@ pub fn Show.tick(edit self, hand: Vector?) {
     or identical(@policeman.lead, old @policeman.heard)
     or (@policeman.lead is some(lead)
       and policeman_sees(old @policeman.stance, lead.at, @act.set()))
+
+  // He starts to leave only at the door, and nothing is stolen before then.
+  claim if old @progress != :leaving {
+    @sausages.stolen == old @sausages.stolen and (@progress != :leaving or @is_at_door())
+  }
+
+  // The curtain waits for every link that he's holding, and after it nothing changes.
+  claim if old @progress == :leaving { (@progress is :over(_)) == (@sausages.held() == 0) }
+  claim if old @progress is :over(_) { identical(self, Show { ..old self, cues: [] }) }
 
   @cues.clear()
   if @progress is :over(_) { return }
@@ -174,6 +190,8 @@ fn Show.play_gag(edit self, gag: Gag) {
 pub fn Show.is_door_open(self) -> Bool { @comedy.laughs >= @act.laughs }
 
 fn Show.check_progress(edit self) {
+  proved require @progress is not :over(_)
+
   if @progress == :leaving {
     @sausages.bank_offstage()
     if @sausages.held() == 0 {
