@@ -28,9 +28,12 @@ pub type Audience {
   pub readonly ticks_since_shout: Int = ticks_between_shouts,
   pub readonly shout_count: Int = 0,
 }
+  // There's one child in each seat, so nobody is counted twice.
+  claim @children.size == Seat.all.size
+    and every i, child in @children { child.seat == Seat.all[i] }
 
 pub fn Audience.new() -> Audience {
-  claim result.latest is none
+  claim result.latest is none and every child in result.children { child.watching is none }
 
   Audience { children: Seat.all.map(seat => Child { seat }) }
 }
@@ -40,7 +43,25 @@ pub fn Audience.ringing(self) -> Shout? {
   if @ticks_since_shout < ticks_between_shouts + 20 { @latest } else { none }
 }
 
+// Each child points at the first of these parts that's visible from their own seat, if there is
+// one.
+pub spec fn Audience.points_at(self, parts: [Part], set: Stage, policeman_x: F64) -> Bool {
+  every child in @children {
+    identical(
+      child.watching,
+      parts.first_where(part => child_sees(child.seat, part.at, set, policeman_x)),
+    )
+  }
+}
+
 pub fn Audience.watchers(self) -> Int { @children.count(child => child.watching is not none) }
+
+// The "Seen by" figure is the number of seats from which anything is visible.
+pub proof fn the_watchers_add_up(audience: Audience, parts: [Part], set: Stage, policeman_x: F64) {
+  require audience.points_at(parts, set, policeman_x)
+  claim audience.watchers()
+    == Seat.all.count(seat => parts.any(part => child_sees(seat, part.at, set, policeman_x)))
+}
 
 // Shows the children one tick of the play, and returns a new shout if there is one. The most
 // exciting parts come first in the list.
@@ -53,6 +74,12 @@ pub fn Audience.watch(edit self, parts: [Part], set: Stage, policeman: Stance) -
 
   // No other shout gets into the speech bubble.
   claim identical(@latest, if result is none { old @latest } else { result })
+  claim @ticks_since_shout == if result is none { old @ticks_since_shout + 1 } else { 0 }
+
+  claim @points_at(parts, set, policeman.x)
+  claim if result is some(shout) {
+    identical(@children[Int(shout.seat)].watching, some(shout.part))
+  }
 
   for edit child in @children {
     child.watching = first_in_sight(child.seat, parts, set, policeman.x)
