@@ -28,6 +28,7 @@ pub type Audience {
   pub readonly ticks_since_shout: Int = ticks_between_shouts,
   pub readonly shout_count: Int = 0,
 }
+  claim @ticks_since_shout >= 0
   // There's one child in each seat, so nobody is counted twice.
   claim @children.size == Seat.all.size
     and every i, child in @children { child.seat == Seat.all[i] }
@@ -61,6 +62,12 @@ pub proof fn the_watchers_add_up(audience: Audience, parts: [Part], set: Stage, 
   require audience.points_at(parts, set, policeman_x)
   claim audience.watchers()
     == Seat.all.count(seat => parts.any(part => child_sees(seat, part.at, set, policeman_x)))
+
+  prove audience.children.map(child => child.seat) == Seat.all
+  prove every child in audience.children {
+    (child.watching is not none)
+      == parts.any(part => child_sees(child.seat, part.at, set, policeman_x))
+  }
 }
 
 // Shows the children one tick of the play, and returns a new shout if there is one. The most
@@ -136,6 +143,11 @@ fn hint_for(point: Vector, set: Stage, policeman: Stance) -> Hint {
 }
 
 pub fn Shout.words(self) -> Text {
+  // The words name the kind of thing that was seen.
+  claim result.starts_with("His tail") == (@part.kind == :tail)
+  claim result.starts_with("Sausages") == (@part.kind == :held_sausage)
+  claim result.starts_with("He’s left some") == (@part.kind == :dropped_sausage)
+
   place = match @hint {
     :behind_you => "BEHIND you"
     :above_you => "over your HEAD"

@@ -47,7 +47,23 @@ fn Crocodile.along_snout(self, distance: F64) -> Vector {
 
 pub fn Crocodile.jaws(self) -> Vector { @along_snout(12.0) + Vector(0.0, 8.0) }
 
+// His last two joints are his tail.
+pub spec fn Crocodile.has_tail_at(self, point: Vector) -> Bool {
+  any i, joint in @spine { i >= droops.size - 2 and identical(joint, point) }
+}
+
+pub spec fn Crocodile.has_body_at(self, point: Vector) -> Bool {
+  identical(@at, point)
+    or identical(@along_snout(snout_length), point)
+    or any i, joint in @spine { i < droops.size - 2 and identical(joint, point) }
+}
+
 pub fn Crocodile.parts(self) -> List<Part> {
+  claim every part in result {
+    (part.kind == :crocodile and @has_body_at(part.at))
+      or (part.kind == :tail and @has_tail_at(part.at))
+  }
+
   [
     Part { kind: :crocodile, at: @at },
     Part { kind: :crocodile, at: @along_snout(snout_length) },

@@ -19,11 +19,19 @@ pub fn Piece.is_held(self) -> Bool { @grip is not none }
 
 pub fn Piece.middles(self) -> List<Vector> {
   claim result.size == @links()
-  claim every i, middle in result {
-    identical(middle, @knots[i].at.toward(@knots[i + 1].at, 0.5))
-  }
+  claim every i, middle in result { identical(middle, @middle_of(i)) }
 
   List.filled_by(@links(), i => @knots[i].at.toward(@knots[i + 1].at, 0.5))
+}
+
+pub spec fn Piece.middle_of(self, link: Int) -> Vector {
+  require 0 <= link < @links()
+
+  @knots[link].at.toward(@knots[link + 1].at, 0.5)
+}
+
+pub spec fn Piece.has_link_at(self, point: Vector) -> Bool {
+  any link in 0..@links() { identical(@middle_of(link), point) }
 }
 
 pub spec fn Piece.is_in_the_wings(self) -> Bool {
@@ -31,7 +39,7 @@ pub spec fn Piece.is_in_the_wings(self) -> Bool {
 }
 
 pub spec fn Piece.is_within(self, distance: F64, point: Vector) -> Bool {
-  any middle in @middles() { middle.distance_to(point) <= distance }
+  any link in 0..@links() { @middle_of(link).distance_to(point) <= distance }
 }
 
 fn Piece.nearest_knot(self, point: Vector) -> Int {

@@ -52,32 +52,91 @@ pub fn Show.new(act: Act) -> Show {
   }
 }
 
+// Whether there really is a thing of this kind in this place.
+pub spec fn Show.really_has(self, part: Part) -> Bool {
+  match part.kind {
+    :crocodile => @crocodile.has_body_at(part.at)
+    :tail => @crocodile.has_tail_at(part.at)
+    :held_sausage => any piece in @sausages.pieces {
+      piece.is_held() and piece.has_link_at(part.at)
+    }
+    :dropped_sausage => any piece in @sausages.pieces {
+      not piece.is_held() and piece.has_link_at(part.at)
+    }
+  }
+}
+
 // Everything that could be seen, with the most exciting first.
 pub fn Show.parts(self) -> List<Part> {
+  claim every part in result { @really_has(part) }
+
+  // His head isn't left out, and nor is any sausage.
+  claim identical(result.first(), some(Part { kind: :crocodile, at: @crocodile.at }))
+  claim every piece in @sausages.pieces {
+    every link in 0..piece.links() {
+      any part in result { identical(part.at, piece.middle_of(link)) }
+    }
+  }
+
   @crocodile.parts() + links_of(@sausages, :held_sausage) + links_of(@sausages, :dropped_sausage)
 }
 
 fn links_of(string: Sausages, kind: Kind) -> List<Part> {
+  claim every part in result {
+    part.kind == kind and any piece in string.pieces {
+      piece.is_held() == (kind == :held_sausage) and piece.has_link_at(part.at)
+    }
+  }
+
+  claim every piece in string.pieces {
+    if piece.is_held() == (kind == :held_sausage) {
+      every link in 0..piece.links() {
+        any part in result { identical(part.at, piece.middle_of(link)) }
+      }
+    }
+  }
+
   pieces = string.pieces.filter(piece => piece.is_held() == (kind == :held_sausage))
   pieces.flat_map(piece => piece.middles()).map(at => Part { kind, at })
 }
 
+// What everyone looks at on the next tick: the thief has moved, and nobody has reacted yet. Claims
+// and tests need this, since a blow can change a thing on the very tick that it's seen.
+pub fn Show.next_scene(take self, hand: Vector?) -> Show {
+  @cues.clear()
+  @ticks += 1
+  @move_thief(hand)
+  self
+}
+
 // `hand` is where the player wants the crocodile to go.
 pub fn Show.tick(edit self, hand: Vector?) {
-  // A new shout is about a spot that's visible from the shouter's seat.
-  claim identical(@audience.latest, old @audience.latest)
-    or (@audience.latest is some(shout)
-      and child_sees(shout.seat, shout.part.at, @act.set(), old @policeman.stance.x))
+  spec scene = (old self).next_scene(hand)
+  spec is_playing = old @progress is not :over(_)
+
+  // A new shout is about something that's really there, and is visible from the shouter's seat.
+  claim if is_playing and @audience.ticks_since_shout == 0 {
+    @audience.latest is some(shout)
+      and scene.really_has(shout.part)
+      and child_sees(shout.seat, shout.part.at, @act.set(), old @policeman.stance.x)
+  } else {
+    identical(@audience.latest, old @audience.latest)
+  }
+
+  claim if is_playing {
+    @audience.points_at(scene.parts(), @act.set(), old @policeman.stance.x)
+  }
 
   // The policeman hears nothing but what's in the speech bubble.
   claim @policeman.heard is none
     or identical(@policeman.heard, old @policeman.heard)
     or identical(@policeman.heard, @audience.latest?.part)
 
-  // A new lead is what he had already heard, or a spot that he can see.
+  // A new lead is what he had already heard, or something real that he can see.
   claim identical(@policeman.lead, old @policeman.lead)
     or identical(@policeman.lead, old @policeman.heard)
     or (@policeman.lead is some(lead)
+      and scene.really_has(lead)
       and policeman_sees(old @policeman.stance, lead.at, @act.set()))
 
   // He starts to leave only at the door, and nothing is stolen before then.
