@@ -55,6 +55,11 @@ pub spec fn Audience.points_at(self, parts: [Part], set: Stage, policeman_x: F64
   }
 }
 
+// The shout that was made on the latest tick, if there was one.
+pub fn Audience.new_shout(self) -> Shout? {
+  if @ticks_since_shout == 0 { @latest } else { none }
+}
+
 pub fn Audience.watchers(self) -> Int { @children.count(child => child.watching is not none) }
 
 // The "Seen by" figure is the number of seats from which anything is visible.

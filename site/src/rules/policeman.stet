@@ -52,13 +52,32 @@ pub fn Policeman.new(stance: Stance, pace: F64) -> Policeman {
 
 // Plays his part for one tick. `shouted` is what a child has just shouted about, if anything.
 pub fn Policeman.react(edit self, parts: [Part], set: Stage, shouted: Part?) -> Deed? {
-  // A new lead is something that he sees now, or that was shouted on an earlier tick.
-  claim identical(@lead, old @lead) or identical(@lead, old @heard) or any part in parts {
-    identical(@lead, some(part)) and policeman_sees(old @stance, part.at, set)
+  spec sees_something = any part in parts { policeman_sees(old @stance, part.at, set) }
+  spec has_sunk_in =
+    old @heard is not none and shouted is none and old @ticks_since_heard + 1 >= beat
+
+  // Unless he's absorbed, he goes for something that he sees, or else for a shout that's a beat
+  // old.
+  claim if old @duty.is_absorbing or not (sees_something or has_sunk_in) {
+    identical(@lead, old @lead)
+  } else if sees_something {
+    any part in parts {
+      identical(@lead, some(part)) and policeman_sees(old @stance, part.at, set)
+    }
+  } else {
+    identical(@lead, old @heard)
+      and @lead is some(clue)
+      and (@stance.facing == :left) == (clue.at.x < old @stance.x)
   }
 
+  claim @ticks_since_heard == if shouted is none { old @ticks_since_heard + 1 } else { 0 }
   claim @heard is none or identical(@heard, if shouted is none { old @heard } else { shouted })
   claim if shouted is not none { identical(@heard, shouted) }
+
+  // He forgets a shout only by taking it up.
+  claim if old @heard is not none and @heard is none {
+    has_sunk_in and identical(@lead, old @heard)
+  }
 
   // He strikes and grabs only at his lead.
   claim if result is some(:strike(at) | :grab(at)) {

@@ -14,6 +14,9 @@ pub const ticks_per_second = 60
 pub const bonks_allowed = 3
 pub const blow_radius = 34.0
 
+// A beat is long enough to notice, and it ends before the next shout could put him off.
+claim ticks_per_second / 2 <= policeman.beat < audience.ticks_between_shouts
+
 pub type Ending = escaped | nicked | empty_jawed
 pub type Progress = sneaking | leaving | over(Ending)
 
@@ -32,6 +35,11 @@ pub type Show {
   pub readonly noise: Int = 0,
 }
   claim @sausages.total == @act.sausages
+  // What he's mulling over is the latest shout, and he has had it for as long as it's been said.
+  claim if @policeman.heard is not none {
+    identical(@policeman.heard, @audience.latest?.part)
+      and @policeman.ticks_since_heard == @audience.ticks_since_shout
+  }
   // Nothing is stolen while the door is shut, or by a crocodile who is still sneaking or was
   // caught.
   claim if @sausages.stolen > 0 { @progress is :leaving | :over(:escaped) }
@@ -127,17 +135,34 @@ pub fn Show.tick(edit self, hand: Vector?) {
     @audience.points_at(scene.parts(), @act.set(), old @policeman.stance.x)
   }
 
-  // The policeman hears nothing but what's in the speech bubble.
-  claim @policeman.heard is none
-    or identical(@policeman.heard, old @policeman.heard)
-    or identical(@policeman.heard, @audience.latest?.part)
+  // The policeman hears every shout, and its age is counted in ticks.
+  claim if is_playing {
+    if @audience.new_shout() is some(shout) {
+      identical(@policeman.heard, some(shout.part))
+    } else {
+      @audience.ticks_since_shout == old @audience.ticks_since_shout + 1
+    }
+  }
 
-  // A new lead is what he had already heard, or something real that he can see.
+  // A new lead is the latest shout, once it's a whole beat old, or something real that he can see.
   claim identical(@policeman.lead, old @policeman.lead)
-    or identical(@policeman.lead, old @policeman.heard)
+    or (identical(@policeman.lead, old @policeman.heard)
+      and identical(@policeman.lead, @audience.latest?.part)
+      and @audience.ticks_since_shout >= policeman.beat)
     or (@policeman.lead is some(lead)
       and scene.really_has(lead)
       and policeman_sees(old @policeman.stance, lead.at, @act.set()))
+
+  // With nothing else to attend to, he does turn toward that shout when the beat is up.
+  claim if is_playing
+      and old @policeman.heard is some(clue)
+      and @audience.ticks_since_shout >= policeman.beat
+      and not old @policeman.duty.is_absorbing
+      and not scene.parts()
+        .any(part => policeman_sees(old @policeman.stance, part.at, @act.set())) {
+    identical(@policeman.lead, some(clue))
+      and (@policeman.stance.facing == :left) == (clue.at.x < old @policeman.stance.x)
+  }
 
   // He starts to leave only at the door, and nothing is stolen before then.
   claim if old @progress != :leaving {
@@ -160,6 +185,8 @@ pub fn Show.tick(edit self, hand: Vector?) {
 }
 
 fn Show.move_thief(edit self, hand: Vector?) {
+  claim identical(@policeman, old @policeman) and identical(@audience, old @audience)
+
   set = @act.set()
   start = copy @crocodile.at
   @crocodile.ticks_since_bonk += 1
