@@ -91,7 +91,7 @@ fn Policeman.sightings(self, parts: [Part], set: Stage) -> List<Part> {
   parts.filter(part => policeman_sees(@stance, part.at, set))
 }
 
-fn reaction(
+pub fn reaction(
   take policeman: Policeman,
   parts: [Part],
   set: Stage,

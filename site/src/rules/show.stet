@@ -135,6 +135,14 @@ pub fn Show.tick(edit self, hand: Vector?) {
     @audience.points_at(scene.parts(), @act.set(), old @policeman.stance.x)
   }
 
+  // All that he does is his own reaction to the scene and the shout. The show never nudges him.
+  claim if is_playing {
+    identical(
+      @policeman,
+      policeman.reaction(old @policeman, scene.parts(), @act.set(), @audience.new_shout()?.part).0,
+    )
+  }
+
   // The policeman hears every shout, and its age is counted in ticks.
   claim if is_playing {
     if @audience.new_shout() is some(shout) {

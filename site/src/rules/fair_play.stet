@@ -1,0 +1,34 @@
+// What a player can count on from the policeman, over a whole tick. None of this runs on the page.
+import ./show { Show, blow_radius }
+import ./sight { Part, policeman_sees }
+import ./vector { Vector }
+
+fn ticked(take play: Show, hand: Vector?) -> Show {
+  play.tick(hand)
+  play
+}
+
+spec fn sightings(play: Show, hand: Vector?) -> [Part] {
+  play.next_scene(hand)
+    .parts()
+    .filter(part => policeman_sees(play.policeman.stance, part.at, play.act.set()))
+}
+
+// Take two shows in which he sees and hears the same, however else they differ. He walks to the
+// same place, faces the same way, and aims at the same spot.
+pub proof fn what_is_hidden_makes_no_difference(
+  one: Show,
+  hand: Vector?,
+  other: Show,
+  other_hand: Vector?,
+) {
+  require one.progress is not :over(_) and other.progress is not :over(_)
+  require one.act == other.act and identical(one.policeman, other.policeman)
+  require identical(sightings(one, hand), sightings(other, other_hand))
+  require identical(
+    ticked(one, hand).audience.new_shout()?.part,
+    ticked(other, other_hand).audience.new_shout()?.part,
+  )
+
+  claim identical(ticked(one, hand).policeman, ticked(other, other_hand).policeman)
+}
