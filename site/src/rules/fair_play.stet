@@ -1,4 +1,5 @@
 // What a player can count on from the policeman, over a whole tick. None of this runs on the page.
+import ./sausages { snatching_distance }
 import ./show { Show, blow_radius }
 import ./sight { Part, policeman_sees }
 import ./vector { Vector }
@@ -31,4 +32,23 @@ pub proof fn what_is_hidden_makes_no_difference(
   )
 
   claim identical(ticked(one, hand).policeman, ticked(other, other_hand).policeman)
+}
+
+pub spec fn hits_the_crocodile(blow: Vector?, scene: Show) -> Bool {
+  blow is some(at) and any point: Vector {
+    scene.crocodile.has_body_at(point)
+      and point.distance_to(at) <= blow_radius
+      and scene.act.set().is_in_the_open(point)
+  }
+}
+
+pub spec fn hits_a_held_piece(blow: Vector?, scene: Show) -> Bool {
+  blow is some(at)
+    and any piece in scene.sausages.pieces { piece.is_held() and piece.is_within(blow_radius, at) }
+}
+
+pub spec fn reaches_a_loose_piece(grab: Vector?, scene: Show) -> Bool {
+  grab is some(at) and any piece in scene.sausages.pieces {
+    not piece.is_held() and piece.is_within(snatching_distance, at)
+  }
 }

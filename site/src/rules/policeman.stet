@@ -50,6 +50,10 @@ pub fn Policeman.new(stance: Stance, pace: F64) -> Policeman {
   Policeman { stance, pace }
 }
 
+pub spec fn Policeman.aim_while(self, duty: Duty) -> Vector? {
+  if @duty == duty { @lead?.at } else { none }
+}
+
 // Plays his part for one tick. `shouted` is what a child has just shouted about, if anything.
 pub fn Policeman.react(edit self, parts: [Part], set: Stage, shouted: Part?) -> Deed? {
   spec sees_something = any part in parts { policeman_sees(old @stance, part.at, set) }
@@ -82,6 +86,20 @@ pub fn Policeman.react(edit self, parts: [Part], set: Stage, shouted: Part?) -> 
   // He strikes and grabs only at his lead.
   claim if result is some(:strike(at) | :grab(at)) {
     @lead is some(lead) and identical(at, lead.at)
+  }
+
+  // He takes aim only at something that he sees within reach, and never on hearsay.
+  claim if @duty is :winding_up | :pocketing and @duty != old @duty {
+    @lead is some(lead) and policeman_sees(old @stance, lead.at, set) and @can_reach(lead.at)
+  }
+
+  claim if result is some(:strike(at)) { identical(some(at), old @aim_while(:winding_up)) }
+  claim if result is some(:grab(at)) { identical(some(at), old @aim_while(:pocketing)) }
+
+  // He turns round only for a shout that he takes up, or at the end of his patrol.
+  claim if @stance.facing != old @stance.facing {
+    (has_sunk_in and @heard is none)
+      or (@duty == :patrolling and not (patrol_start < @stance.x < patrol_end))
   }
 
   @act_on(@sightings(parts, set), shouted)

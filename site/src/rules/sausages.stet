@@ -5,7 +5,7 @@ import ./snag { Snag }
 import ./stage { Stage }
 import ./vector { Vector }
 
-const snatching_distance = 42.0
+pub const snatching_distance = 42.0
 
 // A string that has just come off a hook gets this many ticks to be pulled clear of it.
 const ticks_to_get_clear = 110

@@ -4,6 +4,7 @@ import ./audience { Audience }
 import ./comedy { Comedy, Gag }
 import ./crocodile { Crocodile }
 import ./cues { Cue, noise_after }
+import ./fair_play { hits_a_held_piece, hits_the_crocodile, reaches_a_loose_piece }
 import ./policeman { Deed, Policeman }
 import ./sausages { Sausages }
 import ./sight { Kind, Part, Stance, child_sees, policeman_sees }
@@ -121,6 +122,8 @@ pub fn Show.next_scene(take self, hand: Vector?) -> Show {
 pub fn Show.tick(edit self, hand: Vector?) {
   spec scene = (old self).next_scene(hand)
   spec is_playing = old @progress is not :over(_)
+  spec blow = old @policeman.aim_while(:winding_up)
+  spec grab = old @policeman.aim_while(:pocketing)
 
   // A new shout is about something that's really there, and is visible from the shouter's seat.
   claim if is_playing and @audience.ticks_since_shout == 0 {
@@ -141,6 +144,32 @@ pub fn Show.tick(edit self, hand: Vector?) {
       @policeman,
       policeman.reaction(old @policeman, scene.parts(), @act.set(), @audience.new_shout()?.part).0,
     )
+  }
+
+  // His blow and his grab land just where he chose.
+  claim before Show.land_blow(_, at) {
+    last Policeman.react returned some(:strike(aim)) and identical(at, aim)
+  }
+
+  claim before Sausages.confiscate(_, at) {
+    last Policeman.react returned some(:grab(aim)) and identical(at, aim)
+  }
+
+  // He harms only what's at the spot where he took aim, and can't home in on a dodge.
+  claim if is_playing and not hits_the_crocodile(blow, scene) {
+    @bonks == scene.bonks and identical(@crocodile, scene.crocodile)
+  }
+
+  claim @sausages.confiscated == old @sausages.confiscated
+    or (@sausages.confiscated == old @sausages.confiscated + 1
+      and reaches_a_loose_piece(grab, scene))
+
+  claim if is_playing
+      and @sausages.stolen == old @sausages.stolen
+      and @sausages.confiscated == old @sausages.confiscated {
+    identical(@sausages, scene.sausages)
+      or hits_the_crocodile(blow, scene)
+      or hits_a_held_piece(blow, scene)
   }
 
   // The policeman hears every shout, and its age is counted in ticks.
@@ -194,6 +223,8 @@ pub fn Show.tick(edit self, hand: Vector?) {
 
 fn Show.move_thief(edit self, hand: Vector?) {
   claim identical(@policeman, old @policeman) and identical(@audience, old @audience)
+  claim @sausages.stolen == old @sausages.stolen
+    and @sausages.confiscated == old @sausages.confiscated
 
   set = @act.set()
   start = copy @crocodile.at
@@ -245,6 +276,12 @@ fn Show.is_hiding_nearby(self) -> Bool {
 
 // The truncheon can't hurt a crocodile who has got behind a flat.
 fn Show.land_blow(edit self, at: Vector) {
+  claim if not hits_the_crocodile(at, old self) {
+    @bonks == old @bonks
+      and identical(@crocodile, old @crocodile)
+      and (identical(@sausages, old @sausages) or hits_a_held_piece(at, old self))
+  }
+
   is_hit = @crocodile.parts().any(
     part => part.kind == :crocodile
       and part.at.distance_to(at) <= blow_radius
