@@ -265,17 +265,14 @@ pub fn Sausages.confiscate(edit self, hand: Vector) -> Bool {
 
 // A piece counts as stolen once the last of it has been pulled into the wings.
 pub fn Sausages.bank_offstage(edit self) {
-  claim if any piece in old @pieces { piece.is_in_the_wings() } {
-    any i, piece in old @pieces {
-      piece.is_in_the_wings()
-        and @stolen == old @stolen + piece.links()
-        and identical(@pieces, (old @pieces)[..i] + (old @pieces)[i + 1..])
-    }
-  } else {
-    identical(self, old self)
-  }
+  claim @stolen
+    == old @stolen
+      + (old @pieces).sum(piece => if piece.is_in_the_wings() { piece.links() } else { 0 })
+  claim identical(@pieces, (old @pieces).filter(piece => not piece.is_in_the_wings()))
+  claim if @stolen == old @stolen { identical(self, old self) }
 
-  index = @pieces.find_where(piece => piece.knots.all(knot => knot.at.x > stage.right)) else return
-  @stolen += @pieces[index].links()
-  _ = @pieces.remove(index)
+  @stolen += @pieces.sum(piece => if piece.has_cleared_door() { piece.links() } else { 0 })
+  @pieces.retain(piece => not piece.has_cleared_door())
 }
+
+fn Piece.has_cleared_door(self) -> Bool { @knots.all(knot => knot.at.x > stage.right) }

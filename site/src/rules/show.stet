@@ -206,6 +206,11 @@ pub fn Show.tick(edit self, hand: Vector?) {
     @sausages.stolen == old @sausages.stolen and (@progress != :leaving or @is_at_door())
   }
 
+  // Every piece that has cleared the door counts, even one that was knocked loose as it went.
+  claim if old @progress == :leaving {
+    every piece in @sausages.pieces { not piece.is_in_the_wings() }
+  }
+
   // The curtain waits for every link that he's holding, and after it nothing changes.
   claim if old @progress == :leaving { (@progress is :over(_)) == (@sausages.held() == 0) }
   claim if old @progress is :over(_) { identical(self, Show { ..old self, cues: [] }) }
@@ -223,6 +228,7 @@ pub fn Show.tick(edit self, hand: Vector?) {
 
 fn Show.move_thief(edit self, hand: Vector?) {
   claim identical(@policeman, old @policeman) and identical(@audience, old @audience)
+  claim @act == old @act and @progress == old @progress
   claim @sausages.stolen == old @sausages.stolen
     and @sausages.confiscated == old @sausages.confiscated
 

@@ -92,6 +92,30 @@ test "the door stays shut until the act has had its laughs" {
   expect show.progress == :over(:escaped) and show.sausages.stolen == 12
 }
 
+test "a blow just as the last link clears the door doesn't cost him that link" {
+  var show = Show(:high_street)
+  show.bench_policeman()
+  show.follow(1070.0, 430.0, 160)
+  show.open_door()
+  show.follow(1070.0, 430.0, 24)
+  show.post_policeman(1000.0)
+  while show.progress == :leaving { show.tick(none) }
+  expect show.cues.has(:snap)
+  expect show.sausages.stolen == 12
+}
+
+fn Show.open_door(edit self) {
+  while not @is_door_open() {
+    @comedy.pass_time(300.0)
+    @comedy.land(:stroll, @crocodile.at)
+  }
+}
+
+// Stands him here, facing the door.
+fn Show.post_policeman(edit self, x: F64) {
+  @policeman = Policeman(Stance { x, facing: :right }, @act.pace)
+}
+
 // Stands him with his face to the wall, where he can't reach anything.
 fn Show.bench_policeman(edit self) {
   @policeman = Policeman(Stance { x: 150.0, facing: :left }, 0.0)
