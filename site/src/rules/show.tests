@@ -184,31 +184,3 @@ test "the string gives away a hiding place, until he has reeled it in" {
   expect show.follow(x, y, 300).is_empty() and show.audience.watchers() == 0
   expect show.sausages.pieces[0].knots.all(knot => knot.velocity.length() < 2.0)
 }
-
-// The claims cover each role by itself. This checks them together, against the real puppets.
-test "every shout and every lead can be traced, wherever the hand goes" (
-  act: Act,
-  route: [(u8, u8); 6],
-) {
-  var show = Show(act), shouted = List<Part>()
-  for (x, y) in route {
-    for _ in 0..50 {
-      before = copy show.policeman
-      show.tick(Vector(1100.0 - F64(x) * 4.0, 120.0 + F64(y) * 2.0))
-      places = show.parts().map(part => part.at)
-      if show.cues.any(cue => cue is :shout(_)) and show.audience.latest is some(shout) {
-        expect child_sees(shout.seat, shout.part.at, act.set(), before.stance.x)
-        expect places.has(shout.part.at) or show.cues.has(:pocket)
-        shouted.push(shout.part)
-      }
-
-      if show.policeman.lead != before.lead and show.policeman.lead is some(lead) {
-        expect shouted.last() == lead
-          or (places.has(lead.at) and policeman_sees(before.stance, lead.at, act.set()))
-      }
-
-      links = show.parts().count(part => part.kind is :held_sausage | :dropped_sausage)
-      expect links + show.sausages.stolen + show.sausages.confiscated == act.sausages
-    }
-  }
-}

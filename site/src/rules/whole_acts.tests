@@ -1,0 +1,122 @@
+// Acts and getaways that are played to the end, with every tick checked on the way.
+import ./acts { Act }
+import ./cues { Cue }
+import ./show { Show, ticks_per_second }
+import ./sight { Seat, child_sees, policeman_sees }
+import ./stage
+import ./vector { Vector }
+
+// Anywhere in the booth. Small numbers, which are drawn most often, are on the door's side.
+data Spot { across: u8, down: u8 }
+
+fn Spot.at(self) -> Vector {
+  Vector(1100.0 - F64(@across) * 4.0, 120.0 + F64(@down) * 2.0)
+}
+
+fn checked_tick(edit play: Show, hand: Vector?) {
+  if play.progress is :over(_) { return }
+  before = copy play
+  play.tick(hand)
+  check_sight(before.next_scene(hand), play)
+  check_policeman(before, play)
+  check_sausages(before, play)
+}
+
+fn check_sight(scene: Show, after: Show) {
+  (parts, set, stance) = (scene.parts(), scene.act.set(), scene.policeman.stance)
+  cries = after.cues.filter(cue => cue is :shout(_))
+  if after.audience.new_shout() is some(shout) {
+    expect parts.has(shout.part) and child_sees(shout.seat, shout.part.at, set, stance.x)
+    expect cries == [:shout(shout.seat)]
+  } else {
+    expect cries.is_empty()
+  }
+
+  if after.policeman.lead != scene.policeman.lead and after.policeman.lead is some(lead) {
+    expect (after.audience.latest?.part == lead and after.audience.ticks_since_shout >= 48)
+      or (parts.has(lead) and policeman_sees(stance, lead.at, set))
+  }
+}
+
+fn check_policeman(before: Show, after: Show) {
+  // He never jumps or walks backward. On patrol he steps before he turns, and otherwise after.
+  (was, now) = (before.policeman.stance, after.policeman.stance)
+  heading = if after.policeman.duty == :patrolling { was.facing } else { now.facing }
+  expect 0.0 <= (now.x - was.x) * heading.sign < 5.0
+
+  if before.policeman.duty == :winding_up and after.policeman.duty != :winding_up {
+    expect after.cues.any(cue => cue is :bonk | :snap | :swish)
+  }
+}
+
+fn check_sausages(before: Show, after: Show) {
+  (was, now) = (before.sausages, after.sausages)
+  links = after.parts().filter(part => part.kind is :held_sausage | :dropped_sausage)
+  expect links.size + now.stolen + now.confiscated == after.act.sausages
+  expect now.confiscated == was.confiscated + after.cues.count(cue => cue == :pocket)
+
+  // He never gains or loses a link without the sound that goes with it.
+  gained = now.held() + now.stolen - was.held() - was.stolen
+  expect gained <= 0 or after.cues.has(:chomp)
+  expect gained >= 0 or after.cues.any(cue => cue is :snap | :bonk)
+
+  // The door is the only way out of the booth.
+  expect links.all(
+    link => link.at.x >= stage.left and stage.top <= link.at.y <= stage.cellar_bottom
+  )
+  expect before.progress == :leaving or links.all(link => link.at.x <= stage.right)
+
+  caught = now.pieces.filter(piece => piece.caught is not none)
+  expect caught.size <= 1 and caught.all(piece => piece.is_held())
+}
+
+fn follow(edit play: Show, hand: Vector, ticks: Int) {
+  for _ in 0..ticks { checked_tick(edit play, hand) }
+}
+
+// Swoops to and fro over the helmet until the door opens.
+fn tease(edit play: Show) {
+  var side = 1.0
+  for _ in 0..60 * ticks_per_second {
+    if play.is_door_open() or play.progress != :sneaking { return }
+    goal = Vector((play.policeman.stance.x + side * 160.0).clamp(130.0, 1070.0), 270.0)
+    if play.crocodile.at.distance_to(goal) < 20.0 { side = -side }
+    checked_tick(edit play, goal)
+  }
+}
+
+// Makes straight for the door, or for a sausage if he has none, whoever is in the way.
+fn dash(edit play: Show) {
+  for _ in 0..30 * ticks_per_second {
+    if play.progress != :sneaking { return }
+    supper = play.parts().first_where(part => part.kind == :dropped_sausage)
+    checked_tick(edit play, if play.sausages.held() == 0 { supper?.at } else { stage.door })
+  }
+}
+
+// The player can do nothing during a getaway, so it has to end soon by itself.
+fn haul_away(edit play: Show) -> ignorable List<Cue> {
+  var heard = List<Cue>()
+  for _ in 0..5 * ticks_per_second {
+    if play.progress != :leaving { break }
+    checked_tick(edit play, none)
+    heard.extend(play.cues)
+  }
+
+  expect play.progress is :over(_)
+  expect play.sausages.pieces.all(piece => piece.knots.any(knot => knot.at.x <= stage.right))
+  heard
+}
+
+test "an act keeps the rules as far as the curtain, wherever the hand goes" (
+  act: Act,
+  opening: [Spot; 6],
+  detour: [Spot; 2],
+) {
+  var play = Show(act)
+  for spot in opening { follow(edit play, spot.at(), 50) }
+  tease(edit play)
+  for spot in detour { follow(edit play, spot.at(), 50) }
+  dash(edit play)
+  haul_away(edit play)
+}
