@@ -81,7 +81,7 @@ test "a blow is funny only if it nearly lands" {
 
 test "the door stays shut until the act has had its laughs" {
   var show = Show(:high_street)
-  show.bench_policeman()
+  bench_policeman(edit show)
   show.follow(1070.0, 430.0, 160)
   expect show.is_at_door() and show.progress == :sneaking
 
@@ -94,37 +94,46 @@ test "the door stays shut until the act has had its laughs" {
 
 test "a blow just as the last link clears the door doesn't cost him that link" {
   var show = Show(:high_street)
-  show.bench_policeman()
+  bench_policeman(edit show)
   show.follow(1070.0, 430.0, 160)
-  show.open_door()
+  open_door(edit show)
   show.follow(1070.0, 430.0, 24)
-  show.post_policeman(1000.0)
+  post_policeman(edit show, 1000.0)
   while show.progress == :leaving { show.tick(none) }
   expect show.cues.has(:snap)
   expect show.sausages.stolen == 12
 }
 
-fn Show.open_door(edit self) {
-  while not @is_door_open() {
-    @comedy.pass_time(300.0)
-    @comedy.land(:stroll, @crocodile.at)
+pub fn open_door(edit show: Show) {
+  while not show.is_door_open() {
+    show.comedy.pass_time(300.0)
+    show.comedy.land(:stroll, show.crocodile.at)
   }
 }
 
+// Breaks the last piece near this knot, and puts both halves in his jaws.
+pub fn cut_and_hold(edit show: Show, knot: Int) {
+  index = show.sausages.pieces.size - 1
+  at = copy show.sausages.pieces[index].knots[knot % show.sausages.pieces[index].knots.size].at
+  show.sausages.break_at(index, at)
+  loose = copy show.sausages.pieces.first_where(piece => not piece.is_held()) else return
+  expect show.sausages.snatch(loose.knots[0].at)
+}
+
 // Stands him here, facing the door.
-fn Show.post_policeman(edit self, x: F64) {
-  @policeman = Policeman(Stance { x, facing: :right }, @act.pace)
+pub fn post_policeman(edit show: Show, x: F64) {
+  show.policeman = Policeman(Stance { x, facing: :right }, show.act.pace)
 }
 
 // Stands him with his face to the wall, where he can't reach anything.
-fn Show.bench_policeman(edit self) {
-  @policeman = Policeman(Stance { x: 150.0, facing: :left }, 0.0)
+pub fn bench_policeman(edit show: Show) {
+  show.policeman = Policeman(Stance { x: 150.0, facing: :left }, 0.0)
 }
 
 // Flies high across the first act, until the string catches on its hook.
 fn snagged_show() -> Show {
   var show = Show(:high_street)
-  show.bench_policeman()
+  bench_policeman(edit show)
   show.follow(400.0, 145.0, 50)
   while show.sausages.snagged() is none and show.ticks < 200 { show.follow(1000.0, 145.0, 1) }
   expect show.cues.has(:snag)
@@ -174,7 +183,7 @@ test "the string gives away a hiding place, until he has reeled it in" {
     (Act.rooftops, 620.0, 420.0),
   )
   var show = Show(act)
-  show.bench_policeman()
+  bench_policeman(edit show)
   while show.crocodile.at.distance_to(Vector(x, y)) > 60.0 {
     show.tick(if show.sausages.snagged() is none { Vector(x, y) } else { none })
   }

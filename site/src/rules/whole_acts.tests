@@ -1,7 +1,7 @@
 // Acts and getaways that are played to the end, with every tick checked on the way.
 import ./acts { Act }
 import ./cues { Cue }
-import ./show { Show, ticks_per_second }
+import ./show { Show, bench_policeman, cut_and_hold, open_door, post_policeman, ticks_per_second }
 import ./sight { Seat, child_sees, policeman_sees }
 import ./stage
 import ./vector { Vector }
@@ -119,4 +119,102 @@ test "an act keeps the rules as far as the curtain, wherever the hand goes" (
   for spot in detour { follow(edit play, spot.at(), 50) }
   dash(edit play)
   haul_away(edit play)
+}
+
+// The tests below arrange the getaways that a drawn route seldom comes to.
+
+fn unwatched(act: Act) -> Show {
+  var play = Show(act)
+  bench_policeman(edit play)
+  follow(edit play, Vector(900.0, 440.0), 150)
+  play
+}
+
+fn start_leaving(edit play: Show) {
+  open_door(edit play)
+  dash(edit play)
+  expect play.progress == :leaving
+}
+
+// He goes through the door with the string still caught on the hook above it.
+fn snagged_getaway() -> Show {
+  var play = unwatched(:rooftops)
+  follow(edit play, Vector(990.0, 230.0), 70)
+  follow(edit play, Vector(1090.0, 300.0), 10)
+  start_leaving(edit play)
+  expect play.sausages.snagged()?.knot == 5
+  play
+}
+
+type Cuts = List<u8> where it.size <= 6
+
+test "every piece that he holds is stolen, however the string was cut" (act: Act, cuts: Cuts) {
+  var play = unwatched(act)
+  for knot in cuts { cut_and_hold(edit play, knot) }
+  start_leaving(edit play)
+  haul_away(edit play)
+  expect play.progress == :over(:escaped) and play.sausages.stolen == act.sausages
+}
+
+test "a string that trails down a trapdoor is hauled out whole" {
+  var play = unwatched(each(Act.all))
+  follow(edit play, Vector(1000.0, 580.0), 150)
+  start_leaving(edit play)
+  expect play.parts().any(part => part.at.y > stage.floor)
+  haul_away(edit play)
+  expect play.sausages.stolen == play.act.sausages
+}
+
+test "a string that's caught as he leaves snaps at the hook, and he keeps his side of it" {
+  var play = snagged_getaway()
+  expect haul_away(edit play).count(cue => cue == :snap) == 1
+  expect play.progress == :over(:escaped)
+  expect play.sausages.stolen == 5 and play.sausages.dropped() == 17
+}
+
+// A blow on the very end still takes off the last link, unless that's through the door already.
+fn links_safe_from(blow: Vector, play: Show) -> Int {
+  knots = play.sausages.pieces.flat_map(piece => piece.knots)
+  if knots.all(knot => knot.at.x > stage.right) { return play.act.sausages }
+  past = play.sausages.pieces.sum(piece => piece.middles().count(link => link.x > blow.x))
+  min(play.sausages.stolen + past, play.act.sausages - 1)
+}
+
+test "whenever a blow lands in the doorway, he keeps just the links that had got past it" {
+  var start = unwatched(each(Act.all)), blows = 0
+  follow(edit start, stage.door, 60)
+  start_leaving(edit start)
+  for delay in 0..100 {
+    var play = copy start, kept = start.act.sausages
+    follow(edit play, stage.door, delay)
+    post_policeman(edit play, 1000.0)
+    while play.progress == :leaving and not play.cues.has(:snap) { checked_tick(edit play, none) }
+    if play.cues.has(:snap) and play.policeman.lead is some(aim) {
+      blows += 1
+      kept = links_safe_from(aim.at, play)
+    }
+
+    haul_away(edit play)
+    expect play.sausages.stolen == kept
+  }
+
+  expect blows >= 10
+}
+
+type Delay = u8 where it <= 130
+
+test "a getaway ends with some supper, whatever snags, cuts and blows come together" (
+  is_snagged: Bool,
+  act: Act,
+  cuts: Cuts,
+  distance: u8,
+  delay: Delay,
+) {
+  var play = if is_snagged { snagged_getaway() } else { unwatched(act) }
+  for knot in cuts { cut_and_hold(edit play, knot) }
+  start_leaving(edit play)
+  follow(edit play, stage.door, delay)
+  post_policeman(edit play, 1050.0 - F64(distance))
+  haul_away(edit play)
+  expect play.progress == :over(:escaped) and play.bonks == 0 and play.sausages.held() == 0
 }
