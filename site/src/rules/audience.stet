@@ -17,6 +17,21 @@ pub type Hint =
   | up_high
   | over_there
 
+// The children never send him the wrong way, or to something that isn't there.
+pub spec fn Hint.is_true_of(self, point: Vector, set: Stage, policeman: Stance) -> Bool {
+  match self {
+    :behind_you => policeman.ahead(point) < 0.0
+    :in_front => policeman.ahead(point) >= 0.0
+    :above_you | :up_high => stage.floor - point.y > sight.policeman_height
+    :by_trapdoor => any x in set.trapdoors { (x - point.x).abs() < 80.0 }
+    :by_prop(prop) => any flat in set.flats {
+      flat.prop == prop
+        and (flat.covers(point + Vector(-70.0, 0.0)) or flat.covers(point + Vector(70.0, 0.0)))
+    }
+    :over_there => true
+  }
+}
+
 pub data Shout { seat: Seat, part: Part, hint: Hint }
 
 // `stare` counts the ticks for which a child has had something in sight without shouting.
@@ -82,6 +97,7 @@ pub fn Audience.watch(edit self, parts: [Part], set: Stage, policeman: Stance) -
   claim if result is some(shout) {
     (any part in parts { identical(part, shout.part) })
       and child_sees(shout.seat, shout.part.at, set, policeman.x)
+      and shout.hint.is_true_of(shout.part.at, set, policeman)
   }
 
   // No other shout gets into the speech bubble.
@@ -127,9 +143,7 @@ fn Audience.next_to_shout(self) -> Int? {
 }
 
 fn hint_for(point: Vector, set: Stage, policeman: Stance) -> Hint {
-  // The children never send him the wrong way.
-  claim if result == :behind_you { policeman.ahead(point) < 0.0 }
-  claim if result == :in_front { policeman.ahead(point) >= 0.0 }
+  claim result.is_true_of(point, set, policeman)
 
   ahead = policeman.ahead(point)
   height = stage.floor - point.y

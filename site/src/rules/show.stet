@@ -130,6 +130,7 @@ pub fn Show.tick(edit self, hand: Vector?) {
     @audience.latest is some(shout)
       and scene.really_has(shout.part)
       and child_sees(shout.seat, shout.part.at, @act.set(), old @policeman.stance.x)
+      and shout.hint.is_true_of(shout.part.at, @act.set(), old @policeman.stance)
   } else {
     identical(@audience.latest, old @audience.latest)
   }

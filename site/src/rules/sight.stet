@@ -76,6 +76,12 @@ pub fn policeman_sees(stance: Stance, point: Vector, set: Stage) -> Bool {
     if flat.covers(point) { not result }
   }
 
+  // Nor can he see further or higher than his lantern shines.
+  claim if result {
+    stance.ahead(point) <= beam_length
+      and stage.floor - point.y <= beam_height + stance.ahead(point) * beam_slope
+  }
+
   ahead = stance.ahead(point)
   0.0 <= ahead <= beam_length
     and stage.floor - point.y <= beam_height + ahead * beam_slope

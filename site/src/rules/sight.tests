@@ -37,3 +37,13 @@ test "the policeman sees only what his lantern lights" {
   expect policeman_sees(stance, Vector(625.0, 450.0), Stage {})
   expect not policeman_sees(stance, Vector(635.0, 450.0), Stage {})
 }
+
+test "his lantern lights as much to the left as to the right" {
+  (left, right) = (Stance { x: 600.0, facing: :left }, Stance { x: 600.0, facing: :right })
+  for ahead in -400..=400 by 10 {
+    for y in 150..=550 by 10 {
+      expect policeman_sees(left, Vector(F64(600 - ahead), F64(y)), Stage {})
+        == policeman_sees(right, Vector(F64(600 + ahead), F64(y)), Stage {})
+    }
+  }
+}
