@@ -102,6 +102,8 @@ test "the children point and shout once he shows himself, and the policeman turn
   expect tab.count(css(".policeman .leftward")) == 1 and tab.texts(css(".thought")) == ["Aha!"]
   expect tab.attribute(css(".beam"), "transform")
     == "translate({position(tab, ".policeman").x} 500) scale(-1 1)"
+  expect tab.attribute(css(".beam"), "d") == "M 0 0 V -140 L 330 -259 V 0 Z"
+  expect position(tab, ".aim") == position(tab, ".spotted")
 }
 
 test "a swoop sets the children laughing, and counts toward the door" {
@@ -189,6 +191,9 @@ test "only Otis, at the far end of the row, sees a snout near the edge of the sh
   expect tab.count(css(".pointing")) == 1 and tab.count(css("[data-name=Otis] .pointing")) == 1
   expect tab.texts(css(".bubble")) == ["He’s by the SHOP!"] and position(tab, ".speech").x == 1050.0
   expect tab.texts(css(".watchers")) == ["1 child"]
+
+  // The snout is 694 to the left of his shoulder, and 410 above it.
+  expect tab.attribute(css(".pointing > g"), "transform") == "translate(-42 58) rotate(-149.4)"
 }
 
 test "a trapdoor opens for him, and he takes the whole string down out of sight" {

@@ -53,6 +53,25 @@ test "a getaway is counted out link by link, replayed and remembered" {
   expect tab.texts(css(".suggested strong")) == ["Beside the Seaside"]
 }
 
+test "the links that he left behind aren't counted" {
+  set_time_limit(120s)
+  tab = open_act()
+  tab.set_frame_rate(20)
+  lead(tab, 400.0, 145.0, 800ms)
+  lead(tab, 1000.0, 145.0, 3s)
+  kept = tab.count(css(".piece .sausage")) - tab.count(css(".piece.dropped .sausage"))
+  expect 0 < kept < 12
+
+  triumph(tab)
+  wait(2500ms)
+  expect tab.is_visible("He got away!")
+  expect tab.texts(css(".count text")) == ["{kept}", "of 12 links stolen"]
+  expect tab.count(css(".garland .sausage")) == kept and tab.count(css(".pip.stolen")) == kept
+  expect tab.count(css(".pip.dropped")) == tab.count(css(".piece.dropped .sausage"))
+  expect tab.count(css(".pip")) == 12
+  expect tab.texts(css(".earned b")) == ["Get away with some supper"]
+}
+
 test "three bonks steal nothing, and the replay shows the moment that it names" {
   set_time_limit(120s)
   tab = open_act()

@@ -7,6 +7,13 @@ pub data Review { stolen: Int, laughs: Int }
 pub Review is Json
 
 pub fn Review.of(play: Show) -> Review {
+  // The curtain call counts out no link that's still in the booth, or in the policeman's pocket.
+  claim result.stolen
+    == play.act.sausages
+      - play.sausages.held()
+      - play.sausages.dropped()
+      - play.sausages.confiscated
+
   Review { stolen: play.sausages.stolen, laughs: play.comedy.laughs }
 }
 
