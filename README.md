@@ -25,50 +25,73 @@ P pauses.
 - **Mind your head.** Being hit, or flying into the policeman, is a bonk, which drops everything.
   Three bonks end the act, and so does having every sausage confiscated.
 
-A piece is stolen once its last link is through the door. The curtain call counts the links,
-replays the loudest moment, and gives up to three stars. The browser remembers each act's best
-getaway, and whether the sound is on.
+A piece is stolen once its last link is through the door, even if it's knocked loose just then. He
+can't ease off while he's leaving, so a string that's still caught will snap. The curtain call
+counts the links, replays the loudest moment, and gives up to three stars. The browser remembers
+each act's best getaway, and whether the sound is on.
 
 The brief leaves open what laughs are for and how an act is lost. The door that needs laughs and
 the three bonks are this page's answers. Without the door, a dash across the top would win.
 
 ## The rules that it keeps
 
-The proofs are about the code in site/src/rules, and cover the calls that return.
+The proofs are about the code in site/src/rules, and cover the calls that return. They reach as far
+as `Show.tick`, which is what the page calls. On each tick the crocodile moves, then everyone looks,
+and then the policeman acts. So "really there" means at the moment of looking.
 
 **The policeman acts only on what he sees or what the audience has shouted.**
-- Proved: adding, moving or removing anything that he can't see makes no difference to how he
-  reacts. He hears nothing but the children's shouts. Each new lead is something that he sees or has
-  already heard, and he strikes and grabs only at his lead. He can't see behind him, through the
-  floor or behind scenery.
-- Only tested: that he does give chase, that he turns just one beat after a shout, and the shape of
-  his lantern's beam.
+- Proved: in two shows where he starts a tick alike, and sees and hears the same, he walks, faces
+  and aims the same, whatever is hidden. He hears every shout and nothing else.
+- Proved: each new lead is something real that he sees, or the latest shout once it's a whole beat
+  old. He does turn toward that shout then, unless he can see something or is in the middle of a
+  whistle, a blow or a grab.
+- Proved: he takes aim only at what he sees within reach. His blow or grab lands on that spot, and
+  does nothing unless the crocodile or a sausage is near it.
+- Proved: he can't see behind him, beyond his lantern's beam, through the floor or behind scenery.
+- Only tested: that he does see what's lit, gives chase and strikes, that he walks forward at a
+  walking pace, and the bonk for flying into him.
 
 **Children shout only about things visible from their seats.**
-- Proved: each shout is about one of the parts that the children were shown, and that part is
-  visible from the shouter's seat as they shout. Nothing is visible in the cellar or the wings, or
-  where the line of sight meets scenery or the policeman. "Behind you" and "in front of you" are
-  only chosen for a spot on that side of him.
-- Only tested: that they do shout, the rest of their words, the geometry of the sight lines and the
-  scenery, and the list of parts.
+- Proved: each shout is about something that's really there, is the kind of thing that its words
+  name, and is visible from the shouter's seat. Nothing is visible in the cellar or the wings, or
+  where the line of sight meets scenery or the policeman.
+- Proved: "behind you" and "in front of you" are only chosen for a spot on that side of him, "over
+  your head" and "up in the air" for one above his helmet, and a prop or a trapdoor for one near it.
+- Proved: each child points at the most exciting thing that's visible from their seat, and at
+  nothing if there's none. "Seen by" is the number of seats from which anything is visible. The
+  crocodile's head and every sausage are among the things to see.
+- Only tested: that they do see what's in the open and shout about it, whose turn it is, and the
+  words for each place.
 - Sight goes by five points on the crocodile and the middle of each sausage, and treats the
   policeman as a rectangle. A bubble stays up long enough to read, even if the thing has moved.
 
 **When the string breaks, its pieces add up to the original number of sausages.**
 - Proved: the held, dropped, confiscated and stolen sausages always add up to the act's number. No
   piece is empty, and the two halves of a break add up to the piece that broke.
-- Only tested: where it breaks, and how it swings, snags and is reeled in.
+- Proved: no break, snag or bonk changes the stolen or the confiscated count. Links are confiscated
+  one at a time, from a loose piece, and only by the policeman's grab.
+- Proved: nothing is stolen until he has his laughs and has reached the door. From then on, just the
+  pieces that are wholly through it are stolen, and the curtain waits until he holds none. A lost
+  act steals nothing.
+- Only tested: where it breaks, how it swings, snags and is reeled in, and that a getaway ends.
 
-It's also proved that the clip for the replay holds the loudest frame that it was given, and that
-the curtain call's count ends at the number that it was given. Handing them the right frames and
-the right number is only tested, as are the laughs, the stars, the controls and what's drawn. The
-notes of two sounds are tested, but nobody has listened to them.
+It's also proved that the clip for the replay holds the loudest frame that it was given, that an
+act's review has its stolen count, and that the curtain call's count ends at the number that it was
+given. Handing those over is only tested, as are the laughs, the stars, the controls and all that's
+drawn. The notes of two sounds are tested, but nobody has listened to them.
+
+The claims share their geometry with the code, so that's only tested: distances, which side of the
+policeman a spot is on, where a line of sight passes, and what he and the scenery cover.
+
+rules/whole_acts.tests plays generated routes as far as the curtain, and checks every tick. It also
+arranges getaways with several pieces, with a snag, and with a blow at each moment in the doorway.
+Only one of its routes reaches the door snagged, so retuning the physics may mean finding another.
 
 ## The code
 
 | In site/src | |
 |-|-|
-| rules/ | The play itself, with no vars or views. Start at show.stet. |
+| rules/ | The play itself, with no vars or views. Start at show.stet. fair_play.stet is all proof. |
 | art/ | The SVG. theater.stet puts the layers in order. |
 | panels/ | The playbill, the scoreboard and the notices beside the booth. |
 | game.stet, controls.stet | The page's state, its clock and its input. |
