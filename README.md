@@ -46,7 +46,7 @@ and then the policeman acts. So "really there" means at the moment of looking.
   old. He does turn toward that shout then, unless he can see something or is in the middle of a
   whistle, a blow or a grab.
 - Proved: he takes aim only at what he sees within reach. His blow or grab lands on that spot, and
-  does nothing unless the crocodile or a sausage is near it.
+  harms only a crocodile or a string that's near it.
 - Proved: he can't see behind him, beyond his lantern's beam, through the floor or behind scenery.
 - Only tested: that he does see what's lit, gives chase and strikes, that he walks forward at a
   walking pace, and the bonk for flying into him.
@@ -57,8 +57,8 @@ and then the policeman acts. So "really there" means at the moment of looking.
   where the line of sight meets scenery or the policeman.
 - Proved: "behind you" and "in front of you" are only chosen for a spot on that side of him, "over
   your head" and "up in the air" for one above his helmet, and a prop or a trapdoor for one near it.
-- Proved: each child points at the most exciting thing that's visible from their seat, and at
-  nothing if there's none. "Seen by" is the number of seats from which anything is visible. The
+- Proved: each child points at something real that's visible from their seat, and at nothing only
+  if there's none. "Seen by" is the number of seats from which anything is visible. The
   crocodile's head and every sausage are among the things to see.
 - Only tested: that they do see what's in the open and shout about it, whose turn it is, and the
   words for each place.

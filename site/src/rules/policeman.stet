@@ -30,6 +30,11 @@ pub table Duty  | speed: F64 | is_absorbing: Bool {
   pocketing     | 0.0        | true
 }
 
+// Only a whistle, a blow or a grab excuses him from answering a shout.
+claim every duty: Duty {
+  duty.is_absorbing == (duty is :startled | :winding_up | :swinging | :pocketing)
+}
+
 pub type Deed = whistle | give_up | strike(Vector) | grab(Vector)
 
 pub type Policeman {
