@@ -4,6 +4,12 @@ pub fn laid_out(links: Int) -> Sausages {
   Sausages { total: links, pieces: [Piece { knots, grip: 0 }] }
 }
 
+// Single sausages lying loose on the floor, with their middles at these places.
+pub fn strewn(xs: [Int]) -> Sausages {
+  pieces = xs.map(x => Piece { knots: [Knot { at: on_floor(x - 15) }, Knot { at: on_floor(x + 15) }] })
+  Sausages { total: xs.size, pieces }
+}
+
 fn on_floor(x: Int) -> Vector { Vector(F64(x), 492.0) }
 fn lengths(sausages: Sausages) -> List<Int> { sausages.pieces.map(piece => piece.links()) }
 

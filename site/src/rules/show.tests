@@ -1,3 +1,5 @@
+import ./sausages { laid_out, strewn }
+
 fn Show.follow(edit self, x: F64, y: F64, ticks: Int) -> ignorable List<Cue> {
   var cues = List<Cue>()
   for _ in 0..ticks {
@@ -53,6 +55,27 @@ test "a blow that lands on the string breaks it, and one that lands on nothing i
   show.land_blow(Vector(800.0, 300.0))
   show.land_blow(show.sausages.pieces[0].knots[5].at)
   expect show.cues == [:swish, :snap] and show.sausages.held() == 5 and show.sausages.dropped() == 7
+}
+
+// The hedge runs from x = 575 to 785.
+test "he pockets the sausage that he can see, and not those just behind the hedge" {
+  var show = Show(:high_street)
+  show.sausages = strewn(List.filled(11, 770) + [800])
+  show.policeman = Policeman(Stance { x: 900.0, facing: :left }, show.act.pace)
+  show.follow(235.0, 410.0, 600)
+  expect show.sausages.confiscated == 1
+  expect show.sausages.pieces.all(piece => piece.middles()[0].x == 770.0)
+}
+
+test "a blow beside the hedge doesn't break the string behind it" {
+  var show = Show(:high_street)
+  show.sausages = laid_out(12)
+  show.land_blow(Vector(570.0, 492.0))
+  expect show.cues == [:snap]
+
+  show.sausages = laid_out(12)
+  show.land_blow(Vector(790.0, 492.0))
+  expect show.cues == [:snap, :swish] and show.sausages.held() == 12
 }
 
 test "a low swoop over the policeman gets three laughs" {
