@@ -1,7 +1,8 @@
 // What a player can count on from the policeman, over a whole tick. None of this runs on the page.
-import ./sausages { snatching_distance }
+import ./sausages { Piece, snatching_distance }
 import ./show { Show, blow_radius }
 import ./sight { Part, policeman_sees }
+import ./stage { Stage }
 import ./vector { Vector }
 
 fn ticked(take play: Show, hand: Vector?) -> Show {
@@ -42,13 +43,18 @@ pub spec fn hits_the_crocodile(blow: Vector?, scene: Show) -> Bool {
   }
 }
 
+pub spec fn is_under_the_blow(piece: Piece, blow: Vector?, set: Stage) -> Bool {
+  blow is some(at) and piece.is_held() and piece.shows_within(blow_radius, at, set)
+}
+
+pub spec fn is_under_the_grab(piece: Piece, grab: Vector?, set: Stage) -> Bool {
+  grab is some(at) and not piece.is_held() and piece.shows_within(snatching_distance, at, set)
+}
+
 pub spec fn hits_a_held_piece(blow: Vector?, scene: Show) -> Bool {
-  blow is some(at)
-    and any piece in scene.sausages.pieces { piece.is_held() and piece.is_within(blow_radius, at) }
+  any piece in scene.sausages.pieces { is_under_the_blow(piece, blow, scene.act.set()) }
 }
 
 pub spec fn reaches_a_loose_piece(grab: Vector?, scene: Show) -> Bool {
-  grab is some(at) and any piece in scene.sausages.pieces {
-    not piece.is_held() and piece.is_within(snatching_distance, at)
-  }
+  any piece in scene.sausages.pieces { is_under_the_grab(piece, grab, scene.act.set()) }
 }

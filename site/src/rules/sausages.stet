@@ -42,6 +42,13 @@ pub spec fn Piece.is_within(self, distance: F64, point: Vector) -> Bool {
   any link in 0..@links() { @middle_of(link).distance_to(point) <= distance }
 }
 
+// Whether one of its sausages is out in the open, within this distance of a point.
+pub spec fn Piece.shows_within(self, distance: F64, point: Vector, set: Stage) -> Bool {
+  any link in 0..@links() {
+    @middle_of(link).distance_to(point) <= distance and set.is_in_the_open(@middle_of(link))
+  }
+}
+
 fn Piece.nearest_knot(self, point: Vector) -> Int {
   var nearest = 0
   for i, knot in @knots {
@@ -113,6 +120,10 @@ pub fn Sausages.dropped(self) -> Int {
 pub proof fn the_counts_add_up(sausages: Sausages) {
   claim sausages.held() + sausages.dropped() + sausages.stolen + sausages.confiscated
     == sausages.total
+}
+
+pub spec fn Sausages.has(self, piece: Piece) -> Bool {
+  any mine in @pieces { identical(mine, piece) }
 }
 
 // No piece has broken, grown, shrunk or gone.

@@ -6,7 +6,8 @@ pub fn laid_out(links: Int) -> Sausages {
 
 // Single sausages lying loose on the floor, with their middles at these places.
 pub fn strewn(xs: [Int]) -> Sausages {
-  pieces = xs.map(x => Piece { knots: [Knot { at: on_floor(x - 15) }, Knot { at: on_floor(x + 15) }] })
+  pieces =
+    xs.map(x => Piece { knots: [Knot { at: on_floor(x - 15) }, Knot { at: on_floor(x + 15) }] })
   Sausages { total: xs.size, pieces }
 }
 

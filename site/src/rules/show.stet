@@ -4,7 +4,10 @@ import ./audience { Audience }
 import ./comedy { Comedy, Gag }
 import ./crocodile { Crocodile }
 import ./cues { Cue, noise_after }
-import ./fair_play { hits_a_held_piece, hits_the_crocodile, reaches_a_loose_piece }
+import ./fair_play {
+  hits_a_held_piece, hits_the_crocodile, is_under_the_blow, is_under_the_grab,
+  reaches_a_loose_piece,
+}
 import ./policeman { Deed, Policeman }
 import ./sausages { Sausages }
 import ./sight { Kind, Part, Stance, child_sees, policeman_sees }
@@ -171,6 +174,16 @@ pub fn Show.tick(edit self, hand: Vector?) {
     identical(@sausages, scene.sausages)
       or hits_the_crocodile(blow, scene)
       or hits_a_held_piece(blow, scene)
+  }
+
+  // Unless the crocodile is hit, a piece that's hidden, or is somewhere else, stays just as it is.
+  claim if is_playing and not hits_the_crocodile(blow, scene) {
+    every piece in scene.sausages.pieces {
+      @sausages.has(piece)
+        or is_under_the_blow(piece, blow, @act.set())
+        or is_under_the_grab(piece, grab, @act.set())
+        or piece.is_in_the_wings()
+    }
   }
 
   // The policeman hears every shout, and its age is counted in ticks.
