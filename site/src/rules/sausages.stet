@@ -38,10 +38,6 @@ pub spec fn Piece.is_in_the_wings(self) -> Bool {
   every knot in @knots { knot.at.x > stage.right }
 }
 
-pub spec fn Piece.is_within(self, distance: F64, point: Vector) -> Bool {
-  any link in 0..@links() { @middle_of(link).distance_to(point) <= distance }
-}
-
 // Whether one of its sausages is out in the open, within this distance of a point.
 pub spec fn Piece.shows_within(self, distance: F64, point: Vector, set: Stage) -> Bool {
   any link in 0..@links() {
@@ -131,17 +127,25 @@ spec fn have_same_lengths(before: [Piece], after: [Piece]) -> Bool {
   after.size == before.size and every i, piece in before { after[i].links() == piece.links() }
 }
 
-// The first piece that has a sausage within this distance of a point.
-pub fn Sausages.piece_near(self, point: Vector, distance: F64, is_held: Bool) -> Int? {
+// The first piece that has a sausage in the open within this distance of a point. The policeman
+// can't reach through scenery or the floor.
+pub fn Sausages.exposed_near(
+  self,
+  point: Vector,
+  distance: F64,
+  set: Stage,
+  is_held: Bool,
+) -> Int? {
   claim if result is some(i) {
     0 <= i < @pieces.size
       and @pieces[i].is_held() == is_held
-      and @pieces[i].is_within(distance, point)
+      and @pieces[i].shows_within(distance, point, set)
   }
 
   @pieces.find_where(
     piece => piece.is_held() == is_held
-      and piece.middles().any(link => link.distance_to(point) <= distance)
+      and piece.middles()
+        .any(link => link.distance_to(point) <= distance and set.is_in_the_open(link))
   )
 }
 
@@ -245,24 +249,31 @@ pub fn Sausages.drop_all(edit self, fling: Vector = Vector {}) {
 pub fn Sausages.snatch(edit self, jaws: Vector) -> Bool {
   claim have_same_lengths(old @pieces, @pieces)
 
-  index = @piece_near(jaws, snatching_distance, false) else return false
+  index = @pieces.find_where(
+    piece => not piece.is_held()
+      and piece.middles().any(link => link.distance_to(jaws) <= snatching_distance)
+  ) else return false
   @pieces[index].grip = @pieces[index].nearest_knot(jaws)
   true
 }
 
 // Takes one sausage from a loose piece, which closes up over the gap. Says whether there was one.
-pub fn Sausages.confiscate(edit self, hand: Vector) -> Bool {
+pub fn Sausages.confiscate(edit self, hand: Vector, set: Stage) -> Bool {
   claim @confiscated == old @confiscated + (if result { 1 } else { 0 })
   claim @held() == old @held()
   claim if result {
     any piece in old @pieces {
-      not piece.is_held() and piece.is_within(snatching_distance, hand)
+      not piece.is_held() and piece.shows_within(snatching_distance, hand, set)
     }
   } else {
     identical(self, old self)
   }
 
-  index = @piece_near(hand, snatching_distance, false) else return false
+  claim every piece in old @pieces {
+    @has(piece) or (not piece.is_held() and piece.shows_within(snatching_distance, hand, set))
+  }
+
+  index = @exposed_near(hand, snatching_distance, set, false) else return false
   if @pieces[index].links() == 1 {
     _ = @pieces.remove(index)
   } else {

@@ -36,11 +36,11 @@ test "a break at the very end takes off one sausage, and a lone sausage is dropp
 
 test "a piece is confiscated a sausage at a time, but not while it's held" {
   var sausages = laid_out(2)
-  expect not sausages.confiscate(on_floor(770))
+  expect not sausages.confiscate(on_floor(770), Stage {})
   sausages.drop_all()
-  expect sausages.confiscate(on_floor(770))
+  expect sausages.confiscate(on_floor(770), Stage {})
   expect lengths(sausages) == [1] and sausages.confiscated == 1
-  expect sausages.confiscate(on_floor(770))
+  expect sausages.confiscate(on_floor(770), Stage {})
   expect sausages.pieces.is_empty() and sausages.confiscated == 2
 }
 
@@ -66,7 +66,7 @@ test "the sausages add up after any run of mishaps" (mishaps: List<Mishap>) {
       :broken(x) => sausages.break_at(index, on_floor(800 - Int(x)))
       :dropped => sausages.drop_all()
       :snatched(x) => _ = sausages.snatch(on_floor(800 - Int(x)))
-      :confiscated(x) => _ = sausages.confiscate(on_floor(800 - Int(x)))
+      :confiscated(x) => _ = sausages.confiscate(on_floor(800 - Int(x)), Stage {})
       :dragged(x) => sausages.swing(on_floor(800 - Int(x)), Stage {})
     }
 

@@ -155,7 +155,7 @@ pub fn Show.tick(edit self, hand: Vector?) {
     last Policeman.react returned some(:strike(aim)) and identical(at, aim)
   }
 
-  claim before Sausages.confiscate(_, at) {
+  claim before Sausages.confiscate(_, at, _) {
     last Policeman.react returned some(:grab(aim)) and identical(at, aim)
   }
 
@@ -284,7 +284,7 @@ fn Show.carry_out(edit self, deed: Deed) {
   match deed {
     :whistle => @cues.push(:whistle)
     :strike(at) => @land_blow(at)
-    :grab(at) => if @sausages.confiscate(at) { @cues.push(:pocket) }
+    :grab(at) => if @sausages.confiscate(at, @act.set()) { @cues.push(:pocket) }
     :give_up => if @is_hiding_nearby() { @play_gag(:too_late) }
   }
 }
@@ -294,12 +294,15 @@ fn Show.is_hiding_nearby(self) -> Bool {
     and @crocodile.at.distance_to(@policeman.shoulder()) < 330.0
 }
 
-// The truncheon can't hurt a crocodile who has got behind a flat.
+// The truncheon can't hurt a crocodile or a string that has got behind a flat.
 fn Show.land_blow(edit self, at: Vector) {
   claim if not hits_the_crocodile(at, old self) {
     @bonks == old @bonks
       and identical(@crocodile, old @crocodile)
       and (identical(@sausages, old @sausages) or hits_a_held_piece(at, old self))
+      and every piece in old @sausages.pieces {
+        @sausages.has(piece) or is_under_the_blow(piece, at, @act.set())
+      }
   }
 
   is_hit = @crocodile.parts().any(
@@ -309,7 +312,7 @@ fn Show.land_blow(edit self, at: Vector) {
   )
   if is_hit and @crocodile.can_be_bonked() and @progress == :sneaking {
     @bonk()
-  } else if @sausages.piece_near(at, blow_radius, true) is some(piece) {
+  } else if @sausages.exposed_near(at, blow_radius, @act.set(), true) is some(piece) {
     @sausages.break_at(piece, at)
     @cues.push(:snap)
   } else {
@@ -342,6 +345,7 @@ pub fn Show.is_door_open(self) -> Bool { @comedy.laughs >= @act.laughs }
 
 fn Show.check_progress(edit self) {
   proved require @progress is not :over(_)
+  claim every piece in old @sausages.pieces { @sausages.has(piece) or piece.is_in_the_wings() }
 
   if @progress == :leaving {
     @sausages.bank_offstage()

@@ -50,7 +50,7 @@ test "the act ends once the policeman has picked up every sausage" {
 
 test "a blow that lands on the string breaks it, and one that lands on nothing is a swish" {
   var show = Show(:high_street)
-  show.follow(150.0, 150.0, 60)
+  show.follow(400.0, 150.0, 60)
   show.cues.clear()
   show.land_blow(Vector(800.0, 300.0))
   show.land_blow(show.sausages.pieces[0].knots[5].at)
@@ -123,7 +123,7 @@ test "a blow just as the last link clears the door doesn't cost him that link" {
   show.follow(1070.0, 430.0, 24)
   post_policeman(edit show, 1000.0)
   while show.progress == :leaving { show.tick(none) }
-  expect show.cues.has(:snap)
+  expect show.cues.has(:swish)
   expect show.sausages.stolen == 12
 }
 
