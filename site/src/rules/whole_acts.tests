@@ -172,6 +172,25 @@ test "a string that's caught as he leaves snaps at the hook, and he keeps his si
   expect play.sausages.stolen == 5 and play.sausages.dropped() == 17
 }
 
+// He comes to the open door with the string still caught on the hook above it.
+fn snagged_at_the_door() -> Show {
+  var play = unwatched(:rooftops)
+  follow(edit play, Vector(990.0, 230.0), 70)
+  follow(edit play, Vector(1090.0, 300.0), 10)
+  open_door(edit play)
+  while not play.is_at_door() { checked_tick(edit play, stage.door) }
+  expect play.sausages.snagged()?.knot == 5
+  play
+}
+
+test "he can ease off a snag even at the door, and get away with the whole string" {
+  var play = snagged_at_the_door()
+  follow(edit play, Vector(1060.0, 340.0), 60)
+  dash(edit play)
+  haul_away(edit play)
+  expect play.sausages.stolen == 22
+}
+
 // A blow on the very end still takes off the last link, unless that's through the door already.
 fn links_safe_from(blow: Vector, play: Show) -> Int {
   knots = play.sausages.pieces.flat_map(piece => piece.knots)
