@@ -89,6 +89,10 @@ pub type Sausages {
   claim every method { @total == old @total }
   claim every method except [bank_offstage] { @stolen == old @stolen }
   claim every method except [confiscate] { @confiscated == old @confiscated }
+  // There's one way to get caught, too.
+  claim every method except [catch_on] {
+    if old @is_free() { @is_free() }
+  }
 
 // One string, wound in a coil, with its first knot in the crocodile's jaws.
 pub fn Sausages.new(total: Int, jaws: Vector) -> Sausages {
@@ -158,6 +162,10 @@ pub fn Sausages.swing(edit self, jaws: Vector, set: Stage, gathered: F64 = 0.0) 
     if piece.caught is some(caught) { pins.push(Pin { knot: caught.knot, at: caught.hook }) }
     rope.swing(edit piece.knots, pins, set)
   }
+}
+
+pub spec fn Sausages.is_free(self) -> Bool {
+  every piece in @pieces { piece.caught is none }
 }
 
 // Only one piece is ever caught at a time.

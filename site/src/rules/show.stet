@@ -51,6 +51,8 @@ pub type Show {
     @comedy.laughs >= @act.laughs and @bonks < bonks_allowed
   }
   claim if @progress == :over(:escaped) { @sausages.stolen > 0 }
+  // The string is never caught while the player can't ease off.
+  claim if @progress == :leaving { @sausages.is_free() }
 
 pub fn Show.new(act: Act) -> Show {
   crocodile = Crocodile(acts.opening_mark, act.set())
