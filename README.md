@@ -25,8 +25,8 @@ P pauses.
 - **Mind your head.** Being hit, or flying into the policeman, is a bonk, which drops everything.
   Three bonks end the act, and so does having every sausage confiscated.
 
-A piece is stolen once its last link is through the door. He
-can't ease off while he's leaving, so a string that's still caught will snap. The curtain call
+He can't leave while the string is caught on a hook. A piece is stolen once its last link is
+through the door. The curtain call
 counts the links, replays the loudest moment, and gives up to three stars. The browser remembers
 each act's best getaway, and whether the sound is on.
 

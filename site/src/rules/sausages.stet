@@ -169,7 +169,11 @@ pub spec fn Sausages.is_free(self) -> Bool {
 }
 
 // Only one piece is ever caught at a time.
-pub fn Sausages.snagged(self) -> Snag? { @pieces.filter_map(piece => piece.caught).first() }
+pub fn Sausages.snagged(self) -> Snag? {
+  claim (result is none) == @is_free()
+
+  @pieces.filter_map(piece => piece.caught).first()
+}
 
 // Says whether a held piece has just caught on a hook.
 pub fn Sausages.catch_on(edit self, hooks: [Vector]) -> Bool {

@@ -359,9 +359,11 @@ fn Show.check_progress(edit self) {
     if not @crocodile.is_dazed() { @progress = :over(:nicked) }
   } else if @sausages.pieces.is_empty() {
     @progress = :over(:empty_jawed)
-  } else if @is_at_door() and @is_door_open() and @sausages.held() > 0 {
+  } else if @is_at_door() and @is_door_open() and @has_supper_to_carry() {
     @progress = :leaving
   }
 }
+
+fn Show.has_supper_to_carry(self) -> Bool { @sausages.held() > 0 and @sausages.snagged() is none }
 
 pub fn Show.is_at_door(self) -> Bool { @crocodile.at.distance_to(stage.door) < 62.0 }

@@ -136,12 +136,13 @@ fn start_leaving(edit play: Show) {
   expect play.progress == :leaving
 }
 
-// He goes through the door with the string still caught on the hook above it.
-fn snagged_getaway() -> Show {
+// He comes to the open door with the string still caught on the hook above it.
+fn snagged_at_the_door() -> Show {
   var play = unwatched(:rooftops)
   follow(edit play, Vector(990.0, 230.0), 70)
   follow(edit play, Vector(1090.0, 300.0), 10)
-  start_leaving(edit play)
+  open_door(edit play)
+  while not play.is_at_door() { checked_tick(edit play, stage.door) }
   expect play.sausages.snagged()?.knot == 5
   play
 }
@@ -165,22 +166,14 @@ test "a string that trails down a trapdoor is hauled out whole" {
   expect play.sausages.stolen == play.act.sausages
 }
 
-test "a string that's caught as he leaves snaps at the hook, and he keeps his side of it" {
-  var play = snagged_getaway()
-  expect haul_away(edit play).count(cue => cue == :snap) == 1
+test "if he tugs on at the door, the string snaps at the hook, and he keeps his side of it" {
+  var play = snagged_at_the_door()
+  while play.sausages.snagged() is not none { checked_tick(edit play, Vector(1090.0, 470.0)) }
+  expect play.cues.has(:snap)
+  start_leaving(edit play)
+  expect not haul_away(edit play).has(:snap)
   expect play.progress == :over(:escaped)
   expect play.sausages.stolen == 5 and play.sausages.dropped() == 17
-}
-
-// He comes to the open door with the string still caught on the hook above it.
-fn snagged_at_the_door() -> Show {
-  var play = unwatched(:rooftops)
-  follow(edit play, Vector(990.0, 230.0), 70)
-  follow(edit play, Vector(1090.0, 300.0), 10)
-  open_door(edit play)
-  while not play.is_at_door() { checked_tick(edit play, stage.door) }
-  expect play.sausages.snagged()?.knot == 5
-  play
 }
 
 test "he can ease off a snag even at the door, and get away with the whole string" {
@@ -229,7 +222,7 @@ test "a getaway ends with some supper, whatever snags, cuts and blows come toget
   distance: u8,
   delay: Delay,
 ) {
-  var play = if is_snagged { snagged_getaway() } else { unwatched(act) }
+  var play = if is_snagged { snagged_at_the_door() } else { unwatched(act) }
   for knot in cuts { cut_and_hold(edit play, knot) }
   start_leaving(edit play)
   follow(edit play, stage.door, delay)
