@@ -134,11 +134,16 @@ pub fn open_door(edit show: Show) {
   }
 }
 
-// Breaks the last piece near this knot, and puts both halves in his jaws.
-pub fn cut_and_hold(edit show: Show, knot: Int) {
+// Breaks the last piece near this knot.
+pub fn cut(edit show: Show, knot: Int) {
   index = show.sausages.pieces.size - 1
   at = copy show.sausages.pieces[index].knots[knot % show.sausages.pieces[index].knots.size].at
   show.sausages.break_at(index, at)
+}
+
+// The same, but he has both halves in his jaws.
+pub fn cut_and_hold(edit show: Show, knot: Int) {
+  cut(edit show, knot)
   loose = copy show.sausages.pieces.first_where(piece => not piece.is_held()) else return
   expect show.sausages.snatch(loose.knots[0].at)
 }

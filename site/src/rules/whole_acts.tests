@@ -1,7 +1,9 @@
 // Acts and getaways that are played to the end, with every tick checked on the way.
 import ./acts { Act }
 import ./cues { Cue }
-import ./show { Show, bench_policeman, cut_and_hold, open_door, post_policeman, ticks_per_second }
+import ./show {
+  Show, bench_policeman, cut, cut_and_hold, open_door, post_policeman, ticks_per_second,
+}
 import ./sight { Seat, child_sees, policeman_sees }
 import ./stage
 import ./vector { Vector }
@@ -229,4 +231,26 @@ test "a getaway ends with some supper, whatever snags, cuts and blows come toget
   post_policeman(edit play, 1050.0 - F64(distance))
   haul_away(edit play)
   expect play.progress == :over(:escaped) and play.bonks == 0 and play.sausages.held() == 0
+}
+
+// He waits just short of the open door, with one link in his jaws and the rest left behind.
+fn down_to_one_link() -> Show {
+  var play = Show(:high_street)
+  bench_policeman(edit play)
+  follow(edit play, Vector(500.0, 440.0), 25)
+  cut(edit play, 1)
+  follow(edit play, Vector(995.0, 430.0), 120)
+  open_door(edit play)
+  expect play.sausages.held() == 1 and play.progress == :sneaking
+  play
+}
+
+test "a blow in the doorway doesn't cost him the act when he has only one link" {
+  var play = down_to_one_link()
+  post_policeman(edit play, 900.0)
+  while play.policeman.duty != :winding_up { checked_tick(edit play, none) }
+  follow(edit play, Vector(995.0, 430.0), 21)
+  dash(edit play)
+  haul_away(edit play)
+  expect play.progress == :over(:escaped) and play.sausages.stolen == 1
 }
