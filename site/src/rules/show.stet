@@ -51,6 +51,9 @@ pub type Show {
     @comedy.laughs >= @act.laughs and @bonks < bonks_allowed
   }
   claim if @progress == :over(:escaped) { @sausages.stolen > 0 }
+  // An act is lost in just two ways.
+  claim if @progress == :over(:nicked) { @bonks >= bonks_allowed }
+  claim if @progress == :over(:empty_jawed) { @sausages.confiscated == @act.sausages }
   // The string is never caught while the player can't ease off.
   claim if @progress == :leaving { @sausages.is_free() }
 
