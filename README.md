@@ -23,7 +23,7 @@ P pauses.
 - **Mind the string.** The truncheon breaks it, and so does tugging when it's caught on a hook.
   Touch a dropped piece to snatch it back before the policeman confiscates it, link by link.
 - **Mind your head.** Being hit, or flying into the policeman, is a bonk, which drops everything.
-  Three bonks end the act, and so does having every sausage confiscated.
+  Three bonks end the act, and so does having every sausage confiscated. Nothing else loses it.
 
 He can't leave while the string is caught on a hook. A piece is stolen once its last link is
 through the door. The curtain call

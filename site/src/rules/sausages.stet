@@ -89,7 +89,11 @@ pub type Sausages {
   claim every method { @total == old @total }
   claim every method except [bank_offstage] { @stolen == old @stolen }
   claim every method except [confiscate] { @confiscated == old @confiscated }
-  // There's one way to get caught, too.
+  // He loses the last of his supper only to a break or a bonk.
+  claim every method except [break_at, wear_snag, drop_all] {
+    if old @make_a_supper() { @make_a_supper() }
+  }
+  // There's one way to get caught.
   claim every method except [catch_on] {
     if old @is_free() { @is_free() }
   }
@@ -168,6 +172,10 @@ pub spec fn Sausages.is_free(self) -> Bool {
   every piece in @pieces { piece.caught is none }
 }
 
+pub spec fn Sausages.make_a_supper(self) -> Bool {
+  @stolen > 0 or any piece in @pieces { piece.is_held() }
+}
+
 // Only one piece is ever caught at a time.
 pub fn Sausages.snagged(self) -> Snag? {
   claim (result is none) == @is_free()
@@ -201,6 +209,7 @@ pub fn Sausages.pull_back(self, jaws: Vector) -> Vector {
 // Says whether a caught string has just snapped.
 pub fn Sausages.wear_snag(edit self, is_tugged: Bool) -> Bool {
   claim if not result { have_same_lengths(old @pieces, @pieces) }
+  claim if old @is_free() { identical(self, old self) }
 
   index = @pieces.find_where(piece => piece.caught is not none) else return false
   var caught = @pieces[index].caught else return false
@@ -237,6 +246,7 @@ pub fn Sausages.break_at(edit self, index: Int, point: Vector) {
   }
 
   claim every i, piece in old @pieces { i == index or identical(@pieces[i], piece) }
+  claim if whole > 1 and old @make_a_supper() { @make_a_supper() }
 
   links = @pieces[index].links()
   if links == 1 {

@@ -54,8 +54,8 @@ pub type Show {
   // An act is lost in just two ways.
   claim if @progress == :over(:nicked) { @bonks >= bonks_allowed }
   claim if @progress == :over(:empty_jawed) { @sausages.confiscated == @act.sausages }
-  // The string is never caught while the player can't ease off.
-  claim if @progress == :leaving { @sausages.is_free() }
+  // While the player has no control, the string is never caught and he can't lose all of it.
+  claim if @progress == :leaving { @sausages.is_free() and @sausages.make_a_supper() }
 
 pub fn Show.new(act: Act) -> Show {
   crocodile = Crocodile(acts.opening_mark, act.set())
@@ -317,7 +317,8 @@ fn Show.land_blow(edit self, at: Vector) {
   )
   if is_hit and @crocodile.can_be_bonked() and @progress == :sneaking {
     @bonk()
-  } else if @sausages.exposed_near(at, blow_radius, @act.set(), true) is some(piece) {
+  } else if @sausages.exposed_near(at, blow_radius, @act.set(), true) is some(piece)
+      and @can_break(piece) {
     @sausages.break_at(piece, at)
     @cues.push(:snap)
   } else {
@@ -326,6 +327,11 @@ fn Show.land_blow(edit self, at: Vector) {
       @play_gag(:whiff)
     }
   }
+}
+
+// A lone sausage would be knocked out of his jaws, and once he's leaving he can't go back for it.
+fn Show.can_break(self, piece: Int) -> Bool {
+  @progress != :leaving or @sausages.pieces[piece].links() > 1
 }
 
 fn Show.bonk(edit self) {
@@ -351,22 +357,29 @@ pub fn Show.is_door_open(self) -> Bool { @comedy.laughs >= @act.laughs }
 fn Show.check_progress(edit self) {
   proved require @progress is not :over(_)
   claim every piece in old @sausages.pieces { @sausages.has(piece) or piece.is_in_the_wings() }
+  claim identical(self, Show { ..old self, sausages: @sausages, progress: @progress })
+  claim @sausages.confiscated == old @sausages.confiscated
+  claim if @sausages.stolen == old @sausages.stolen { identical(@sausages, old @sausages) }
+  claim if old @progress == :leaving {
+    (@progress is :over(_)) == (@sausages.held() == 0)
+      and every piece in @sausages.pieces { not piece.is_in_the_wings() }
+  } else {
+    identical(@sausages, old @sausages) and (@progress != :leaving or @is_at_door())
+  }
 
   if @progress == :leaving {
     @sausages.bank_offstage()
-    if @sausages.held() == 0 {
-      @progress = :over(if @sausages.stolen > 0 { :escaped } else { :empty_jawed })
-    }
+    if @sausages.held() == 0 { @progress = :over(:escaped) }
   } else if @bonks >= bonks_allowed {
     // The last bonk gets to play out before the curtain falls.
     if not @crocodile.is_dazed() { @progress = :over(:nicked) }
   } else if @sausages.pieces.is_empty() {
     @progress = :over(:empty_jawed)
-  } else if @is_at_door() and @is_door_open() and @has_supper_to_carry() {
+  } else if @is_at_door() and @is_door_open() and @can_carry_off() {
     @progress = :leaving
   }
 }
 
-fn Show.has_supper_to_carry(self) -> Bool { @sausages.held() > 0 and @sausages.snagged() is none }
+fn Show.can_carry_off(self) -> Bool { @sausages.held() > 0 and @sausages.snagged() is none }
 
 pub fn Show.is_at_door(self) -> Bool { @crocodile.at.distance_to(stage.door) < 62.0 }
