@@ -245,12 +245,26 @@ fn down_to_one_link() -> Show {
   play
 }
 
-test "a blow in the doorway doesn't cost him the act when he has only one link" {
+// He ducks into the door so late that the blow is still going to land on his head.
+fn late_getaway() -> Show {
   var play = down_to_one_link()
   post_policeman(edit play, 900.0)
   while play.policeman.duty != :winding_up { checked_tick(edit play, none) }
   follow(edit play, Vector(995.0, 430.0), 21)
   dash(edit play)
+  play
+}
+
+test "a blow in the doorway doesn't cost him the act when he has only one link" {
+  var play = late_getaway()
   haul_away(edit play)
   expect play.progress == :over(:escaped) and play.sausages.stolen == 1
+}
+
+test "a blow on the head isn't a near miss, just because he's leaving and can't be bonked" {
+  var play = late_getaway()
+  laughs = play.comedy.laughs
+  while play.policeman.duty == :winding_up { checked_tick(edit play, none) }
+  expect play.policeman.lead is some(aim) and aim.at.distance_to(play.crocodile.at) < 34.0
+  expect play.comedy.laughs == laughs
 }
