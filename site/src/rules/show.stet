@@ -220,6 +220,11 @@ pub fn Show.tick(edit self, hand: Vector?) {
       and (@policeman.stance.facing == :left) == (clue.at.x < old @policeman.stance.x)
   }
 
+  // There's no near miss without a risk, so nothing is funny while he's safe from a bonk.
+  claim if old @progress != :sneaking or not @crocodile.can_be_bonked() {
+    @comedy.laughs == old @comedy.laughs
+  }
+
   // He starts to leave only at the door, and nothing is stolen before then.
   claim if old @progress != :leaving {
     @sausages.stolen == old @sausages.stolen and (@progress != :leaving or @is_at_door())
