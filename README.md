@@ -19,7 +19,7 @@ P pauses.
   children at the ends of the row can see a little way round the edges.
 - **Tease** the policeman. Five kinds of near miss earn laughs, and enough laughs open the stage
   door. A gag earns one less each time, down to one. He has to move about before the same gag works
-  again, and nothing is funny for three seconds after a bonk.
+  again, and nothing is funny for three seconds after a bonk, or once he's leaving.
 - **Mind the string.** The truncheon breaks it, and so does tugging when it's caught on a hook.
   Touch a dropped piece to snatch it back before the policeman confiscates it, link by link.
 - **Mind your head.** Being hit, or flying into the policeman, is a bonk, which drops everything.

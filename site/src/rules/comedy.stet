@@ -56,6 +56,8 @@ pub fn Comedy.pass_time(edit self, distance: F64) {
 
 // Looks for the gags that depend only on where the two puppets are. Call it once a tick.
 pub fn Comedy.spot_gag(edit self, crocodile: Vector, policeman: Stance, set: Stage) -> Gag? {
+  claim @laughs == old @laughs
+
   is_on_his_left = crocodile.x < policeman.x
   has_passed = is_on_his_left != @was_on_his_left
   @was_on_his_left = is_on_his_left

@@ -252,7 +252,7 @@ pub fn Show.tick(edit self, hand: Vector?) {
 
 fn Show.move_thief(edit self, hand: Vector?) {
   claim identical(@policeman, old @policeman) and identical(@audience, old @audience)
-  claim @act == old @act and @progress == old @progress
+  claim @act == old @act and @progress == old @progress and @comedy.laughs == old @comedy.laughs
   claim @sausages.stolen == old @sausages.stolen
     and @sausages.confiscated == old @sausages.confiscated
 
@@ -291,6 +291,8 @@ fn Show.let_everyone_look(edit self, parts: [Part]) -> Deed? {
 }
 
 fn Show.carry_out(edit self, deed: Deed) {
+  claim @progress == old @progress and (@is_at_risk() or @comedy.laughs == old @comedy.laughs)
+
   match deed {
     :whistle => @cues.push(:whistle)
     :strike(at) => @land_blow(at)
@@ -320,7 +322,7 @@ fn Show.land_blow(edit self, at: Vector) {
       and part.at.distance_to(at) <= blow_radius
       and @act.set().is_in_the_open(part.at)
   )
-  if is_hit and @crocodile.can_be_bonked() and @progress == :sneaking {
+  if is_hit and @is_at_risk() {
     @bonk()
   } else if @sausages.exposed_near(at, blow_radius, @act.set(), true) is some(piece)
       and @can_break(piece) {
@@ -339,8 +341,10 @@ fn Show.can_break(self, piece: Int) -> Bool {
   @progress != :leaving or @sausages.pieces[piece].links() > 1
 }
 
+fn Show.is_at_risk(self) -> Bool { @progress == :sneaking and @crocodile.can_be_bonked() }
+
 fn Show.bonk(edit self) {
-  if @progress != :sneaking or not @crocodile.can_be_bonked() { return }
+  if not @is_at_risk() { return }
   @bonks += 1
   @crocodile.bonk(@policeman.stance.x)
   @sausages.drop_all(fling: @crocodile.velocity * 0.7)
@@ -349,7 +353,10 @@ fn Show.bonk(edit self) {
 
 // It isn't a near miss while the crocodile can't be hit.
 fn Show.play_gag(edit self, gag: Gag) {
-  if not @crocodile.can_be_bonked() { return }
+  claim identical(self, Show { ..old self, comedy: @comedy, cues: @cues })
+  claim @is_at_risk() or identical(self, old self)
+
+  if not @is_at_risk() { return }
   before = @comedy.laughs
   @comedy.land(gag, @crocodile.at)
   if @comedy.laughs > before { @cues.push(:laugh(gag, @comedy.laughs - before)) }
