@@ -221,3 +221,17 @@ test "the string gives away a hiding place, until he has reeled it in" {
   expect show.follow(x, y, 300).is_empty() and show.audience.watchers() == 0
   expect show.sausages.pieces[0].knots.all(knot => knot.velocity.length() < 2.0)
 }
+
+test "a piece that he snatches while he's hiding is reeled in, and doesn't leap out of sight" {
+  var show = Show(:high_street)
+  bench_policeman(edit show)
+  show.follow(700.0, 460.0, 300)
+  show.sausages = laid_out(12)
+  show.sausages.drop_all()
+  expect show.follow(700.0, 460.0, 1).has(:chomp)
+
+  // The far end was lying at x = 440, and the hedge begins at 575.
+  expect show.sausages.pieces[0].knots[12].at.x < 500.0
+  show.follow(700.0, 460.0, 200)
+  expect show.sausages.pieces[0].knots[12].at.x > 650.0
+}
