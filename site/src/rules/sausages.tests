@@ -11,6 +11,12 @@ pub fn strewn(xs: [Int]) -> Sausages {
   Sausages { total: xs.size, pieces }
 }
 
+// A loose string in a straight line, with a step between each knot and the next.
+pub fn stretched(links: Int, start: Vector, step: Vector) -> Sausages {
+  knots = List.filled_by(links + 1, i => Knot { at: start + step * F64(i) })
+  Sausages { total: links, pieces: [Piece { knots }] }
+}
+
 fn on_floor(x: Int) -> Vector { Vector(F64(x), 492.0) }
 fn lengths(sausages: Sausages) -> List<Int> { sausages.pieces.map(piece => piece.links()) }
 

@@ -2,7 +2,8 @@
 import ./acts { Act }
 import ./cues { Cue }
 import ./show {
-  Show, bench_policeman, cut, cut_and_hold, open_door, post_policeman, ticks_per_second,
+  Show, bench_policeman, cut, cut_and_hold, lay_string_by_him, open_door, post_policeman,
+  ticks_per_second,
 }
 import ./sight { Seat, child_sees, policeman_sees }
 import ./stage
@@ -68,6 +69,14 @@ fn check_sausages(before: Show, after: Show) {
   )
   expect before.progress == :leaving or links.all(link => link.at.x <= stage.right)
 
+  // No sausage leaps. The most that one moves is when a snatch jerks it into his jaws.
+  if now.pieces.map(piece => piece.links()) == was.pieces.map(piece => piece.links()) {
+    starts = was.pieces.flat_map(piece => piece.middles())
+    for i, end in now.pieces.flat_map(piece => piece.middles()) {
+      expect starts[i].distance_to(end) < 90.0
+    }
+  }
+
   caught = now.pieces.filter(piece => piece.caught is not none)
   expect caught.size <= 1 and caught.all(piece => piece.is_held())
 }
@@ -121,6 +130,19 @@ test "an act keeps the rules as far as the curtain, wherever the hand goes" (
   for spot in detour { follow(edit play, spot.at(), 50) }
   dash(edit play)
   haul_away(edit play)
+}
+
+test "the rules hold when he takes back a piece, wherever he's been waiting and for however long" (
+  act: Act,
+  spot: Spot,
+  wait: u8,
+) {
+  var play = Show(act)
+  bench_policeman(edit play)
+  follow(edit play, spot.at(), 200 + Int(wait))
+  lay_string_by_him(edit play)
+  follow(edit play, spot.at(), 30)
+  expect play.sausages.held() == act.sausages
 }
 
 // The tests below arrange the getaways that a drawn route seldom comes to.
