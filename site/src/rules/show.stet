@@ -266,7 +266,13 @@ fn Show.move_thief(edit self, hand: Vector?) {
     @bonk()
   }
 
-  if not @crocodile.is_dazed() and @sausages.snatch(@crocodile.jaws()) { @cues.push(:chomp) }
+  if not @crocodile.is_dazed() and @sausages.snatch(@crocodile.jaws()) {
+    @cues.push(:chomp)
+
+    // None of the new piece has been reeled in yet.
+    @crocodile.gathered = 0.0
+  }
+
   @crocodile.gather(set, @sausages.snagged() is not none)
   @sausages.swing(@crocodile.jaws(), set, gathered: @crocodile.gathered)
   @fight_hooks()

@@ -146,13 +146,15 @@ pub fn cut_and_hold(edit show: Show, knot: Int) {
   cut(edit show, knot)
   loose = copy show.sausages.pieces.first_where(piece => not piece.is_held()) else return
   expect show.sausages.snatch(loose.knots[0].at)
+  show.crocodile.gathered = 0.0
   show.sausages.swing(show.crocodile.jaws(), show.act.set())
 }
 
 // The whole string is loose, and stretches from his jaws toward the middle of the booth.
 pub fn lay_string_by_him(edit show: Show) {
   jaws = show.crocodile.jaws()
-  show.sausages = stretched(show.act.sausages, jaws, Vector(if jaws.x < 600.0 { 20.0 } else { -20.0 }, 0.0))
+  show.sausages =
+    stretched(show.act.sausages, jaws, Vector(if jaws.x < 600.0 { 20.0 } else { -20.0 }, 0.0))
 }
 
 // Stands him here, facing the door.
