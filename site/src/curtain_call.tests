@@ -102,3 +102,18 @@ test "leaving in the middle of a replay starts clean, even with a key still down
   wait(1s)
   expect tab.count(css(".replay")) == 0 and position(tab, ".crocodile").x == 235.0
 }
+
+fn shows_the_booth(tab: BrowserTab, height: Int) -> Bool {
+  booth = tab.bounding_box(css(".picture"))
+  booth.y >= 0.0 and booth.y + booth.height <= F64(height)
+}
+
+test "on a phone, the curtain call is on the screen" {
+  set_time_limit(120s)
+  tab = open_act()
+  tab.resize(375, 553)
+  tab.set_frame_rate(20)
+  blunder(tab)
+  wait(1s)
+  expect shows_the_booth(tab, 553)
+}
