@@ -1,5 +1,5 @@
 // Whole acts, played through the page as far as the curtain call.
-import test_tabs { BrowserTab, becomes_true, css, wait }
+import test_tabs { BrowserTab, becomes_true, css, open_tab, wait }
 import ./helpers { lead, open_act, position }
 
 with test_tabs
@@ -108,12 +108,26 @@ fn shows_the_booth(tab: BrowserTab, height: Int) -> Bool {
   booth.y >= 0.0 and booth.y + booth.height <= F64(height)
 }
 
-test "on a phone, the curtain call is on the screen" {
+test "on a phone, the booth is on the screen whenever something starts in it" {
   set_time_limit(120s)
-  tab = open_act()
-  tab.resize(375, 553)
+  (width, height) = each((375, 553), (667, 331))
+  tab = open_tab("/")
+  tab.resize(width, height)
   tab.set_frame_rate(20)
-  blunder(tab)
-  wait(1s)
-  expect shows_the_booth(tab, 553)
+
+  var missed = List<Text>()
+  for step in [
+    "Play act III: Over the Rooftops",
+    "Play",
+    "Restart",
+    "the curtain",
+    "Watch the replay",
+    "Play it again",
+  ] {
+    if step == "the curtain" { blunder(tab) } else { tab.click(step) }
+    wait(200ms)
+    if not shows_the_booth(tab, height) { missed.push(step) }
+  }
+
+  expect missed == []
 }
