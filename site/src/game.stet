@@ -37,10 +37,11 @@ pub fn open(act: Act) {
   @phase = :waiting
   controls.let_go()
   synth.wake()
-
-  // On a phone, the button that was pressed may be a long way below the booth.
-  Window.scroll_into_view("beach")
+  show_booth()
 }
+
+// On a phone, the button that was pressed or has just taken the focus may be far below the booth.
+fn show_booth() { Window.scroll_into_view("beach") }
 
 pub fn show_playbill() {
   @current = Show(@current.act)
@@ -48,7 +49,9 @@ pub fn show_playbill() {
 }
 
 pub fn take_hold() {
-  if @phase == :waiting { @phase = :playing }
+  if @phase != :waiting { return }
+  @phase = :playing
+  show_booth()
 }
 
 fn pause() {
@@ -62,7 +65,10 @@ pub fn toggle_pause() {
   if @phase == :playing { pause() } else { take_hold() }
 }
 
-pub fn replay() { @call.replay() }
+pub fn replay() {
+  @call.replay()
+  show_booth()
+}
 
 pub fn set_muted(is_wanted: Bool) { @saved_muting.set(is_wanted) }
 
@@ -112,6 +118,7 @@ fn ring_down_curtain() {
   @saved_scrapbook.change(book => book.paste_in(act, review))
   @call = Finale(review.stolen)
   @phase = :curtain_call
+  show_booth()
 }
 
 fn take_bows() {
