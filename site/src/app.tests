@@ -68,6 +68,15 @@ test "P pauses the show and starts it again" {
   expect position(tab, ".policeman").x == paused_at
 }
 
+test "Pause works while a key is still held" {
+  tab = open_act()
+  tab.key_down("up")
+  wait(200ms)
+  tab.click("Pause")
+  tab.key_repeat("up")
+  expect tab.is_visible("Paused")
+}
+
 test "the crocodile stays put when Play is pressed, wherever the pointer has been" {
   tab = open_act()
   aim_at(tab, 900.0, 400.0)
