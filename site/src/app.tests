@@ -68,13 +68,25 @@ test "P pauses the show and starts it again" {
   expect position(tab, ".policeman").x == paused_at
 }
 
-test "Pause works while a key is still held" {
+test "however the show was stopped, it takes a fresh press to start it, and not a key's repeat" {
+  set_time_limit(120s)
+  key = each("up", "p")
   tab = open_act()
-  tab.key_down("up")
-  wait(200ms)
-  tab.click("Pause")
-  tab.key_repeat("up")
-  expect tab.is_visible("Paused")
+  for way in ["Pause", "Restart", "leaving the tab"] {
+    tab.key_down(key)
+    wait(200ms)
+    expect tab.is_visible("Pause")
+    if way == "leaving the tab" {
+      tab.hide()
+      tab.show()
+    } else {
+      tab.click(way)
+    }
+
+    tab.key_repeat(key)
+    expect tab.is_visible("Play")
+    tab.key_up(key)
+  }
 }
 
 test "the crocodile stays put when Play is pressed, wherever the pointer has been" {
