@@ -12,7 +12,7 @@ fn press_key(event: KeyEvent) {
   if game.phase is not :waiting | :playing or event.ctrl or event.meta or event.alt { return }
   if controls.press(event) {
     event.prevent_default()
-    game.take_hold()
+    if not event.repeat { game.take_hold() }
   } else if event.key is "p" | "P" | "Escape" and not event.repeat {
     game.toggle_pause()
   }
