@@ -22,8 +22,11 @@ pub spec fn Hint.is_true_of(self, point: Vector, set: Stage, policeman: Stance) 
   match self {
     :behind_you => policeman.ahead(point) < 0.0
     :in_front => policeman.ahead(point) >= 0.0
-    :above_you | :up_high => stage.floor - point.y > sight.policeman_height
-    :by_trapdoor => any x in set.trapdoors { (x - point.x).abs() < 80.0 }
+    :above_you =>
+      stage.floor - point.y > sight.policeman_height and policeman.ahead(point).abs() < 130.0
+    :up_high => stage.floor - point.y > sight.policeman_height
+    :by_trapdoor => stage.floor - point.y < 70.0
+      and any x in set.trapdoors { (x - point.x).abs() < 80.0 }
     :by_prop(prop) => any flat in set.flats {
       flat.prop == prop
         and (flat.covers(point + Vector(-70.0, 0.0)) or flat.covers(point + Vector(70.0, 0.0)))
