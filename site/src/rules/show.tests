@@ -244,3 +244,14 @@ test "a piece that he snatches while he's hiding is reeled in, and doesn't leap 
   show.follow(700.0, 460.0, 200)
   expect show.sausages.pieces[0].knots[12].at.x > 650.0
 }
+
+test "the children see his eyes when he peeps out of a trapdoor, and not once he ducks" {
+  var show = Show(:high_street)
+  bench_policeman(edit show)
+  show.follow(450.0, 580.0, 300)
+  expect show.audience.watchers() == 0
+  show.follow(450.0, 503.0, 120)
+  expect show.audience.watchers() == 6 and show.audience.latest?.part.kind == :crocodile
+  show.follow(450.0, 540.0, 120)
+  expect show.audience.watchers() == 0
+}
