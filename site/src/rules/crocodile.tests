@@ -28,6 +28,29 @@ test "he finds his way to the cellar and back, and only by a trapdoor" (from: u8
   }
 }
 
+// Where a point of the head in art/thief.stet ends up, once that's tilted and turned.
+fn Crocodile.drawn(self, x: F64, y: F64) -> Vector {
+  tilted = Vector.from_degrees(Vector(x, y).degrees() + @pitch()) * Vector(x, y).length()
+  @at + Vector(tilted.x * @facing.sign, tilted.y)
+}
+
+test "whatever his pose, no feature of his is far from a point that can be seen" (
+  hands: [(u8, u8); 3],
+) {
+  var crocodile = Crocodile(Vector(600.0, 400.0), boards)
+  for (x, y) in hands {
+    crocodile.follow(Vector(100.0 + F64(x) * 4.0, 120.0 + F64(y) * 2.0), 20)
+    points = crocodile.parts().map(part => part.at)
+    (eyes, nose) =
+      ([crocodile.drawn(13.0, -25.0), crocodile.drawn(-3.0, -25.0)], crocodile.drawn(50.0, -13.0))
+    for feature in eyes[..] + [nose, crocodile.at, crocodile.spine[4]] {
+      expect points.any(point => point.distance_to(feature) < 15.0)
+    }
+
+    for joint in crocodile.spine { expect points.any(point => point.distance_to(joint) < 30.0) }
+  }
+}
+
 test "a bonk knocks him away, and he ignores the hand until he comes round" {
   var crocodile = Crocodile(Vector(600.0, 400.0), boards)
   crocodile.bonk(650.0)
