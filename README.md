@@ -62,7 +62,7 @@ and then the policeman acts. So "really there" means at the moment of looking.
   crocodile's head and every sausage are among the things to see.
 - Only tested: that they do see what's in the open and shout about it, whose turn it is, and the
   words for each place.
-- Sight goes by five points on the crocodile and the middle of each sausage, and treats the
+- Sight goes by six points on the crocodile and the middle of each sausage, and treats the
   policeman as a rectangle. A bubble stays up long enough to read, even if the thing has moved.
 
 **When the string breaks, its pieces add up to the original number of sausages.**

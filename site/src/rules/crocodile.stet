@@ -40,12 +40,16 @@ pub fn Crocodile.can_be_bonked(self) -> Bool { @ticks_since_bonk >= mercy_ticks 
 // How many degrees below level his snout points.
 pub fn Crocodile.pitch(self) -> F64 { (@velocity.y * 7.0).clamp(-55.0, 55.0) }
 
-fn Crocodile.along_snout(self, distance: F64) -> Vector {
-  heading = Vector.from_degrees(@pitch())
+// The point that's this far from the middle of his head, and this many degrees above his snout.
+fn Crocodile.on_head(self, distance: F64, degrees: F64) -> Vector {
+  heading = Vector.from_degrees(@pitch() - degrees)
   @at + Vector(heading.x * @facing.sign, heading.y) * distance
 }
 
-pub fn Crocodile.jaws(self) -> Vector { @along_snout(12.0) + Vector(0.0, 8.0) }
+fn Crocodile.snout(self) -> Vector { @on_head(snout_length, 0.0) }
+fn Crocodile.eyes(self) -> Vector { @on_head(25.5, 79.0) }
+
+pub fn Crocodile.jaws(self) -> Vector { @on_head(12.0, 0.0) + Vector(0.0, 8.0) }
 
 // His last two joints are his tail.
 pub spec fn Crocodile.has_tail_at(self, point: Vector) -> Bool {
@@ -54,7 +58,8 @@ pub spec fn Crocodile.has_tail_at(self, point: Vector) -> Bool {
 
 pub spec fn Crocodile.has_body_at(self, point: Vector) -> Bool {
   identical(@at, point)
-    or identical(@along_snout(snout_length), point)
+    or identical(@snout(), point)
+    or identical(@eyes(), point)
     or any i, joint in @spine { i < droops.size - 2 and identical(joint, point) }
 }
 
@@ -66,8 +71,9 @@ pub fn Crocodile.parts(self) -> List<Part> {
 
   [
     Part { kind: :crocodile, at: @at },
-    Part { kind: :crocodile, at: @along_snout(snout_length) },
+    Part { kind: :crocodile, at: @snout() },
     Part { kind: :crocodile, at: @spine[1] },
+    Part { kind: :crocodile, at: @eyes() },
     Part { kind: :tail, at: @spine[3] },
     Part { kind: :tail, at: @spine[4] },
   ]
