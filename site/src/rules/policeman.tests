@@ -56,3 +56,10 @@ test "he picks up a dropped sausage, and doesn't hit it" {
   expect policeman.run(60, [part_at(:dropped_sausage, 700.0)])
     == [:whistle, :grab(Vector(700.0, 450.0))]
 }
+
+test "his truncheon reaches five links from his shoulder, and no further" {
+  (x, is_struck) = each((745.0, true), (755.0, false))
+  var rooted = Policeman(Stance { x: 600.0, facing: :right }, 0.0)
+  deeds = rooted.run(100, [Part { kind: :crocodile, at: Vector(x, 408.0) }])
+  expect deeds.any(deed => deed is :strike(_)) == is_struck
+}

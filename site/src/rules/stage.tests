@@ -19,6 +19,12 @@ test "a round flat doesn't cover its corners" {
   expect sample.is_in_the_open(Vector(880.0, 330.0))
 }
 
+test "a cloud's highest puff is left of its middle, and it has none underneath" {
+  cloud = Flat { prop: :cloud, at: Vector(800.0, 250.0) }
+  expect cloud.covers(Vector(778.0, 185.0)) and not cloud.covers(Vector(822.0, 185.0))
+  expect not cloud.covers(Vector(each(778.0, 822.0), 315.0))
+}
+
 test "the cellar and the wings aren't in the open" {
   expect not sample.is_in_the_open(each(Vector(600.0, 560.0), Vector(1120.0, 400.0)))
 }
