@@ -10,6 +10,15 @@ It's written in Stet, whose pages are experimental, and has been tried only in C
     stet test           # runs the tests, some of which need Chromium
     stet release        # writes the site to site/dist
 
+## Open questions
+
+- **Should a blow on the tail be a bonk?** Today it does nothing, and can earn "Missed me", even
+  though the policeman may aim at the tail. A bonk would make the closest dodges fail.
+- **Is sight fine enough?** It goes by points, so up to half a sausage, or the crocodile's chin, feet
+  or crest, can show unnoticed. Going by outlines would make every hiding place smaller.
+- **Does a sausage that sticks through the floor matter?** Only the knots bump into the boards, so
+  now and then a link lies across them for a second or two. It can still be snatched.
+
 ## How to play
 
 Choose an act, and pick up the crocodile. Steer with the pointer, a finger, the arrow keys or WASD.
@@ -21,14 +30,15 @@ P pauses.
   door. A gag earns one less each time, down to one. He has to move about before the same gag works
   again, and nothing is funny for three seconds after a bonk, or once he's leaving.
 - **Mind the string.** The truncheon breaks it, and so does tugging when it's caught on a hook.
-  Touch a dropped piece to snatch it back before the policeman confiscates it, link by link.
-- **Mind your head.** Being hit, or flying into the policeman, is a bonk, which drops everything.
-  Three bonks end the act, and so does having every sausage confiscated. Nothing else loses it.
+  Touch a dropped piece to snatch it back before the policeman confiscates it, link by link. He
+  can't hit or pocket a piece that's hidden.
+- **Mind your head.** A blow to the head or body, or flying into the policeman, is a bonk, which
+  drops everything. Three bonks end the act, and so does having every sausage confiscated.
 
-He can't leave while the string is caught on a hook. A piece is stolen once its last link is
-through the door. The curtain call
-counts the links, replays the loudest moment, and gives up to three stars. The browser remembers
-each act's best getaway, and whether the sound is on.
+He can't leave while the string is caught on a hook. Once he's leaving, a blow can still cut the
+string, but he always keeps some of it. A piece is stolen once its last link is through the door.
+The curtain call counts the links, replays the loudest moment, and gives up to three stars. The
+browser remembers each act's best getaway, and whether the sound is on.
 
 The brief leaves open what laughs are for and how an act is lost. The door that needs laughs and
 the three bonks are this page's answers. Without the door, a dash across the top would win.
@@ -46,22 +56,24 @@ and then the policeman acts. So "really there" means at the moment of looking.
   old. He does turn toward that shout then, unless he can see something or is in the middle of a
   whistle, a blow or a grab.
 - Proved: he takes aim only at what he sees within reach. His blow or grab lands on that spot, and
-  harms only a crocodile or a string that's near it.
+  harms only a crocodile who's in the open near it, or a piece with a sausage that is. A bonk still
+  drops the pieces that are hidden.
 - Proved: he can't see behind him, beyond his lantern's beam, through the floor or behind scenery.
 - Only tested: that he does see what's lit, gives chase and strikes, that he walks forward at a
-  walking pace, and the bonk for flying into him.
+  walking pace, how far he can reach, and the bonk for flying into him.
 
 **Children shout only about things visible from their seats.**
 - Proved: each shout is about something that's really there, is the kind of thing that its words
   name, and is visible from the shouter's seat. Nothing is visible in the cellar or the wings, or
   where the line of sight meets scenery or the policeman.
-- Proved: "behind you" and "in front of you" are only chosen for a spot on that side of him, "over
-  your head" and "up in the air" for one above his helmet, and a prop or a trapdoor for one near it.
+- Proved: "behind you" and "in front of you" are only chosen for a spot on that side of him, "up in
+  the air" for one that's higher than his helmet, "over your head" for one that's close to him too,
+  and a prop or a trapdoor for one near it.
 - Proved: each child points at something real that's visible from their seat, and at nothing only
   if there's none. "Seen by" is the number of seats from which anything is visible. The
   crocodile's head and every sausage are among the things to see.
-- Only tested: that they do see what's in the open and shout about it, whose turn it is, and the
-  words for each place.
+- Only tested: that they do see what's in the open and shout about it, that his eyes, snout and
+  tail are among the things to see, whose turn it is, and the words for each place.
 - Sight goes by six points on the crocodile and the middle of each sausage, and treats the
   policeman as a rectangle. A bubble stays up long enough to read, even if the thing has moved.
 
@@ -73,12 +85,15 @@ and then the policeman acts. So "really there" means at the moment of looking.
 - Proved: nothing is stolen until he has his laughs and has reached the door. From then on, just the
   pieces that are wholly through it are stolen, and the curtain waits until he holds none. A lost
   act steals nothing.
+- Proved: an act is lost only after three bonks, or once every sausage has been confiscated. The
+  string is never caught while he's leaving.
 - Only tested: where it breaks, how it swings, snags and is reeled in, and that a getaway ends.
 
-It's also proved that the clip for the replay holds the loudest frame that it was given, that an
-act's review has its stolen count, and that the curtain call's count ends at the number that it was
-given. Handing those over is only tested, as are the laughs, the stars, the controls and all that's
-drawn. The notes of two sounds are tested, but nobody has listened to them.
+It's also proved that no laugh is earned while he's safe from a bonk, that the clip for the replay
+holds the loudest frame that it was given, that an act's review has its stolen count, and that the
+curtain call's count ends at the number that it was given. Handing those over is only tested, as are
+which gags earn what, the stars, the controls and all that's drawn. The notes of two sounds are
+tested, but nobody has listened to them.
 
 The claims share their geometry with the code, so that's only tested: distances, which side of the
 policeman a spot is on, where a line of sight passes, and what he and the scenery cover.

@@ -172,6 +172,7 @@ pub spec fn Sausages.is_free(self) -> Bool {
   every piece in @pieces { piece.caught is none }
 }
 
+// Whether he has any at all, in his jaws or through the door.
 pub spec fn Sausages.make_a_supper(self) -> Bool {
   @stolen > 0 or any piece in @pieces { piece.is_held() }
 }

@@ -398,6 +398,7 @@ fn Show.check_progress(edit self) {
   }
 }
 
+// He has to free a caught string first, since he couldn't ease off once he was leaving.
 fn Show.can_carry_off(self) -> Bool { @sausages.held() > 0 and @sausages.snagged() is none }
 
 pub fn Show.is_at_door(self) -> Bool { @crocodile.at.distance_to(stage.door) < 62.0 }
