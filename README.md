@@ -14,8 +14,8 @@ It's written in Stet, whose pages are experimental, and has been tried only in C
 
 - **Should a blow on the tail be a bonk?** Today it does nothing, and can earn "Missed me", even
   though the policeman may aim at the tail. A bonk would make the closest dodges fail.
-- **Is sight fine enough?** It goes by points, so up to half a sausage, or the crocodile's chin, feet
-  or crest, can show unnoticed. Going by outlines would make every hiding place smaller.
+- **Is sight fine enough?** It goes by points, so up to half a sausage, or the crocodile's chin,
+  feet or crest, can show unnoticed. Going by outlines would make every hiding place smaller.
 - **Does a sausage that sticks through the floor matter?** Only the knots bump into the boards, so
   now and then a link lies across them for a second or two. It can still be snatched.
 
