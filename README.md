@@ -10,38 +10,46 @@ It's written in Stet, whose pages are experimental, and has been tried only in C
     stet test           # runs the tests, some of which need Chromium
     stet release        # writes the site to site/dist
 
-## Open questions
-
-- **Should a blow on the tail be a bonk?** Today it does nothing, and can earn "Missed me", even
-  though the policeman may aim at the tail. A bonk would make the closest dodges fail.
-- **Is sight fine enough?** It goes by points, so up to half a sausage, or the crocodile's chin,
-  feet or crest, can show unnoticed. Going by outlines would make every hiding place smaller.
-- **Does a sausage that sticks through the floor matter?** Only the knots bump into the boards, so
-  now and then a link lies across them for a second or two. It can still be snatched.
-
 ## How to play
 
 Choose an act, and pick up the crocodile. Steer with the pointer, a finger, the arrow keys or WASD.
-P pauses.
+E leaves a link as bait, and P pauses.
 
 - **Hide** behind scenery or down a trapdoor. If he keeps still there, he reels the string in. The
   children at the ends of the row can see a little way round the edges.
-- **Tease** the policeman. Five kinds of near miss earn laughs, and enough laughs open the stage
-  door. A gag earns one less each time, down to one. He has to move about before the same gag works
-  again, and nothing is funny for three seconds after a bonk, or once he's leaving.
+- **Tease** the policeman. Seven gags earn laughs, and enough laughs open the stage door. A gag pays
+  its full worth once, and is then spent. He has to move about before the same gag pays again, and
+  nothing is funny for three seconds after a bonk, or once he's leaving.
+- **Vanish** to make every gag fresh. He's out of sight when neither a child nor the policeman can
+  see him or a link that he holds, and he vanishes after one unbroken second of that. He has to be
+  seen before each vanishing. A gag on the very tick of a vanishing comes after it.
+- **Leave bait** with E or "Leave a link". One link falls from his jaws, unless he holds fewer than
+  two, is dazed, snagged or leaving, or play is stopped. He won't snatch it until he has been clear
+  of it, and once he does it's no longer bait. If the policeman pockets it while he's out of sight,
+  that's "Wrong way".
+- **Pop up.** Go down one trapdoor and come up the other, behind the policeman's back and no further
+  from him than his beam is long.
 - **Mind the string.** The truncheon breaks it, and so does tugging when it's caught on a hook.
   Touch a dropped piece to snatch it back before the policeman confiscates it, link by link. He
   can't hit or pocket a piece that's hidden.
 - **Mind your head.** A blow to the head or body, or flying into the policeman, is a bonk, which
-  drops everything. Three bonks end the act, and so does having every sausage confiscated.
+  drops everything. Three bonks end the act, and so does having every sausage confiscated. A blow on
+  the tail isn't a bonk, and can earn "Missed me".
 
-He can't leave while the string is caught on a hook. Once he's leaving, a blow can still cut the
-string, but he always keeps some of it. A piece is stolen once its last link is through the door.
+He must free a snag before he can leave. Once he's leaving, a blow can still cut the string, but he
+always keeps some of it. A piece is stolen once its last link is through the door.
 The curtain call counts the links, replays the loudest moment, and gives up to three stars. The
 browser remembers each act's best getaway, and whether the sound is on.
 
 The brief leaves open what laughs are for and how an act is lost. The door that needs laughs and
 the three bonks are this page's answers. Without the door, a dash across the top would win.
+
+### Limits
+
+- Sight goes by points: six on the crocodile, and the middle of each sausage. So up to half a
+  sausage, or his chin, feet or crest, can show unnoticed, and that doesn't stop a vanishing.
+- Only the knots bump into the boards, so a link may briefly lie across them. It can still be
+  snatched.
 
 ## The rules that it keeps
 
@@ -74,8 +82,8 @@ and then the policeman acts. So "really there" means at the moment of looking.
   crocodile's head and every sausage are among the things to see.
 - Only tested: that they do see what's in the open and shout about it, that his eyes, snout and
   tail are among the things to see, whose turn it is, and the words for each place.
-- Sight goes by six points on the crocodile and the middle of each sausage, and treats the
-  policeman as a rectangle. A bubble stays up long enough to read, even if the thing has moved.
+- Sight treats the policeman as a rectangle. A bubble stays up long enough to read, even if the
+  thing has moved.
 
 **When the string breaks, its pieces add up to the original number of sausages.**
 - Proved: the held, dropped, confiscated and stolen sausages always add up to the act's number. No
