@@ -23,6 +23,7 @@ fn for_cue(cue: Cue) -> List<Note> {
   match cue {
     :shout(seat) => cry(voice_of(seat))
     :laugh(_, size) => Seat.all[..size + 1].flat_map(seat => giggle(seat, size + 2))
+    :vanish => [Note { timbre: :flute, from: 500.0, to: 2000.0, length: 0.35, volume: 0.08 }]
     :unlock => [
       chime(523.0),
       chime(659.0, delay: 0.1),

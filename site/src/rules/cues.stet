@@ -5,6 +5,7 @@ import ./sight { Seat }
 pub type Cue =
   | shout(Seat)
   | laugh(Gag, size: Int)
+  | vanish
   | unlock
   | whistle
   | swish
@@ -20,7 +21,7 @@ pub fn Cue.loudness(self) -> Int {
     :bonk => 500
     :snap => 350
     :shout(_) => 150
-    :unlock | :whistle | :swish | :snag | :chomp | :pocket => 0
+    :vanish | :unlock | :whistle | :swish | :snag | :chomp | :pocket => 0
   }
 }
 

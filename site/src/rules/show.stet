@@ -12,6 +12,7 @@ import ./policeman { Deed, Policeman }
 import ./sausages { Sausages }
 import ./sight { Kind, Part, Stance, child_sees, policeman_sees }
 import ./stage
+import ./vanishing { Vanishing, is_in_sight }
 import ./vector { Vector }
 
 pub const ticks_per_second = 60
@@ -20,6 +21,9 @@ pub const blow_radius = 34.0
 
 // A beat is long enough to notice, and it ends before the next shout could put him off.
 claim ticks_per_second / 2 <= policeman.beat < audience.ticks_between_shouts
+
+// It takes one second to vanish.
+claim vanishing.ticks_to_vanish == ticks_per_second
 
 pub type Ending = escaped | nicked | empty_jawed
 pub type Progress = sneaking | leaving | over(Ending)
@@ -31,6 +35,7 @@ pub type Show {
   pub readonly policeman: Policeman,
   pub readonly audience: Audience,
   pub readonly comedy: Comedy,
+  pub readonly vanishing: Vanishing,
   pub readonly progress: Progress = :sneaking,
   pub readonly ticks: Int = 0,
   pub readonly bonks: Int = 0,
@@ -66,6 +71,7 @@ pub fn Show.new(act: Act) -> Show {
     policeman: Policeman(Stance { x: 800.0, facing: :right }, act.pace),
     audience: Audience(),
     comedy: Comedy(),
+    vanishing: Vanishing(),
   }
 }
 
@@ -244,7 +250,9 @@ pub fn Show.tick(edit self, hand: Vector?) {
 
   @ticks += 1
   @move_thief(hand)
-  if @let_everyone_look(@parts()) is some(deed) { @carry_out(deed) }
+  parts = @parts()
+  @try_to_vanish(parts)
+  if @let_everyone_look(parts) is some(deed) { @carry_out(deed) }
   if @comedy.spot_gag(@crocodile.at, @policeman.stance, @act.set()) is some(gag) { @play_gag(gag) }
   @noise = noise_after(@noise, @cues)
   @check_progress()
@@ -287,6 +295,11 @@ fn Show.fight_hooks(edit self) {
   is_tugging = pull.length() > 1.5 and pull.dot(@crocodile.velocity) < 0.0
   if @sausages.wear_snag(is_tugging) { @cues.push(:snap) }
   if @progress == :sneaking and @sausages.catch_on(@act.set().hooks) { @cues.push(:snag) }
+}
+
+fn Show.try_to_vanish(edit self, parts: [Part]) {
+  is_seen = is_in_sight(parts, @act.set(), @policeman.stance)
+  if @vanishing.count(is_seen, @crocodile.at) { @cues.push(:vanish) }
 }
 
 // This is the only place where the children or the policeman learn anything.

@@ -226,9 +226,20 @@ test "the string gives away a hiding place, until he has reeled it in" {
   }
 
   expect show.parts().any(part => part.kind == :held_sausage and act.set().is_in_the_open(part.at))
-  show.follow(x, y, 200)
-  expect show.follow(x, y, 300).is_empty() and show.audience.watchers() == 0
+  (reeling, lying_low) = (show.follow(x, y, 200), show.follow(x, y, 300))
+  expect lying_low.all(cue => cue == :vanish) and show.audience.watchers() == 0
+  expect (reeling + lying_low).count(cue => cue == :vanish) == 1
   expect show.sausages.pieces[0].knots.all(knot => knot.velocity.length() < 2.0)
+}
+
+test "he vanishes a second after the last link is hidden, and staying there does no more" {
+  var show = Show(:high_street)
+  bench_policeman(edit show)
+  show.follow(450.0, 580.0, 30)
+  while show.audience.watchers() > 0 { show.follow(450.0, 580.0, 1) }
+  expect not show.follow(450.0, 580.0, 58).has(:vanish)
+  expect show.follow(450.0, 580.0, 1).has(:vanish)
+  expect show.follow(450.0, 580.0, 600).is_empty()
 }
 
 test "a piece that he snatches while he's hiding is reeled in, and doesn't leap out of sight" {

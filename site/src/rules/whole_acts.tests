@@ -20,7 +20,9 @@ fn checked_tick(edit play: Show, hand: Vector?) {
   if play.progress is :over(_) { return }
   before = copy play
   play.tick(hand)
-  check_sight(before.next_scene(hand), play)
+  scene = before.next_scene(hand)
+  check_sight(scene, play)
+  check_vanishing(scene, play)
   check_policeman(before, play)
   check_sausages(before, play)
 }
@@ -39,6 +41,16 @@ fn check_sight(scene: Show, after: Show) {
     expect (after.audience.latest?.part == lead and after.audience.ticks_since_shout >= 48)
       or (parts.has(lead) and policeman_sees(stance, lead.at, set))
   }
+}
+
+fn check_vanishing(scene: Show, after: Show) {
+  (set, stance) = (scene.act.set(), scene.policeman.stance)
+  held = scene.sausages.pieces.filter(piece => piece.is_held()).flat_map(piece => piece.middles())
+  points = scene.crocodile.parts().map(part => part.at) + held
+  is_seen = points.any(point => policeman_sees(stance, point, set))
+    or Seat.all.any(seat => points.any(point => child_sees(seat, point, set, stance.x)))
+  expect after.vanishing.is_out_of_sight() == not is_seen
+  expect after.cues.has(:vanish) == (not is_seen and scene.vanishing.ticks_since_seen == 59)
 }
 
 fn check_policeman(before: Show, after: Show) {
