@@ -10,6 +10,7 @@ pub table Gag | fresh: Int | title: Str       | recipe: Str {
   lurk        | 4          | "Behind you"     | "Linger at his back, in the open."
   too_late    | 4          | "Too late"       | "Hide nearby as he checks a clue."
   stroll      | 5          | "Under his nose" | "Pass him from behind scenery."
+  pop_up      | 4          | "Pop-up"         | "Swap trapdoors, behind his back."
 }
 
 // The crocodile has to travel this far to set a gag up again, so sitting still earns nothing.
@@ -29,6 +30,8 @@ pub type Comedy {
   traveled: F64 = 0.0,
   lurked: Int = 0,
   was_on_his_left: Bool = true,
+  // The trapdoor that he went down, for as long as he's under the stage.
+  way_down: F64? = none,
 }
 
 pub fn Comedy.new() -> Comedy { Comedy { routines: Gag.all.map(_ => Routine {}) } }
@@ -67,8 +70,24 @@ pub fn Comedy.spot_gag(edit self, crocodile: Vector, policeman: Stance, set: Sta
   is_lurking = is_in_the_open and clearance < 0.0 and -170.0 < policeman.ahead(crocodile) < 0.0
   @lurked = if is_lurking { @lurked + 1 } else { 0 }
 
+  if @has_swapped_trapdoors(crocodile, set)
+      and -sight.beam_length <= policeman.ahead(crocodile) < 0.0 {
+    return :pop_up
+  }
+
   if @lurked == lurk_ticks { return :lurk }
   if not has_passed or not stage.is_onstage(crocodile) { return none }
   if is_in_the_open and 0.0 < clearance < 110.0 { return :swoop }
   if not is_in_the_open and clearance <= 0.0 { :stroll } else { none }
+}
+
+// Says whether he has just come up by a different trapdoor from the one that he went down.
+fn Comedy.has_swapped_trapdoors(edit self, crocodile: Vector, set: Stage) -> Bool {
+  trapdoor = set.nearest_trapdoor(crocodile.x)
+  if crocodile.y > stage.floor {
+    if @way_down is none { @way_down = trapdoor }
+    return false
+  }
+
+  @way_down.take() is some(way_down) and trapdoor != way_down
 }

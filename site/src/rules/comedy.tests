@@ -26,6 +26,28 @@ test "lurking takes three quarters of a second behind his back, and counts once"
   expect gags == expected
 }
 
+const two_trapdoors = Stage { trapdoors: [400.0, 900.0] }
+
+// He goes down the trapdoor at 400, wanders under both, and comes up at `x`.
+fn gags_for_coming_up(x: F64, policeman: Stance) -> List<Gag> {
+  var comedy = Comedy(), gags = List<Gag>()
+  for (across, down) in [(400.0, 505.0), (900.0, 580.0), (x, 505.0), (x, 499.0), (x, 490.0)] {
+    if comedy.spot_gag(Vector(across, down), policeman, two_trapdoors) is some(gag) {
+      gags.push(gag)
+    }
+  }
+
+  gags
+}
+
+test "a pop-up has to be by the other trapdoor, behind his back and within the beam's length" {
+  expect gags_for_coming_up(900.0, Stance { x: each(570.0, 850.0), facing: :left }) == [:pop_up]
+  expect gags_for_coming_up(900.0, Stance { x: 1000.0, facing: :right }) == [:pop_up]
+  expect gags_for_coming_up(900.0, Stance { x: 850.0, facing: :right }) == []
+  expect gags_for_coming_up(900.0, Stance { x: 569.0, facing: :left }) == []
+  expect gags_for_coming_up(400.0, Stance { x: 500.0, facing: :right }) == []
+}
+
 test "a gag wears thin, but another is still fresh" {
   var comedy = Comedy(), totals = List<Int>()
   for gag in [Gag.swoop, :swoop, :swoop, :swoop, :whiff] {

@@ -1,4 +1,5 @@
 import ./sausages { laid_out, stretched, strewn }
+import ./sight { Facing }
 
 fn Show.follow(edit self, x: F64, y: F64, ticks: Int) -> ignorable List<Cue> {
   var cues = List<Cue>()
@@ -83,6 +84,22 @@ test "a low swoop over the policeman gets three laughs" {
   show.follow(300.0, 295.0, 30)
   expect show.follow(1000.0, 295.0, 75).has(:laugh(:swoop, 3))
   expect show.comedy.laughs == 3
+}
+
+test "down one trapdoor and up the other, just behind the policeman's back, is a pop-up" {
+  (up, x, facing, laughs) = each(
+    (900.0, 980.0, Facing.right, 4),
+    (900.0, 980.0, Facing.left, 0),
+    (900.0, 540.0, Facing.left, 0),
+    (450.0, 550.0, Facing.right, 0),
+  )
+  var show = Show(:high_street)
+  bench_policeman(edit show)
+  show.follow(450.0, 580.0, 200)
+  show.follow(up, 580.0, 200)
+  show.policeman = Policeman(Stance { x, facing }, 0.0)
+  expect show.follow(up, 450.0, 25).has(:laugh(:pop_up, 4)) == (laughs > 0)
+  expect show.crocodile.at.y < 480.0 and show.comedy.laughs == laughs
 }
 
 test "a stale clue is funny only if the crocodile is hiding close to it" {
