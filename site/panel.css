@@ -106,6 +106,9 @@ aside .gags {
 
   .worth { grid-area: 1 / 2 / 3; align-self: center; color: var(--red); font-size: 1.25em; font-weight: 700 }
   .landed { background: #ffdf7e }
+  .spent { color: #75625c }
+  .spent b { text-decoration: line-through }
+  .spent .worth { color: inherit; font-size: 0.9em; font-style: italic; font-weight: 400 }
 }
 
 aside .stars {

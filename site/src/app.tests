@@ -6,7 +6,7 @@ with test_tabs
 
 test "the understudy performs beside the playbill, and ignores the player" {
   tab = open_tab("/")
-  lead(tab, 150.0, 580.0, 3s)
+  lead(tab, 150.0, 580.0, 2300ms)
   expect position(tab, ".crocodile").x > 800.0 and tab.count(css(".ticket")) == 3
 }
 
@@ -136,7 +136,7 @@ test "a swoop sets the children laughing, and counts toward the door" {
   expect tab.texts(css(".door text")) == ["12", "laughs", "to open"]
   expect tab.texts(css(".laughs")) == ["3 of 15"]
     and tab.texts(css(".landed b")) == ["Over his head"]
-  expect tab.texts(css(".worth")) == ["+2", "+3", "+4", "+4", "+5", "+4"]
+  expect tab.texts(css(".worth")) == ["spent", "+3", "+4", "+4", "+5", "+4"]
 }
 
 test "a snag is pointed out, and the warning goes when he eases back" {

@@ -27,10 +27,11 @@ pub view Scoreboard(play: Show) {
   </dl>
   <ul class="gags" aria-label="Ways to get a laugh">
     for gag in Gag.all {
-      <li class.landed={play.comedy.ringing?.gag == gag}>
+      is_spent = play.comedy.is_spent(gag)
+      <li class.landed={play.comedy.ringing?.gag == gag} class.spent={is_spent}>
         <b>{gag.title}</b>
         <small>{gag.recipe}</small>
-        <span class="worth">"+{play.comedy.worth(gag)}"</span>
+        <span class="worth">if is_spent { "spent" } else { "+{gag.fresh}" }</span>
       </li>
     }
   </ul>

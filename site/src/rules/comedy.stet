@@ -3,7 +3,7 @@ import ./sight { Stance }
 import ./stage { Stage }
 import ./vector { Vector }
 
-// `fresh` is what a gag earns the first time. The sneaky ones earn most.
+// `fresh` is what a gag earns when it isn't spent. The sneaky ones earn most.
 pub table Gag | fresh: Int | title: Str       | recipe: Str {
   swoop       | 3          | "Over his head"  | "Skim across his helmet."
   whiff       | 3          | "Missed me"      | "Just dodge the truncheon."
@@ -17,44 +17,57 @@ pub table Gag | fresh: Int | title: Str       | recipe: Str {
 const set_up_distance = 260.0
 const lurk_ticks = 45
 const laugh_ticks = 80
-
-// `ready_at` is what the distance traveled has to reach before the gag works again.
-data Routine { times: Int = 0, ready_at: F64 = set_up_distance / 2.0 }
+const flop_ticks = 180
 
 pub data Laugh { gag: Gag, size: Int, at: Vector, age: Int = 0 }
+
+// A try at a gag that was spent.
+pub data Flop { gag: Gag, age: Int = 0 }
 
 pub type Comedy {
   pub readonly laughs: Int = 0,
   pub readonly ringing: Laugh? = none,
-  routines: List<Routine>,
+  pub readonly flop: Flop? = none,
+  // The gags that have paid since he last vanished.
+  pub readonly spent: List<Gag> = [],
+  // For each gag, what the distance traveled has to reach before it works again.
+  ready_at: List<F64>,
   traveled: F64 = 0.0,
   lurked: Int = 0,
   was_on_his_left: Bool = true,
   // The trapdoor that he went down, for as long as he's under the stage.
-  way_down: F64? = none,
+  pub readonly way_down: F64? = none,
 }
 
-pub fn Comedy.new() -> Comedy { Comedy { routines: Gag.all.map(_ => Routine {}) } }
+pub fn Comedy.new() -> Comedy { Comedy { ready_at: Gag.all.map(_ => set_up_distance / 2.0) } }
 
-// A gag earns one less each time, but it's always good for one.
-pub fn Comedy.worth(self, gag: Gag) -> Int { max(gag.fresh - @routines[Int(gag)].times, 1) }
+pub fn Comedy.is_spent(self, gag: Gag) -> Bool { @spent.has(gag) }
 
-// Gets a laugh for a gag, if it has been set up.
+// Gets a laugh for a gag, if it's fresh and has been set up.
 pub fn Comedy.land(edit self, gag: Gag, at: Vector) {
   claim @laughs >= old @laughs
 
-  if @traveled < @routines[Int(gag)].ready_at { return }
-  size = @worth(gag)
-  @laughs += size
-  @ringing = Laugh { gag, size, at }
-  @routines[Int(gag)].times += 1
-  @routines[Int(gag)].ready_at = @traveled + set_up_distance
+  if @is_spent(gag) {
+    @flop = Flop { gag }
+  } else if @traveled >= @ready_at[Int(gag)] {
+    @laughs += gag.fresh
+    @ringing = Laugh { gag, size: gag.fresh, at }
+    @spent.push(gag)
+    @ready_at[Int(gag)] = @traveled + set_up_distance
+  }
+}
+
+pub fn Comedy.freshen(edit self) {
+  @spent.clear()
+  @flop = none
 }
 
 pub fn Comedy.pass_time(edit self, distance: F64) {
   @traveled += distance
   if edit @ringing is some(laugh) { laugh.age += 1 }
   if @ringing?.age == laugh_ticks { @ringing = none }
+  if edit @flop is some(flop) { flop.age += 1 }
+  if @flop?.age == flop_ticks { @flop = none }
 }
 
 // Looks for the gags that depend only on where the two puppets are. Call it once a tick.

@@ -48,24 +48,27 @@ test "a pop-up has to be by the other trapdoor, behind his back and within the b
   expect gags_for_coming_up(400.0, Stance { x: 500.0, facing: :right }) == []
 }
 
-test "a gag wears thin, but another is still fresh" {
+test "a gag pays once, and another is still fresh" {
   var comedy = Comedy(), totals = List<Int>()
-  for gag in [Gag.swoop, :swoop, :swoop, :swoop, :whiff] {
+  for gag in [Gag.swoop, :swoop, :swoop, :whiff, :swoop] {
     comedy.pass_time(300.0)
     comedy.land(gag, Vector {})
     totals.push(comedy.laughs)
   }
 
-  expect totals == [3, 5, 6, 7, 10]
+  expect totals == [3, 3, 3, 6, 6]
 }
 
-test "jiggling on the spot doesn't earn the same laugh again" {
+test "jiggling on the spot doesn't earn the same laugh again, even after a vanishing" {
   var comedy = Comedy()
   comedy.pass_time(300.0)
-  for _ in 0..10 {
+  for _ in 0..13 {
     comedy.land(:swoop, Vector {})
     comedy.pass_time(20.0)
+    comedy.freshen()
   }
 
   expect comedy.laughs == 3
+  comedy.land(:swoop, Vector {})
+  expect comedy.laughs == 6
 }

@@ -251,6 +251,8 @@ pub fn Show.tick(edit self, hand: Vector?) {
   @ticks += 1
   @move_thief(hand)
   parts = @parts()
+
+  // A vanishing comes before any gag on the same tick.
   @try_to_vanish(parts)
   if @let_everyone_look(parts) is some(deed) { @carry_out(deed) }
   if @comedy.spot_gag(@crocodile.at, @policeman.stance, @act.set()) is some(gag) { @play_gag(gag) }
@@ -299,7 +301,10 @@ fn Show.fight_hooks(edit self) {
 
 fn Show.try_to_vanish(edit self, parts: [Part]) {
   is_seen = is_in_sight(parts, @act.set(), @policeman.stance)
-  if @vanishing.count(is_seen, @crocodile.at) { @cues.push(:vanish) }
+  if @vanishing.count(is_seen, @crocodile.at) {
+    @comedy.freshen()
+    @cues.push(:vanish)
+  }
 }
 
 // This is the only place where the children or the policeman learn anything.

@@ -1,5 +1,5 @@
 import ./sausages { laid_out, stretched, strewn }
-import ./sight { Facing }
+import ./sight { Facing, Seat }
 
 fn Show.follow(edit self, x: F64, y: F64, ticks: Int) -> ignorable List<Cue> {
   var cues = List<Cue>()
@@ -86,6 +86,95 @@ test "a low swoop over the policeman gets three laughs" {
   expect show.comedy.laughs == 3
 }
 
+// Stands him still, with his back to the middle of the booth.
+fn park_policeman(edit show: Show, x: F64) {
+  show.policeman = Policeman(Stance { x, facing: :right }, 0.0)
+}
+
+// Passes over a policeman at x = 800, and returns what "Over his head" earns.
+fn Show.skim_to(edit self, x: F64) -> Int {
+  var earned = 0
+  for _ in 0..100 {
+    park_policeman(edit self, 800.0)
+    if @follow(x, 300.0, 1).has(:laugh(:swoop, 3)) { earned += 3 }
+  }
+
+  earned
+}
+
+test "a skim earns 3, then nothing, and 3 again once he has vanished" {
+  var show = Show(:high_street)
+  show.follow(300.0, 300.0, 30)
+  expect [show.skim_to(1050.0), show.skim_to(500.0), show.skim_to(1050.0)] == [3, 0, 0]
+  expect show.comedy.laughs == 3 and show.comedy.spent == [:swoop]
+
+  bench_policeman(edit show)
+  expect show.follow(900.0, 580.0, 240).has(:vanish) and show.comedy.spent == []
+  show.follow(1000.0, 300.0, 60)
+  expect show.skim_to(500.0) == 3 and show.comedy.laughs == 6
+}
+
+test "a spent gag makes no noise, and is remembered for three seconds" {
+  var show = Show(:high_street)
+  show.comedy.pass_time(300.0)
+  show.play_gag(:swoop)
+  show.follow(235.0, 410.0, 100)
+  show.comedy.pass_time(300.0)
+  show.play_gag(:swoop)
+  expect show.cues == [] and show.comedy.ringing is none
+  show.follow(235.0, 410.0, 179)
+  expect show.comedy.flop?.gag == :swoop
+  show.follow(235.0, 410.0, 1)
+  expect show.comedy.flop is none
+}
+
+// One tick of looking, in which a link that he holds is at this x. The shop ends at 340.
+fn Show.glimpse(edit self, x: F64) {
+  @try_to_vanish(@crocodile.parts() + [Part { kind: :held_sausage, at: Vector(x, 450.0) }])
+}
+
+test "one link, shown to one child for one tick, starts the second again" {
+  var show = Show(:high_street)
+  expect Seat.all.filter(seat => child_sees(seat, Vector(314.0, 450.0), show.act.set(), 800.0))
+    == [:otis]
+  show.comedy.pass_time(300.0)
+  show.play_gag(:swoop)
+  for _ in 0..2 {
+    show.glimpse(314.0)
+    for _ in 0..59 { show.glimpse(250.0) }
+  }
+
+  expect show.comedy.is_spent(:swoop) and not show.cues.has(:vanish)
+  show.glimpse(250.0)
+  expect not show.comedy.is_spent(:swoop) and show.cues.has(:vanish)
+}
+
+// He lies behind the hedge, and the policeman is put on the other side of him for one tick.
+fn Show.pass_under_his_nose(edit self) -> List<Cue> {
+  @comedy.pass_time(300.0)
+  park_policeman(edit self, if @policeman.stance.x < 680.0 { 690.0 } else { 670.0 })
+  @follow(680.0, 440.0, 1)
+}
+
+test "staying hidden doesn't freshen a gag, before he's been seen or after he has vanished" {
+  var show = Show(:high_street)
+  bench_policeman(edit show)
+  expect not show.follow(235.0, 410.0, 300).has(:vanish)
+  expect show.follow(680.0, 440.0, 300).has(:vanish)
+  expect show.pass_under_his_nose() == [:laugh(:stroll, 5)]
+  expect show.follow(680.0, 440.0, each(1, 60, 600)) == []
+  expect show.pass_under_his_nose() == [] and show.comedy.flop?.gag == :stroll
+}
+
+test "a gag on the very tick of a vanishing pays, and is spent again" {
+  var show = Show(:high_street)
+  bench_policeman(edit show)
+  while show.vanishing.ticks_since_seen != 58 { show.follow(680.0, 440.0, 1) }
+  expect show.pass_under_his_nose() == [:laugh(:stroll, 5)]
+  expect show.pass_under_his_nose() == [:vanish, :laugh(:stroll, 5)]
+  expect show.comedy.spent == [:stroll]
+}
+
 test "down one trapdoor and up the other, just behind the policeman's back, is a pop-up" {
   (up, x, facing, laughs) = each(
     (900.0, 980.0, Facing.right, 4),
@@ -147,6 +236,7 @@ test "a blow just as the last link clears the door doesn't cost him that link" {
 pub fn open_door(edit show: Show) {
   while not show.is_door_open() {
     show.comedy.pass_time(300.0)
+    show.comedy.freshen()
     show.comedy.land(:stroll, show.crocodile.at)
   }
 }

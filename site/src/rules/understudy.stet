@@ -4,31 +4,73 @@ import ./stage
 import ./vector { Vector }
 
 const cruising_height = 268.0
+const cellar_height = 585.0
 
-// Each scene of his routine lasts this many ticks.
-const scene_ticks = 250
-
-pub fn hand(play: Show) -> Vector? {
-  if play.sausages.snagged() is not none { return none }
-  goal = goal_of(play)
-  at = play.crocodile.at
-  policeman_x = play.policeman.stance.x
-  is_blocked = min(at.x, goal.x) - 50.0 < policeman_x < max(at.x, goal.x) + 50.0
-  if not is_blocked or at.distance_to(goal) < 50.0 or goal.y <= cruising_height { return goal }
-
-  // He climbs before he crosses, so as to clear the helmet.
-  Vector(if at.y > cruising_height + 45.0 { at.x } else { goal.x }, cruising_height - 20.0)
+// He skims the helmet, vanishes in the cellar and pops up again, until the door opens.
+pub fn hand(play: Show) -> Vector {
+  if play.sausages.snagged() is some(caught) { return ease_off(play, caught.hook) }
+  if link_to_fetch(play) is some(link) { return over_the_helmet(play, link) }
+  if play.crocodile.at.y > stage.floor { below_stage(play) } else { on_stage(play) }
 }
 
-// He tours the hiding places until the door opens.
-fn goal_of(play: Show) -> Vector {
-  if play.parts().first_where(part => part.kind == :dropped_sausage) is some(link) {
-    return link.at
+// He gives the string slack by looping the loop round the hook.
+fn ease_off(play: Show, hook: Vector) -> Vector {
+  hook + Vector(0.0, -40.0) + Vector.from_degrees(F64(play.ticks) * 7.0) * 50.0
+}
+
+// He leaves what's at the policeman's feet, unless he has nothing else.
+fn link_to_fetch(play: Show) -> Vector? {
+  link = play.parts().first_where(
+    part => part.kind == :dropped_sausage
+      and (play.sausages.held() == 0
+        or part.at.y > stage.floor
+        or (part.at.x - play.policeman.stance.x).abs() > 90.0)
+  )
+  link?.at
+}
+
+fn on_stage(play: Show) -> Vector {
+  (at, policeman_x) = (play.crocodile.at, play.policeman.stance.x)
+  if can_leave(play) { return over_the_helmet(play, stage.door) }
+  if can_swoop(play) {
+    beyond = policeman_x + 200.0.copysign(policeman_x - at.x)
+    return over_the_helmet(play, Vector(beyond, cruising_height))
   }
 
-  if play.is_door_open() { return stage.door }
+  // He takes the nearer trapdoor, unless the policeman is on top of it.
+  way_down = play.act.set().trapdoors
+      .min_by(x => ((x - policeman_x).abs() < 100.0, (x - at.x).abs()))
+    else panic("every act has trapdoors")
+  is_lined_up = (at.x - way_down).abs() < 40.0
+  over_the_helmet(play, Vector(way_down, if is_lined_up { cellar_height } else { 440.0 }))
+}
 
-  flats = play.act.set().flats
-  flat = flats[[2, 0, 2, 1, 0][play.ticks / scene_ticks % 5]]
-  if flat.prop.is_hung { flat.at } else { flat.at - Vector(0.0, 75.0) }
+fn below_stage(play: Show) -> Vector {
+  way_up = play.act.set().trapdoors.first_where(x => x != play.comedy.way_down)
+    else panic("every act has two trapdoors")
+  ahead = play.policeman.stance.ahead(Vector(way_up, stage.floor))
+  is_time = (can_swoop(play) or can_leave(play))
+    and (ahead < -70.0 or ahead > 200.0)
+    and (play.crocodile.at.x - way_up).abs() < 30.0
+  Vector(way_up, if is_time { 400.0 } else { cellar_height })
+}
+
+fn can_leave(play: Show) -> Bool {
+  play.is_door_open() and play.policeman.stance.x < stage.door.x - 120.0
+}
+
+// A swoop earns nothing if it's spent, or if there's scenery over the helmet.
+fn can_swoop(play: Show) -> Bool {
+  not play.comedy.is_spent(:swoop)
+    and play.act.set().is_in_the_open(Vector(play.policeman.stance.x, cruising_height))
+}
+
+// If the policeman is in the way, he climbs before he crosses.
+fn over_the_helmet(play: Show, goal: Vector) -> Vector {
+  (at, policeman_x) = (play.crocodile.at, play.policeman.stance.x)
+  is_in_the_way = min(at.x, goal.x) - 40.0 < policeman_x < max(at.x, goal.x) + 40.0
+  if not is_in_the_way or at.y > stage.floor or (goal.x - policeman_x).abs() < 50.0 { return goal }
+
+  must_climb = at.y > cruising_height + 45.0 and (at.x - policeman_x).abs() < 200.0
+  Vector(if must_climb { at.x } else { goal.x }, cruising_height)
 }

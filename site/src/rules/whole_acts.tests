@@ -1,5 +1,6 @@
 // Acts and getaways that are played to the end, with every tick checked on the way.
 import ./acts { Act }
+import ./comedy { Gag }
 import ./cues { Cue }
 import ./show {
   Show, bench_policeman, cut, cut_and_hold, lay_string_by_him, open_door, post_policeman,
@@ -7,6 +8,7 @@ import ./show {
 }
 import ./sight { Seat, child_sees, policeman_sees }
 import ./stage
+import ./understudy
 import ./vector { Vector }
 
 // Anywhere in the booth. Small numbers, which are drawn most often, are on the door's side.
@@ -23,6 +25,7 @@ fn checked_tick(edit play: Show, hand: Vector?) {
   scene = before.next_scene(hand)
   check_sight(scene, play)
   check_vanishing(scene, play)
+  check_laughs(before, play)
   check_policeman(before, play)
   check_sausages(before, play)
 }
@@ -51,6 +54,18 @@ fn check_vanishing(scene: Show, after: Show) {
     or Seat.all.any(seat => points.any(point => child_sees(seat, point, set, stance.x)))
   expect after.vanishing.is_out_of_sight() == not is_seen
   expect after.cues.has(:vanish) == (not is_seen and scene.vanishing.ticks_since_seen == 59)
+}
+
+fn check_laughs(before: Show, after: Show) {
+  var spent = if after.cues.has(:vanish) { List<Gag>() } else { before.comedy.spent }, earned = 0
+  for cue in after.cues {
+    :laugh(gag, size) = cue else continue
+    expect size == gag.fresh and not spent.has(gag)
+    spent.push(gag)
+    earned += size
+  }
+
+  expect after.comedy.spent == spent and after.comedy.laughs == before.comedy.laughs + earned
 }
 
 fn check_policeman(before: Show, after: Show) {
@@ -97,14 +112,11 @@ fn follow(edit play: Show, hand: Vector, ticks: Int) {
   for _ in 0..ticks { checked_tick(edit play, hand) }
 }
 
-// Swoops to and fro over the helmet until the door opens.
+// Hands over to the understudy until the door opens.
 fn tease(edit play: Show) {
-  var side = 1.0
-  for _ in 0..60 * ticks_per_second {
+  for _ in 0..120 * ticks_per_second {
     if play.is_door_open() or play.progress != :sneaking { return }
-    goal = Vector((play.policeman.stance.x + side * 160.0).clamp(130.0, 1070.0), 270.0)
-    if play.crocodile.at.distance_to(goal) < 20.0 { side = -side }
-    checked_tick(edit play, goal)
+    checked_tick(edit play, understudy.hand(play))
   }
 }
 
@@ -157,6 +169,19 @@ test "the rules hold when he takes back a piece, wherever he's been waiting and 
 
   // Even a benched policeman can be bumped into.
   expect play.sausages.held() == act.sausages or play.bonks > 0
+}
+
+test "a minute of sweeping above the helmet leaves the door shut" {
+  var play = Show(each(Act.all)), side = 1.0
+  (reach, height) = (each(160.0, 1000.0), each(240.0, 270.0, 295.0))
+  while play.ticks < 60 * ticks_per_second and play.progress == :sneaking {
+    goal = Vector((play.policeman.stance.x + side * reach).clamp(130.0, 1070.0), height)
+    if play.crocodile.at.distance_to(goal) < 20.0 { side = -side }
+    play.tick(goal)
+    expect not play.cues.has(:vanish)
+  }
+
+  expect 0 < play.comedy.laughs < play.act.laughs
 }
 
 // The tests below arrange the getaways that a drawn route seldom comes to.
