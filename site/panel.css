@@ -74,7 +74,24 @@ aside {
   dt { font-weight: 700 }
   .below { grid-column: 1 / -1 }
   .ledger { font-size: 0.9em; font-style: italic }
-  progress { display: block; width: 100%; height: 0.75em; background: #ecdab2 }
+}
+
+/* The look draws a thinner bar, so each of its parts is given the track's height here. */
+aside progress {
+  --fill: var(--red);
+  display: block;
+  width: 100%;
+  height: 0.75em;
+  overflow: hidden;
+  appearance: none;
+  border: none;
+  border-radius: 1em;
+  background: #ecdab2;
+
+  &.second { --fill: var(--teal) }
+  &::-webkit-progress-bar { height: 100%; background: none }
+  &::-webkit-progress-value { height: 100%; background: var(--fill); transition: none }
+  &::-moz-progress-bar { height: 100%; background: var(--fill) }
 }
 
 .pips { display: flex }

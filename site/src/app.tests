@@ -1,4 +1,4 @@
-import test_tabs { becomes_true, css, open_blank_tab, open_tab, wait }
+import test_tabs { BrowserTab, becomes_true, css, open_blank_tab, open_tab, wait }
 import ./helpers { aim_at, lead, open_act, position }
 import ./rules/vector { Vector }
 
@@ -137,6 +137,41 @@ test "a swoop sets the children laughing, and counts toward the door" {
   expect tab.texts(css(".laughs")) == ["3 of 15"]
     and tab.texts(css(".landed b")) == ["Over his head"]
   expect tab.texts(css(".worth")) == ["spent", "+3", "+4", "+4", "+5", "+4"]
+}
+
+fn second_filled(tab: BrowserTab) -> Int? {
+  tab.attribute(css("progress.second"), "value")?.to_int()
+}
+
+test "a spent gag is marked, he's told to hide, and a vanishing makes it fresh with a flourish" {
+  set_time_limit(120s)
+  tab = open_act()
+  expect tab.texts(css(".cover")) == ["Not seen yet"] and tab.count(css(".spent")) == 0
+  lead(tab, 300.0, 295.0, 500ms)
+  lead(tab, 1000.0, 295.0, 1250ms)
+  expect tab.texts(css(".spent b")) == ["Over his head"]
+  expect tab.texts(css(".cover")) == ["In sight"] and second_filled(tab) == 0
+
+  lead(tab, 450.0, 280.0, 1s)
+  expect tab.texts(css(".advice")) == ["“Over his head” is spent. Hide for a second to freshen it."]
+  aim_at(tab, 450.0, 590.0)
+  expect becomes_true(4s, () => 20 < (second_filled(tab) else 0) < 60)
+  expect tab.texts(css(".cover")) == ["Out of sight…"] and tab.count(css(".flourish")) == 0
+  expect tab.texts(css(".spent b")).has("Over his head")
+
+  expect becomes_true(1s, () => tab.count(css(".flourish")) == 1)
+  expect tab.texts(css(".cover")) == ["Vanished!"] and second_filled(tab) == 60
+  expect tab.texts(css(".caption")).has("Vanished!") and tab.texts(css(".worth"))[0] == "+3"
+  expect position(tab, ".flourish").distance_to(position(tab, ".crocodile")) < 5.0
+  wait(1s)
+  expect tab.count(css(".flourish")) == 0
+}
+
+test "the playbill's demo shows a vanishing" {
+  set_time_limit(120s)
+  tab = open_tab("/")
+  tab.set_frame_rate(20)
+  expect becomes_true(8s, () => tab.count(css(".flourish")) == 1)
 }
 
 test "a snag is pointed out, and the warning goes when he eases back" {

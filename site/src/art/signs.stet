@@ -5,6 +5,7 @@ import ../rules/sausages { Piece }
 import ../rules/show { Show, bonks_allowed }
 import ../rules/snag { Snag }
 import ../rules/stage
+import ../rules/vanishing { Puff, puff_ticks }
 import ../rules/vector { Vector }
 
 pub view Signs(show: Show) {
@@ -15,6 +16,7 @@ pub view Signs(show: Show) {
   if show.crocodile.is_dazed() {
     <Caption at={show.crocodile.at} words="Bonk! {show.bonks} of {bonks_allowed}"/>
   }
+  if show.vanishing.puff is some(puff) { <Flourish puff={puff}/> }
   if show.comedy.ringing is some(laugh) { <GagCaption laugh={laugh}/> }
 }
 
@@ -59,6 +61,28 @@ view GagCaption(laugh: Laugh) {
     at={laugh.at - Vector(0.0, 50.0 + F64(laugh.age) * 0.6)}
     words="{laugh.gag.title}! +{laugh.size}"
   />
+}
+
+// A conjuror's ring of smoke and stars, which spreads out from where he vanished.
+view Flourish(puff: Puff) {
+  share = F64(puff.age) / F64(puff_ticks)
+  radius = 44.0 + share.sqrt() * 52.0
+
+  <g class="flourish ink" transform={svg.move_to(puff.at)} opacity={min(3.0 - share * 3.0, 1.0).round_to(2)}>
+    for i in 0..14 key i {
+      degrees = F64(i) * 360.0 / 14.0 + share * 50.0
+      <g transform={svg.place(Vector.from_degrees(degrees) * radius, degrees)}>
+        if i % 2 == 0 {
+          <circle r={(17.0 - share * 9.0).round_to(1)} fill="#fff"/>
+        } else {
+          <path d={svg.star(5, 15.0, 7.0)} fill="#ffdf7e" stroke-width="2"/>
+        }
+      </g>
+    }
+  </g>
+
+  // Near the roof the word goes under him, since a gag's caption would have no room above it.
+  <Caption at={puff.at + Vector(0.0, if puff.at.y < 320.0 { 130.0 } else { 0.0 })} words="Vanished!"/>
 }
 
 pub view Hook(at: Vector) {

@@ -3,6 +3,7 @@ import ../game
 import ../rules/comedy { Gag }
 import ../rules/sausages { Sausages }
 import ../rules/show { Show, bonks_allowed }
+import ../rules/vanishing { ticks_to_vanish }
 
 pub view Scoreboard(play: Show) {
   <header>
@@ -24,6 +25,7 @@ pub view Scoreboard(play: Show) {
       <dt>"Seen by"</dt>
       <dd class="watchers">{play.audience.watchers().with_noun("child", "children")}</dd>
     </div>
+    <div><dt>"Vanishing"</dt><VanishingMeter ticks_since_seen={play.vanishing.ticks_since_seen}/></div>
   </dl>
   <ul class="gags" aria-label="Ways to get a laugh">
     for gag in Gag.all {
@@ -44,9 +46,28 @@ pub view Scoreboard(play: Show) {
   </div>
 }
 
-fn advice(play: Show) -> Str {
+view VanishingMeter(ticks_since_seen: Int?) {
+  <dd class="cover">
+    match ticks_since_seen {
+      none => "Not seen yet"
+      some(0) => "In sight"
+      some(ticks) if ticks < ticks_to_vanish => "Out of sight…"
+      some(_) => "Vanished!"
+    }
+  </dd>
+  <dd class="below">
+    <progress class="second" aria-label="Vanishing" max={ticks_to_vanish} value={min(ticks_since_seen else 0, ticks_to_vanish)}></progress>
+  </dd>
+}
+
+fn advice(play: Show) -> Text {
   if play.progress != :sneaking { return "Heave! Every link has to clear the door." }
   if play.sausages.snagged() is not none { return "Snagged! Give it slack, or it will snap." }
+  if play.comedy.flop is some(flop) {
+    remedy = if play.vanishing.is_possible() { "Hide for a second to freshen it." } else { "Show yourself, then hide again." }
+    return "“{flop.gag.title}” is spent. {remedy}"
+  }
+
   if play.sausages.dropped() > 0 { return "Touch the dropped sausages to snatch them back." }
   if play.is_door_open() {
     return "The stage door is open! Leave now, or stay for more laughs."

@@ -28,6 +28,11 @@ pub fn is_in_sight(parts: [Part], set: Stage, policeman: Stance) -> Bool {
 
 pub fn Vanishing.is_out_of_sight(self) -> Bool { @ticks_since_seen != 0 }
 
+// Whether he has been seen since he last vanished, or since the act began.
+pub fn Vanishing.is_possible(self) -> Bool {
+  @ticks_since_seen is some(ticks) and ticks < ticks_to_vanish
+}
+
 // Counts one tick, and says whether he has just vanished.
 pub fn Vanishing.count(edit self, is_seen: Bool, at: Vector) -> Bool {
   if edit @puff is some(puff) { puff.age += 1 }
