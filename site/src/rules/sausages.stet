@@ -7,15 +7,23 @@ import ./vector { Vector }
 
 pub const snatching_distance = 42.0
 
+// He's clear of his bait once it's this far from his jaws. That's further than it can fall in the
+// cellar, so it doesn't count as moving clear if he keeps still there.
+const clearing_distance = 84.0
+
 // A string that has just come off a hook gets this many ticks to be pulled clear of it.
 const ticks_to_get_clear = 110
 
+// Bait is `just_left` until he has been clear of it.
+pub type Bait = just_left | waiting
+
 // There is one sausage between each knot and the next. `grip` is the knot that's in the
 // crocodile's jaws, if he has this piece.
-pub data Piece { knots: List<Knot>, grip: Int? = none, caught: Snag? = none }
+pub data Piece { knots: List<Knot>, grip: Int? = none, caught: Snag? = none, bait: Bait? = none }
 
 pub fn Piece.links(self) -> Int { @knots.size - 1 }
 pub fn Piece.is_held(self) -> Bool { @grip is not none }
+pub fn Piece.is_bait(self) -> Bool { @bait is not none }
 
 pub fn Piece.middles(self) -> List<Vector> {
   claim result.size == @links()
@@ -43,6 +51,10 @@ pub spec fn Piece.shows_within(self, distance: F64, point: Vector, set: Stage) -
   any link in 0..@links() {
     @middle_of(link).distance_to(point) <= distance and set.is_in_the_open(@middle_of(link))
   }
+}
+
+fn Piece.is_within(self, distance: F64, point: Vector) -> Bool {
+  @middles().any(link => link.distance_to(point) <= distance)
 }
 
 fn Piece.nearest_knot(self, point: Vector) -> Int {
@@ -84,6 +96,10 @@ pub type Sausages {
   claim @stolen >= 0 and @confiscated >= 0
   claim every piece in @pieces {
     if piece.grip is some(knot) { 0 <= knot <= piece.links() }
+  }
+  // Bait is a single loose link.
+  claim every piece in @pieces {
+    if piece.is_bait() { piece.links() == 1 and not piece.is_held() }
   }
   // Nor is it kept by moving links to the wrong count. There's one way into each.
   claim every method { @total == old @total }
@@ -268,14 +284,48 @@ pub fn Sausages.drop_all(edit self, fling: Vector = Vector {}) {
   }
 }
 
+// Lets the link that's in his jaws fall, and the rest of its piece closes up over the gap.
+pub fn Sausages.leave_bait(edit self, jaws: Vector) {
+  require @held() >= 2
+  claim @held() == old @held() - 1 and @dropped() == old @dropped() + 1
+
+  index = @pieces.find_where(piece => piece.is_held()) else panic("he holds some")
+  grip = @pieces[index].grip else panic("it's held")
+  if @pieces[index].links() == 1 {
+    _ = @pieces.remove(index)
+  } else {
+    _ = @pieces[index].knots.remove(grip)
+    @pieces[index].grip = min(grip, @pieces[index].links())
+  }
+
+  half = Vector(rope.link_length / 2.0, 0.0)
+  @pieces.push(Piece {
+    knots: [Knot { at: jaws - half }, Knot { at: jaws + half }],
+    bait: :just_left,
+  })
+}
+
+// Any bait that he's now clear of can be snatched again.
+pub fn Sausages.move_clear(edit self, jaws: Vector) {
+  claim have_same_lengths(old @pieces, @pieces)
+
+  for edit piece in @pieces {
+    if piece.bait == :just_left and not piece.is_within(clearing_distance, jaws) {
+      piece.bait = :waiting
+    }
+  }
+}
+
 // Takes hold of a loose piece that's close to the jaws, and says whether there was one.
 pub fn Sausages.snatch(edit self, jaws: Vector) -> Bool {
   claim have_same_lengths(old @pieces, @pieces)
 
   index = @pieces.find_where(
     piece => not piece.is_held()
-      and piece.middles().any(link => link.distance_to(jaws) <= snatching_distance)
+      and piece.bait != :just_left
+      and piece.is_within(snatching_distance, jaws)
   ) else return false
+  @pieces[index].bait = none
   @pieces[index].grip = @pieces[index].nearest_knot(jaws)
   true
 }

@@ -61,7 +61,36 @@ test "nothing is stolen until the whole piece is offstage" {
   expect sausages.stolen == 5 and sausages.pieces.is_empty()
 }
 
-type Mishap = broken(u8) | dropped | snatched(u8) | confiscated(u8) | dragged(u8)
+test "bait is one link, and he keeps the rest, wherever he's gripping the string" {
+  var sausages = laid_out(7)
+  grip = each(0..=7)
+  jaws = on_floor(800 - 30 * grip)
+  sausages.pieces[0].grip = grip
+  sausages.leave_bait(jaws)
+  expect lengths(sausages) == [6, 1] and sausages.held() == 6 and sausages.dropped() == 1
+  expect sausages.pieces[1].is_bait() and sausages.pieces[1].middles() == [jaws]
+}
+
+test "if he holds two lone links, one of them can be bait" {
+  var sausages = strewn([500, 520])
+  expect sausages.snatch(on_floor(510)) and sausages.snatch(on_floor(510))
+  sausages.leave_bait(on_floor(510))
+  expect sausages.pieces.map(piece => (piece.is_held(), piece.is_bait()))
+    == [(true, false), (false, true)]
+}
+
+test "he can snatch his bait only after he's been clear of it, and then it isn't bait" {
+  var sausages = laid_out(3)
+  sausages.leave_bait(on_floor(800))
+  sausages.move_clear(on_floor(884))
+  expect not sausages.snatch(on_floor(800))
+  sausages.move_clear(on_floor(885))
+  expect sausages.snatch(on_floor(800))
+  sausages.drop_all()
+  expect not sausages.pieces.any(piece => piece.is_bait())
+}
+
+type Mishap = broken(u8) | dropped | snatched(u8) | confiscated(u8) | dragged(u8) | baited(u8)
 
 test "the sausages add up after any run of mishaps" (mishaps: List<Mishap>) {
   var sausages = laid_out(8)
@@ -73,6 +102,7 @@ test "the sausages add up after any run of mishaps" (mishaps: List<Mishap>) {
       :dropped => sausages.drop_all()
       :snatched(x) => _ = sausages.snatch(on_floor(800 - Int(x)))
       :confiscated(x) => _ = sausages.confiscate(on_floor(800 - Int(x)), Stage {})
+      :baited(x) => if sausages.held() >= 2 { sausages.leave_bait(on_floor(800 - Int(x))) }
       :dragged(x) => sausages.swing(on_floor(800 - Int(x)), Stage {})
     }
 

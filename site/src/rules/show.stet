@@ -260,6 +260,18 @@ pub fn Show.tick(edit self, hand: Vector?) {
   @check_progress()
 }
 
+pub fn Show.can_leave_bait(self) -> Bool {
+  @progress == :sneaking
+    and not @crocodile.is_dazed()
+    and @sausages.snagged() is none
+    and @sausages.held() >= 2
+}
+
+// This comes between ticks, so everyone gets their first look at the bait on the next.
+pub fn Show.leave_bait(edit self) {
+  if @can_leave_bait() { @sausages.leave_bait(@crocodile.jaws()) }
+}
+
 fn Show.move_thief(edit self, hand: Vector?) {
   claim identical(@policeman, old @policeman) and identical(@audience, old @audience)
   claim @act == old @act and @progress == old @progress and @comedy.laughs == old @comedy.laughs
@@ -276,6 +288,7 @@ fn Show.move_thief(edit self, hand: Vector?) {
     @bonk()
   }
 
+  @sausages.move_clear(@crocodile.jaws())
   if not @crocodile.is_dazed() and @sausages.snatch(@crocodile.jaws()) {
     @cues.push(:chomp)
 

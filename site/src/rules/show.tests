@@ -373,3 +373,57 @@ test "the children see his eyes when he peeps out of a trapdoor, and not once he
   show.follow(450.0, 540.0, 120)
   expect show.audience.watchers() == 0
 }
+
+test "nobody knows of bait in the cellar, and he takes it back only after moving clear" {
+  var show = Show(:high_street)
+  depth = each(552.0, 580.0, 620.0)
+  show.follow(620.0, depth, 400)
+  expect show.vanishing.is_out_of_sight() and show.sausages.held() == 12
+
+  var without = copy show
+  show.leave_bait()
+  for _ in 0..600 {
+    expect show.follow(620.0, depth, 1) == without.follow(620.0, depth, 1)
+    expect show.policeman == without.policeman and show.audience == without.audience
+  }
+
+  // Even sinking onto it isn't enough.
+  show.follow(620.0, 620.0, 60)
+  expect show.sausages.held() == 11 and show.sausages.dropped() == 1
+  show.follow(760.0, 600.0, 60)
+  expect show.follow(620.0, 600.0, 60).has(:chomp) and show.sausages.held() == 12
+}
+
+test "leaving bait in a hiding place doesn't jerk the string into view" {
+  (act, x, y) = each((Act.high_street, 690.0, 440.0), (Act.rooftops, 620.0, 420.0))
+  var show = Show(act)
+  bench_policeman(edit show)
+  show.follow(x, y, 500)
+  show.leave_bait()
+  for _ in 0..120 {
+    show.follow(x, y, 1)
+    expect show.audience.watchers() == 0 and show.sausages.dropped() == 1
+  }
+}
+
+type Hindrance = one_link | snagged | dazed | leaving | over
+
+test "no bait is left while anything hinders him" {
+  hindrance = each(Hindrance.all)
+  var show = if hindrance == :snagged { snagged_show() } else { Show(:high_street) }
+  match hindrance {
+    :one_link => for _ in 0..11 { show.leave_bait() }
+    :snagged => expect show.sausages.snagged() is not none
+    :dazed => show.crocodile.bonk(0.0)
+    :leaving | :over => {
+      open_door(edit show)
+      show.progress = :leaving
+      while hindrance == :over and show.progress == :leaving { show.tick(none) }
+    }
+  }
+
+  before = copy show
+  show.leave_bait()
+  expect show == before
+  expect show.sausages.dropped() == if hindrance == :one_link { 11 } else { 0 }
+}

@@ -156,6 +156,26 @@ test "an act keeps the rules as far as the curtain, wherever the hand goes" (
   haul_away(edit play)
 }
 
+test "an act keeps the rules as far as the curtain, wherever he leaves bait" (
+  act: Act,
+  spots: [Spot; 6],
+  presses: [u8; 6],
+) {
+  var play = Show(act)
+  for i, spot in spots {
+    follow(edit play, spot.at(), 20 + Int(presses[i]) / 4)
+    (held, dropped) = (play.sausages.held(), play.sausages.dropped())
+    left = if play.can_leave_bait() { 1 } else { 0 }
+    play.leave_bait()
+    expect play.sausages.held() == held - left and play.sausages.dropped() == dropped + left
+  }
+
+  follow(edit play, Vector(235.0, 580.0), 400)
+  open_door(edit play)
+  dash(edit play)
+  haul_away(edit play)
+}
+
 test "the rules hold when he takes back a piece, wherever he's been waiting and for however long" (
   act: Act,
   spot: Spot,
