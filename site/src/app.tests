@@ -136,7 +136,7 @@ test "a swoop sets the children laughing, and counts toward the door" {
   expect tab.texts(css(".door text")) == ["12", "laughs", "to open"]
   expect tab.texts(css(".laughs")) == ["3 of 15"]
     and tab.texts(css(".landed b")) == ["Over his head"]
-  expect tab.texts(css(".worth")) == ["spent", "+3", "+4", "+4", "+5", "+4"]
+  expect tab.texts(css(".worth")) == ["spent", "+3", "+4", "+4", "+5", "+4", "+6"]
 }
 
 fn second_filled(tab: BrowserTab) -> Int? {

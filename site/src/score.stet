@@ -22,7 +22,8 @@ fn barrel_organ(ticks: Int) -> List<Note> {
 fn for_cue(cue: Cue) -> List<Note> {
   match cue {
     :shout(seat) => cry(voice_of(seat))
-    :laugh(_, size) => Seat.all[..size + 1].flat_map(seat => giggle(seat, size + 2))
+    :laugh(_, size) =>
+      Seat.all[..min(size + 1, Seat.all.size)].flat_map(seat => giggle(seat, size + 2))
     :vanish => [Note { timbre: :flute, from: 500.0, to: 2000.0, length: 0.35, volume: 0.08 }]
     :unlock => [
       chime(523.0),

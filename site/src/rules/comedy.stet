@@ -11,6 +11,7 @@ pub table Gag | fresh: Int | title: Str       | recipe: Str {
   too_late    | 4          | "Too late"       | "Hide nearby as he checks a clue."
   stroll      | 5          | "Under his nose" | "Pass him from behind scenery."
   pop_up      | 4          | "Pop-up"         | "Swap trapdoors, behind his back."
+  wrong_way   | 6          | "Wrong way"      | "Hide while he pockets your bait."
 }
 
 // The crocodile has to travel this far to set a gag up again, so sitting still earns nothing.

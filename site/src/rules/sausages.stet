@@ -330,13 +330,17 @@ pub fn Sausages.snatch(edit self, jaws: Vector) -> Bool {
   true
 }
 
-// Takes one sausage from a loose piece, which closes up over the gap. Says whether there was one.
-pub fn Sausages.confiscate(edit self, hand: Vector, set: Stage) -> Bool {
-  claim @confiscated == old @confiscated + (if result { 1 } else { 0 })
+pub type Evidence = lost_link | bait
+
+// Takes one sausage from a loose piece, which closes up over the gap. Says what it was.
+pub fn Sausages.confiscate(edit self, hand: Vector, set: Stage) -> Evidence? {
+  claim @confiscated == old @confiscated + (if result is none { 0 } else { 1 })
   claim @held() == old @held()
-  claim if result {
+  claim if result is some(evidence) {
     any piece in old @pieces {
-      not piece.is_held() and piece.shows_within(snatching_distance, hand, set)
+      not piece.is_held()
+        and piece.shows_within(snatching_distance, hand, set)
+        and piece.is_bait() == (evidence == :bait)
     }
   } else {
     identical(self, old self)
@@ -346,7 +350,8 @@ pub fn Sausages.confiscate(edit self, hand: Vector, set: Stage) -> Bool {
     @has(piece) or (not piece.is_held() and piece.shows_within(snatching_distance, hand, set))
   }
 
-  index = @exposed_near(hand, snatching_distance, set, false) else return false
+  index = @exposed_near(hand, snatching_distance, set, false) else return none
+  evidence: Evidence = if @pieces[index].is_bait() { :bait } else { :lost_link }
   if @pieces[index].links() == 1 {
     _ = @pieces.remove(index)
   } else {
@@ -355,7 +360,7 @@ pub fn Sausages.confiscate(edit self, hand: Vector, set: Stage) -> Bool {
   }
 
   @confiscated += 1
-  true
+  evidence
 }
 
 // A piece counts as stolen once the last of it has been pulled into the wings.

@@ -42,11 +42,11 @@ test "a break at the very end takes off one sausage, and a lone sausage is dropp
 
 test "a piece is confiscated a sausage at a time, but not while it's held" {
   var sausages = laid_out(2)
-  expect not sausages.confiscate(on_floor(770), Stage {})
+  expect sausages.confiscate(on_floor(770), Stage {}) is none
   sausages.drop_all()
-  expect sausages.confiscate(on_floor(770), Stage {})
+  expect sausages.confiscate(on_floor(770), Stage {}) == :lost_link
   expect lengths(sausages) == [1] and sausages.confiscated == 1
-  expect sausages.confiscate(on_floor(770), Stage {})
+  expect sausages.confiscate(on_floor(770), Stage {}) == :lost_link
   expect sausages.pieces.is_empty() and sausages.confiscated == 2
 }
 

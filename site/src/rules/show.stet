@@ -333,7 +333,10 @@ fn Show.carry_out(edit self, deed: Deed) {
   match deed {
     :whistle => @cues.push(:whistle)
     :strike(at) => @land_blow(at)
-    :grab(at) => if @sausages.confiscate(at, @act.set()) { @cues.push(:pocket) }
+    :grab(at) => if @sausages.confiscate(at, @act.set()) is some(evidence) {
+      @cues.push(:pocket)
+      if evidence == :bait and @vanishing.is_out_of_sight() { @play_gag(:wrong_way) }
+    }
     :give_up => if @is_hiding_nearby() { @play_gag(:too_late) }
   }
 }

@@ -406,6 +406,65 @@ test "leaving bait in a hiding place doesn't jerk the string into view" {
   }
 }
 
+// He leaves a link just outside the shop, and goes back behind it. This stops on the tick before
+// the policeman's hand closes on the link, and returns all that's been heard.
+fn Show.lure_policeman(edit self) -> List<Text> {
+  @follow(350.0, 450.0, 30)
+  @leave_bait()
+  var heard = List<Text>()
+  while not (@policeman.duty == :pocketing and @policeman.duty_ticks == 35) {
+    expect @sausages.held() == 11 and @sausages.dropped() == 1 and @ticks < 900
+    if @follow(200.0, 430.0, 1).has(:vanish) { heard.push("a vanishing") }
+    if @audience.new_shout() is some(shout) { heard.push(shout.words()) }
+  }
+
+  heard
+}
+
+test "he vanishes while they shout about his bait, and earns 6 when it's pocketed" {
+  var show = Show(:high_street)
+  heard = show.lure_policeman()
+  expect heard.has("a vanishing") and heard.any(words => words.starts_with("He’s left some"))
+  expect show.follow(200.0, 430.0, 1) == [:pocket, :laugh(:wrong_way, 6)]
+  expect show.sausages.held() == 11 and show.sausages.confiscated == 1
+}
+
+test "pocketed bait earns nothing if a child can see his tail just then" {
+  var show = Show(:high_street)
+  _ = show.lure_policeman()
+  show.crocodile = Crocodile(Vector(245.0, 430.0), show.act.set())
+  show.crocodile.facing = :left
+  show.crocodile.spine = List.filled_by(5, i => Vector(264.0 + 19.0 * F64(i), 430.0))
+  laughs = show.comedy.laughs
+  expect show.follow(245.0, 430.0, 1).has(:pocket) and show.comedy.laughs == laughs
+  expect show.audience.children.any(child => child.watching?.kind == :tail)
+  expect show.audience.children.all(child => child.watching?.kind != :crocodile)
+}
+
+test "a link that was lost to a break or a bonk isn't bait, even if it once was" {
+  var show = Show(:high_street)
+  bench_policeman(edit show)
+  show.follow(450.0, 580.0, 200)
+  show.leave_bait()
+  for (x, y) in [(650.0, 600.0), (450.0, 600.0), (900.0, 600.0), (1020.0, 420.0)] {
+    show.follow(x, y, 80)
+  }
+
+  expect show.sausages.held() == 12 and show.sausages.pieces[1].links() == 1
+  if each(true, false) { show.bonk() } else { cut(edit show, 0) }
+  show.crocodile = Crocodile(acts.opening_mark, show.act.set())
+  show.follow(235.0, 410.0, 200)
+
+  link = copy show.sausages.pieces[1].middles()[0]
+  show.cues.clear()
+  while show.sausages.exposed_near(link, 1.0, show.act.set(), false) is not none {
+    show.carry_out(:grab(link))
+  }
+
+  expect show.vanishing.is_out_of_sight() and show.is_at_risk()
+  expect show.cues.has(:pocket) and show.cues.all(cue => cue == :pocket)
+}
+
 type Hindrance = one_link | snagged | dazed | leaving | over
 
 test "no bait is left while anything hinders him" {
