@@ -157,6 +157,9 @@ aside .sound { align-self: center; margin-top: auto; font-size: 1em; align-items
 
     &:hover { background: #ffdf7e }
   }
+
+  /* The browser would take a second finger for a pinch, and cancel the one that's steering. */
+  .leave-bait { flex-basis: 100%; background: #7fe3f0; touch-action: none; user-select: none }
 }
 
 @media (max-aspect-ratio: 1 / 1) {

@@ -15,6 +15,8 @@ fn press_key(event: KeyEvent) {
     if not event.repeat { game.take_hold() }
   } else if event.key is "p" | "P" | "Escape" and not event.repeat {
     game.toggle_pause()
+  } else if event.code == "KeyE" and not event.repeat {
+    game.leave_bait()
   }
 }
 

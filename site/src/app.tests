@@ -192,6 +192,7 @@ test "a broken string is drawn in two pieces, and the ledger agrees with the pic
   expect 0 < dropped < 12 and tab.count(css(".piece .sausage")) == 12
   expect tab.texts(css(".ledger")) == ["{12 - dropped} held + {dropped} dropped"]
   expect tab.texts(css(".tag")) == ["{dropped}"] and tab.count(css(".pip.dropped")) == dropped
+  expect tab.count(css(".ribbon")) == 0
   expect tab.is_visible("Touch the dropped sausages to snatch them back.")
 }
 

@@ -65,6 +65,12 @@ pub fn toggle_pause() {
   if @phase == :playing { pause() } else { take_hold() }
 }
 
+pub live can_leave_bait = @phase == :playing and @current.can_leave_bait()
+
+pub fn leave_bait() {
+  if @phase == :playing { @current.leave_bait() }
+}
+
 pub fn replay() {
   @call.replay()
   show_booth()

@@ -1,5 +1,6 @@
 // The things on stage that are there to tell the player something.
 import ./svg
+import ./thief { bait_color }
 import ../rules/comedy { Laugh }
 import ../rules/sausages { Piece }
 import ../rules/show { Show, bonks_allowed }
@@ -10,7 +11,11 @@ import ../rules/vector { Vector }
 
 pub view Signs(show: Show) {
   for i, piece in show.sausages.pieces key i {
-    if not piece.is_held() { <DroppedTag piece={piece}/> }
+    if piece.is_bait() {
+      <BaitTag at={piece.middles()[0]}/>
+    } else if not piece.is_held() {
+      <DroppedTag piece={piece}/>
+    }
   }
   if show.sausages.snagged() is some(caught) { <SnagWarning caught={caught}/> }
   if show.crocodile.is_dazed() {
@@ -117,6 +122,13 @@ view DroppedTag(piece: Piece) {
   <g class="tag ink" transform={svg.move_to(piece.knots[piece.knots.size / 2].at)}>
     <path d="M 0 -12 l -12 -18 a 17 17 0 1 1 24 0 Z" fill="#ffdf7e"/>
     <text class="lettering" y="-35" font-size="21" fill="#33202a">"{piece.links()}"</text>
+  </g>
+}
+
+view BaitTag(at: Vector) {
+  <g class="tag ink" transform={svg.move_to(at)}>
+    <path d="M 0 -20 l -8 -10 h -22 v -26 h 60 v 26 h -22 Z" fill={bait_color}/>
+    <text class="lettering" y="-36" font-size="19" fill="#33202a">"BAIT"</text>
   </g>
 }
 

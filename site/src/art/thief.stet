@@ -6,6 +6,7 @@ import ../rules/vector { Vector }
 
 const felt = "#63c132"
 const dark_felt = "#3c9222"
+pub const bait_color = "#7fe3f0"
 
 // How thick he is at each joint of his spine.
 const girths = [38.0, 36.0, 27.0, 17.0, 9.0]
@@ -74,12 +75,21 @@ view Head(is_dazed: Bool) {
 
 pub view Strings(pieces: [Piece]) {
   for p, piece in pieces key p {
-    <g class="piece ink" class.dropped={not piece.is_held()}>
+    <g class="piece ink" class.dropped={not piece.is_held()} class.bait={piece.is_bait()}>
       for i, middle in piece.middles() key i {
-        <Sausage at={middle} degrees={(piece.knots[i].at - piece.knots[i + 1].at).degrees()}/>
+        degrees = (piece.knots[i].at - piece.knots[i + 1].at).degrees()
+        <Sausage at={middle} degrees={degrees}/>
+        if piece.is_bait() { <Ribbon at={middle} degrees={degrees}/> }
       }
     </g>
   }
+}
+
+// Bait is tied up in a bow, like a present.
+view Ribbon(at: Vector, degrees: F64) {
+  <g class="ribbon" transform={svg.place(at, degrees)} fill={bait_color} stroke-width="2">
+    <path d="M -4 -8 h 8 v 16 h -8 Z M 0 -8 l -11 -9 v 12 Z M 0 -8 l 11 -9 v 12 Z"/>
+  </g>
 }
 
 pub view Sausage(at: Vector, degrees: F64) {

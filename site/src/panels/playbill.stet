@@ -29,11 +29,15 @@ pub view Playbill() {
   </div>
   <ul class="lessons">
     <li><b>"Swoop"</b>" with the pointer, a finger or the arrow keys."</li>
+    <li><b>"Tease"</b>" the policeman. Laughs open the stage door, but a gag pays once."</li>
     <li>
       <b>"Hide"</b>" behind scenery or down a trapdoor. Keep still there to reel in the string."
     </li>
     <li>
-      <b>"Tease"</b>" the policeman. Near misses earn laughs, and laughs open the stage door."
+      <b>"Vanish"</b>" for one whole second, string and all, and every gag is fresh again."
+    </li>
+    <li>
+      <b>"Bait"</b>" him with E or “Leave a link”, and be out of sight when he pockets it."
     </li>
     <li class="upright-only"><b>"Turn"</b>" your screen sideways for a bigger booth."</li>
   </ul>

@@ -38,12 +38,28 @@ pub view Scoreboard(play: Show) {
     }
   </ul>
   <div class="buttons">
+    <BaitButton/>
     <button on.click={game.toggle_pause()}>
       if game.phase == :playing { "Pause" } else { "Play" }
     </button>
     <button on.click={game.open(play.act)}>"Restart"</button>
     <button on.click={game.show_playbill()}>"Playbill"</button>
   </div>
+}
+
+// A second finger's tap never becomes a click, so a pointer works this as it goes down. A click
+// with no count is the keyboard's. It's never really disabled, since that would drop the focus.
+view BaitButton() {
+  <button
+    class="leave-bait"
+    aria-disabled={not game.can_leave_bait}
+    aria-keyshortcuts="E"
+    on.pointerdown={if event.button == 0 { game.leave_bait() }}
+    on.click={if event.click_count == 0 { game.leave_bait() }}
+    on.keydown.enter={if event.repeat { event.prevent_default() }}
+  >
+    "Leave a link"
+  </button>
 }
 
 view VanishingMeter(ticks_since_seen: Int?) {
@@ -68,10 +84,15 @@ fn advice(play: Show) -> Text {
     return "“{flop.gag.title}” is spent. {remedy}"
   }
 
-  if play.sausages.dropped() > 0 { return "Touch the dropped sausages to snatch them back." }
+  if play.sausages.pieces.any(piece => not piece.is_held() and not piece.is_bait()) {
+    return "Touch the dropped sausages to snatch them back."
+  }
+
   if play.is_door_open() {
     return "The stage door is open! Leave now, or stay for more laughs."
   }
+
+  if play.sausages.dropped() > 0 { return "Your bait is down. Be out of sight when he pockets it." }
 
   "Earn laughs to open the stage door, but don’t bump the policeman."
 }
