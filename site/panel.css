@@ -7,7 +7,7 @@ aside {
   padding: 1.1em 1.25em;
   overflow-y: auto;
   border: 0.45em double var(--red);
-  font-size: clamp(14px, min(2.35vh, 1.22vw), 22px);
+  font-size: clamp(14px, min(2.05vh, 1.22vw), 22px);
   background: var(--paper);
   color: var(--ink);
   line-height: 1.3;
@@ -115,7 +115,7 @@ aside .gags {
     display: grid;
     grid-template-columns: 1fr auto;
     margin-inline: -0.4em;
-    padding: 0.2em 0.4em;
+    padding: 0.12em 0.4em;
     border-radius: 0.4em;
     line-height: 1.2;
     transition: background 0.3s;
@@ -160,9 +160,44 @@ aside .sound { align-self: center; margin-top: auto; font-size: 1em; align-items
 
   /* The browser would take a second finger for a pinch, and cancel the one that's steering. */
   .leave-bait { flex-basis: 100%; background: #7fe3f0; touch-action: none; user-select: none }
+  @media (pointer: coarse) { kbd { display: none } }
+}
+
+aside:has(.controls) { gap: 0.65em }
+
+/* These stay on the screen, however far the panel is scrolled. */
+aside .controls {
+  position: sticky;
+  bottom: -1.1em;
+  margin: -0.4em;
+  padding: 0.4em;
+  background: var(--paper);
+}
+
+/* A phone has room for every gag only without the recipes, so they wait for a pause. */
+@media (max-aspect-ratio: 1 / 1), (max-height: 600px) {
+  aside .gags.brief {
+    grid-template-columns: 1fr 1fr;
+    column-gap: 0.9em;
+    font-size: 0.85em;
+    white-space: nowrap;
+
+    li { padding-block: 0.05em }
+    small { display: none }
+    .worth { grid-area: auto; font-size: 1em }
+  }
+}
+
+@media (max-height: 600px) {
+  aside:has(.controls) { gap: 0.4em; padding: 0.5em 0.7em }
+  aside .controls { bottom: -0.5em; margin-top: auto }
+  aside:has(.brief) :is(.act, .sound) { display: none }
+  .advice { min-height: 3em; padding-block: 0.2em }
+  .figures { gap: 0.1em; line-height: 1.15 }
 }
 
 @media (max-aspect-ratio: 1 / 1) {
-  aside { padding-inline: max(1.25em, 50vw - 15em); font-size: 16px }
+  aside, aside:has(.controls) { padding-inline: max(1.25em, 50vw - 15em); font-size: 16px }
+  aside .controls { order: -1; margin-top: -0.4em }
   .upright-only { display: block }
 }

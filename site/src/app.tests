@@ -220,6 +220,23 @@ test "on a phone, the page fits and the crocodile rides above the finger" {
   expect position(tab, ".crocodile").distance_to(Vector(300.0, 200.0)) < 4.0
 }
 
+test "on a phone held either way, the buttons are on the screen during play" {
+  set_time_limit(120s)
+  (width, height) = each((844, 390), (667, 331), (390, 844), (375, 553))
+  tab = open_blank_tab()
+  tab.add_touch_screen()
+  tab.resize(width, height)
+  tab.visit("/")
+  tab.tap("Play act III: Over the Rooftops")
+  tab.press("p")
+  wait(100ms)
+  for target in ["Pause", "Restart", "Leave a link", css(".picture")] {
+    box = tab.bounding_box(target)
+    expect box.y >= 0.0 and box.y + box.height <= F64(height)
+    expect box.x >= 0.0 and box.x + box.width <= F64(width)
+  }
+}
+
 test "a scrapbook that can't be read is ignored" {
   tab = open_tab("/")
   tab.store(:local, "scrapbook", `{"best":{"seaside":{"stolen":16,"laughs":50}}}`)

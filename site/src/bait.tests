@@ -53,7 +53,7 @@ test "no link falls while play is stopped, or when it resumes" {
 
 test "a second finger leaves a link, and the first goes on steering" {
   set_time_limit(120s)
-  (width, height) = (1400, 1000)
+  (width, height) = each((390, 844), (844, 390))
   tab = open_blank_tab()
   tab.add_touch_screen()
   tab.resize(width, height)

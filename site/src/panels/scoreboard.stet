@@ -6,7 +6,7 @@ import ../rules/show { Show, bonks_allowed }
 import ../rules/vanishing { ticks_to_vanish }
 
 pub view Scoreboard(play: Show) {
-  <header>
+  <header class="act">
     <p class="kicker">"Act {play.act.numeral}"</p>
     <h2>{play.act.title}</h2>
   </header>
@@ -19,15 +19,15 @@ pub view Scoreboard(play: Show) {
         <progress aria-label="Laughs" max={play.act.laughs} value={play.comedy.laughs}></progress>
       </dd>
     </div>
+    <div><dt>"Vanishing"</dt><VanishingMeter ticks_since_seen={play.vanishing.ticks_since_seen}/></div>
     <div><dt>"Sausages"</dt><Ledger string={play.sausages}/></div>
     <div><dt>"Bonks"</dt><dd class="bonks">"{play.bonks} of {bonks_allowed}"</dd></div>
     <div>
       <dt>"Seen by"</dt>
       <dd class="watchers">{play.audience.watchers().with_noun("child", "children")}</dd>
     </div>
-    <div><dt>"Vanishing"</dt><VanishingMeter ticks_since_seen={play.vanishing.ticks_since_seen}/></div>
   </dl>
-  <ul class="gags" aria-label="Ways to get a laugh">
+  <ul class="gags" class.brief={game.phase == :playing} aria-label="Ways to get a laugh">
     for gag in Gag.all {
       is_spent = play.comedy.is_spent(gag)
       <li class.landed={play.comedy.ringing?.gag == gag} class.spent={is_spent}>
@@ -37,7 +37,7 @@ pub view Scoreboard(play: Show) {
       </li>
     }
   </ul>
-  <div class="buttons">
+  <div class="buttons controls">
     <BaitButton/>
     <button on.click={game.toggle_pause()}>
       if game.phase == :playing { "Pause" } else { "Play" }
@@ -59,6 +59,7 @@ view BaitButton() {
     on.keydown.enter={if event.repeat { event.prevent_default() }}
   >
     "Leave a link"
+    <kbd aria-hidden="true">"E"</kbd>
   </button>
 }
 
