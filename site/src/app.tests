@@ -282,3 +282,20 @@ test "a trapdoor opens for him, and he takes the whole string down out of sight"
       < 60.0
   }
 }
+
+test "the policeman stands astride an open trapdoor, with a boot on the boards at each side" {
+  set_time_limit(120s)
+  tab = open_act()
+  tab.set_frame_rate(20)
+  lead(tab, 900.0, 470.0, 100ms)
+  expect tab.count(css(".boot")) == 0
+  aim_at(tab, 900.0, 560.0)
+  expect becomes_true(
+    15s,
+    () => (position(tab, ".policeman").x - 900.0).abs() < 30.0
+      and tab.count(css(".trapdoor.open")) == 1
+      and position(tab, ".trapdoor.open").x == 900.0,
+  )
+  expect position(tab, ".leg:first-child .boot") == Vector(838.0, 500.0)
+  expect position(tab, ".leg:last-child .boot") == Vector(962.0, 500.0)
+}

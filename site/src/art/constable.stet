@@ -27,11 +27,13 @@ pub view Beam(stance: Stance) {
   />
 }
 
-pub view PolicemanPuppet(puppet: Policeman) {
+// Given the middle of an open trapdoor that's under him, he stands astride it.
+pub view PolicemanPuppet(puppet: Policeman, hole: F64?) {
+  if hole is some(middle) { <g><Legs x={puppet.stance.x} hole={middle}/></g> }
   <g class="policeman ink" transform={svg.move_to(Vector(puppet.stance.x, stage.floor))}>
     <g class="turning" class.leftward={puppet.stance.facing == :left}>
       <g transform="rotate({lean(puppet).round_to(1)})">
-        <Tunic/>
+        <Tunic is_hitched_up={hole is not none}/>
         <Head is_alarmed={puppet.duty is :startled | :chasing | :winding_up}/>
         <g class="helmet" class.popped={puppet.duty == :startled}><Helmet/></g>
       </g>
@@ -125,11 +127,27 @@ view Sleeve(from: Vector, to: Vector) {
   <path d={svg.line(from, to)} stroke="#35539e" stroke-width="16"/>
 }
 
-view Tunic() {
-  <path d="M -36 2 Q -36 -70 -20 -96 H 20 Q 40 -60 36 2 Z" fill={serge}/>
+view Legs(x: F64, hole: F64) {
+  for side in [-1, 1] {
+    sign = F64(side)
+    boot = Vector(hole + sign * (stage.trapdoor_half_width + 14.0), stage.floor)
+    leg = svg.line(Vector(x + sign * 12.0, stage.floor - 40.0), boot - Vector(0.0, 12.0))
+    <g class="leg ink">
+      <path d={leg} stroke-width="22"/>
+      <path d={leg} stroke={serge} stroke-width="16"/>
+      <path class="boot" transform="{svg.move_to(boot)} scale({side} 1)" d="M -11 -2 V -18 H 8 q 18 4 18 16 Z" fill="#33202a"/>
+    </g>
+  }
+}
+
+view Tunic(is_hitched_up: Bool = false) {
+  hem = if is_hitched_up { -26 } else { 2 }
+
+  <path d="M -36 {hem} Q -36 -70 -20 -96 H 20 Q 40 -60 36 {hem} Z" fill={serge}/>
   <path d="M -33 -34 H 35" stroke-width="10" stroke-linecap="butt"/>
   <rect x="10" y="-41" width="15" height="14" fill={brass} stroke-width="2"/>
-  <path d="M 13 -82 h 0 m 3 15 h 0 m 2 15 h 0 m 0 36 h 0" stroke={brass} stroke-width="7"/>
+  <path d="M 13 -82 h 0 m 3 15 h 0 m 2 15 h 0" stroke={brass} stroke-width="7"/>
+  if not is_hitched_up { <path d="M 18 -16 h 0" stroke={brass} stroke-width="7"/> }
 }
 
 view Head(is_alarmed: Bool) {

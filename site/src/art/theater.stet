@@ -19,6 +19,9 @@ pub view Theater(show: Show, call: Finale?) {
   live act = show.act
   live set = @act.set()
   live parts = show.parts()
+  live open_trapdoors = @set.trapdoors.filter(
+    x => @parts.any(part => part.at.distance_to(Vector(x, stage.floor + 13.0)) < 66.0)
+  )
 
   <booth.Beach/>
   <Backdrop act={@act}/>
@@ -36,14 +39,11 @@ pub view Theater(show: Show, call: Finale?) {
 
     // A second, thinner coat of scenery lets the player see what's hiding behind it.
     <g opacity="0.45"><Flats flats={@set.flats}/></g>
-    <PolicemanPuppet puppet={show.policeman}/>
+    <PolicemanPuppet puppet={show.policeman} hole={@open_trapdoors.first_where(x => (x - show.policeman.stance.x).abs() < 62.0)}/>
   </g>
   <booth.Floor trapdoors={@set.trapdoors}/>
   for i, x in @set.trapdoors key i {
-    <booth.Trapdoor
-      x={x}
-      is_open={@parts.any(part => part.at.distance_to(Vector(x, stage.floor + 13.0)) < 66.0)}
-    />
+    <booth.Trapdoor x={x} is_open={@open_trapdoors.has(x)}/>
   }
   <Curtains are_closed={call is not none}/>
   <booth.Front/>
