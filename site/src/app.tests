@@ -299,3 +299,19 @@ test "the policeman stands astride an open trapdoor, with a boot on the boards a
   expect position(tab, ".leg:first-child .boot") == Vector(838.0, 500.0)
   expect position(tab, ".leg:last-child .boot") == Vector(962.0, 500.0)
 }
+
+test "the policeman's words are drawn behind a crocodile who swoops past" {
+  tab = open_act()
+  words_first = css(".thought ~ g .crocodile")
+  lead(tab, 300.0, 295.0, 500ms)
+  expect tab.count(words_first) == 0
+  aim_at(tab, 1000.0, 295.0)
+  expect becomes_true(
+    2s,
+    () => position(tab, ".crocodile").distance_to(position(tab, ".thought")) < 90.0,
+  )
+  for _ in 0..6 {
+    expect tab.count(words_first) == 1 and tab.count(css(".thought")) == 1
+    wait(50ms)
+  }
+}

@@ -39,11 +39,16 @@ pub view PolicemanPuppet(puppet: Policeman, hole: F64?) {
       </g>
       <Arm puppet={puppet}/>
     </g>
-    <text class="lettering outlined thought" y="-194" font-size="36">
-      {thought(puppet.duty, puppet.heard is not none)}
-    </text>
   </g>
   if puppet.lead is some(lead) { <Aim puppet={puppet} at={lead.at}/> }
+}
+
+pub fn above_helmet(stance: Stance) -> Vector { Vector(stance.x, stage.floor - 194.0) }
+
+pub view Thought(puppet: Policeman) {
+  <text class="lettering outlined thought" transform={svg.move_to(above_helmet(puppet.stance))} font-size="36">
+    {thought(puppet.duty, puppet.heard is not none)}
+  </text>
 }
 
 // `depth` goes from 0, when he's upright, to 1.

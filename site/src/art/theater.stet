@@ -2,7 +2,7 @@
 import ./backdrops { Backdrop }
 import ./booth
 import ./children { FrontRow, Spectator }
-import ./constable { Beam, PolicemanPuppet }
+import ./constable { Beam, PolicemanPuppet, Thought, above_helmet }
 import ./curtain { Bows, Curtains }
 import ./flats { BlindSpots, Cords, Flats }
 import ./signs { Hook, Signs, StageDoor }
@@ -23,6 +23,10 @@ pub view Theater(show: Show, call: Finale?) {
     x => @parts.any(part => part.at.distance_to(Vector(x, stage.floor + 13.0)) < 66.0)
   )
 
+  // The policeman's words go behind a crocodile who's passing. Otherwise they stay in front, where
+  // the second coat of scenery can't dim them.
+  live is_upstaged = @parts.any(part => part.at.distance_to(above_helmet(show.policeman.stance)) < 130.0)
+
   <booth.Beach/>
   <Backdrop act={@act}/>
   <booth.Cellar/>
@@ -33,6 +37,7 @@ pub view Theater(show: Show, call: Finale?) {
     <StageDoor laughs_wanted={show.act.laughs - show.comedy.laughs}/>
     <Cords flats={@set.flats}/>
     <Flats flats={@set.flats}/>
+    if @is_upstaged { <Thought puppet={show.policeman}/> }
     <Strings pieces={show.sausages.pieces}/>
     for i, hook in @set.hooks key i { <Hook at={hook}/> }
     <CrocodilePuppet puppet={show.crocodile}/>
@@ -40,6 +45,7 @@ pub view Theater(show: Show, call: Finale?) {
     // A second, thinner coat of scenery lets the player see what's hiding behind it.
     <g opacity="0.45"><Flats flats={@set.flats}/></g>
     <PolicemanPuppet puppet={show.policeman} hole={@open_trapdoors.first_where(x => (x - show.policeman.stance.x).abs() < 62.0)}/>
+    if not @is_upstaged { <Thought puppet={show.policeman}/> }
   </g>
   <booth.Floor trapdoors={@set.trapdoors}/>
   for i, x in @set.trapdoors key i {
