@@ -160,6 +160,7 @@ aside .sound { align-self: center; margin-top: auto; font-size: 1em; align-items
 
   /* The browser would take a second finger for a pinch, and cancel the one that's steering. */
   .leave-bait { flex-basis: 100%; background: #7fe3f0; touch-action: none; user-select: none }
+  kbd { border-color: currentColor; color: inherit }
   @media (pointer: coarse) { kbd { display: none } }
 }
 

@@ -300,7 +300,7 @@ pub fn Sausages.leave_bait(edit self, jaws: Vector) {
 
   half = Vector(rope.link_length / 2.0, 0.0)
   @pieces.push(Piece {
-    knots: [Knot { at: jaws - half }, Knot { at: jaws + half }],
+    knots: [Knot { at: jaws + half }, Knot { at: jaws - half }],
     bait: :just_left,
   })
 }
