@@ -46,7 +46,11 @@ pub view PolicemanPuppet(puppet: Policeman, hole: F64?) {
 pub fn above_helmet(stance: Stance) -> Vector { Vector(stance.x, stage.floor - 194.0) }
 
 pub view Thought(puppet: Policeman) {
-  <text class="lettering outlined thought" transform={svg.move_to(above_helmet(puppet.stance))} font-size="36">
+  <text
+    class="lettering outlined thought"
+    transform={svg.move_to(above_helmet(puppet.stance))}
+    font-size="36"
+  >
     {thought(puppet.duty, puppet.heard is not none)}
   </text>
 }
@@ -140,7 +144,12 @@ view Legs(x: F64, hole: F64) {
     <g class="leg ink">
       <path d={leg} stroke-width="22"/>
       <path d={leg} stroke={serge} stroke-width="16"/>
-      <path class="boot" transform="{svg.move_to(boot)} scale({side} 1)" d="M -11 -2 V -18 H 8 q 18 4 18 16 Z" fill="#33202a"/>
+      <path
+        class="boot"
+        transform="{svg.move_to(boot)} scale({side} 1)"
+        d="M -11 -2 V -18 H 8 q 18 4 18 16 Z"
+        fill="#33202a"
+      />
     </g>
   }
 }

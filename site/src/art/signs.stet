@@ -73,7 +73,11 @@ view Flourish(puff: Puff) {
   share = F64(puff.age) / F64(puff_ticks)
   radius = 44.0 + share.sqrt() * 52.0
 
-  <g class="flourish ink" transform={svg.move_to(puff.at)} opacity={min(3.0 - share * 3.0, 1.0).round_to(2)}>
+  <g
+    class="flourish ink"
+    transform={svg.move_to(puff.at)}
+    opacity={min(3.0 - share * 3.0, 1.0).round_to(2)}
+  >
     for i in 0..14 key i {
       degrees = F64(i) * 360.0 / 14.0 + share * 50.0
       <g transform={svg.place(Vector.from_degrees(degrees) * radius, degrees)}>
@@ -87,7 +91,10 @@ view Flourish(puff: Puff) {
   </g>
 
   // Near the roof the word goes under him, since a gag's caption would have no room above it.
-  <Caption at={puff.at + Vector(0.0, if puff.at.y < 320.0 { 130.0 } else { 0.0 })} words="Vanished!"/>
+  <Caption
+    at={puff.at + Vector(0.0, if puff.at.y < 320.0 { 130.0 } else { 0.0 })}
+    words="Vanished!"
+  />
 }
 
 pub view Hook(at: Vector) {

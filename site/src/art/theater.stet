@@ -25,7 +25,8 @@ pub view Theater(show: Show, call: Finale?) {
 
   // The policeman's words go behind a crocodile who's passing. Otherwise they stay in front, where
   // the second coat of scenery can't dim them.
-  live is_upstaged = @parts.any(part => part.at.distance_to(above_helmet(show.policeman.stance)) < 130.0)
+  live is_upstaged =
+    @parts.any(part => part.at.distance_to(above_helmet(show.policeman.stance)) < 130.0)
 
   <booth.Beach/>
   <Backdrop act={@act}/>
@@ -44,7 +45,10 @@ pub view Theater(show: Show, call: Finale?) {
 
     // A second, thinner coat of scenery lets the player see what's hiding behind it.
     <g opacity="0.45"><Flats flats={@set.flats}/></g>
-    <PolicemanPuppet puppet={show.policeman} hole={@open_trapdoors.first_where(x => (x - show.policeman.stance.x).abs() < 62.0)}/>
+    <PolicemanPuppet
+      puppet={show.policeman}
+      hole={@open_trapdoors.first_where(x => (x - show.policeman.stance.x).abs() < 62.0)}
+    />
     if not @is_upstaged { <Thought puppet={show.policeman}/> }
   </g>
   <booth.Floor trapdoors={@set.trapdoors}/>

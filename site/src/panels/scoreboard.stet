@@ -19,7 +19,9 @@ pub view Scoreboard(play: Show) {
         <progress aria-label="Laughs" max={play.act.laughs} value={play.comedy.laughs}></progress>
       </dd>
     </div>
-    <div><dt>"Vanishing"</dt><VanishingMeter ticks_since_seen={play.vanishing.ticks_since_seen}/></div>
+    <div>
+      <dt>"Vanishing"</dt><VanishingMeter ticks_since_seen={play.vanishing.ticks_since_seen}/>
+    </div>
     <div><dt>"Sausages"</dt><Ledger string={play.sausages}/></div>
     <div><dt>"Bonks"</dt><dd class="bonks">"{play.bonks} of {bonks_allowed}"</dd></div>
     <div>
@@ -33,7 +35,9 @@ pub view Scoreboard(play: Show) {
       <li class.landed={play.comedy.ringing?.gag == gag} class.spent={is_spent}>
         <b>{gag.title}</b>
         <small>{gag.recipe}</small>
-        <span class="worth">if is_spent { "spent" } else { "+{gag.fresh}" }</span>
+        <span class="worth">
+          if is_spent { "spent" } else { "+{gag.fresh}" }
+        </span>
       </li>
     }
   </ul>
@@ -73,7 +77,12 @@ view VanishingMeter(ticks_since_seen: Int?) {
     }
   </dd>
   <dd class="below">
-    <progress class="second" aria-label="Vanishing" max={ticks_to_vanish} value={min(ticks_since_seen else 0, ticks_to_vanish)}></progress>
+    <progress
+      class="second"
+      aria-label="Vanishing"
+      max={ticks_to_vanish}
+      value={min(ticks_since_seen else 0, ticks_to_vanish)}
+    ></progress>
   </dd>
 }
 
@@ -81,7 +90,12 @@ fn advice(play: Show) -> Text {
   if play.progress != :sneaking { return "Heave! Every link has to clear the door." }
   if play.sausages.snagged() is not none { return "Snagged! Give it slack, or it will snap." }
   if play.comedy.flop is some(flop) {
-    remedy = if play.vanishing.is_possible() { "Hide for a second to freshen it." } else { "Show yourself, then hide again." }
+    remedy = if play.vanishing.is_possible() {
+      "Hide for a second to freshen it."
+    } else {
+      "Show yourself, then hide again."
+    }
+
     return "“{flop.gag.title}” is spent. {remedy}"
   }
 
@@ -93,7 +107,9 @@ fn advice(play: Show) -> Text {
     return "The stage door is open! Leave now, or stay for more laughs."
   }
 
-  if play.sausages.dropped() > 0 { return "Your bait is down. Be out of sight when he pockets it." }
+  if play.sausages.dropped() > 0 {
+    return "Your bait is down. Be out of sight when he pockets it."
+  }
 
   "Earn laughs to open the stage door, but don’t bump the policeman."
 }
