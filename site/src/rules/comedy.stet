@@ -39,6 +39,18 @@ pub type Comedy {
   // The trapdoor that he went down, for as long as he's under the stage.
   pub readonly way_down: F64? = none,
 }
+  // Only a vanishing lets a gag pay again.
+  claim every method except [freshen] { @pays_once(old @laughs, old @spent) }
+
+// Since there were this many laughs, and these gags were spent, they have all stayed spent. The
+// new laughs are just the full worth of the other gags that are spent now, once each.
+pub spec fn Comedy.pays_once(self, laughs: Int, spent: [Gag]) -> Bool {
+  (every gag in spent { @is_spent(gag) }) and @laughs - worth_of(@spent) == laughs - worth_of(spent)
+}
+
+spec fn worth_of(gags: [Gag]) -> Int {
+  Gag.all.sum(gag => if gags.has(gag) { gag.fresh } else { 0 })
+}
 
 pub fn Comedy.new() -> Comedy { Comedy { ready_at: Gag.all.map(_ => set_up_distance / 2.0) } }
 
@@ -46,6 +58,8 @@ pub fn Comedy.is_spent(self, gag: Gag) -> Bool { @spent.has(gag) }
 
 // Gets a laugh for a gag, if it's fresh and has been set up.
 pub fn Comedy.land(edit self, gag: Gag, at: Vector) {
+  spec pays = not old @is_spent(gag) and old @traveled >= old @ready_at[Int(gag)]
+  claim @laughs == old @laughs + (if pays { gag.fresh } else { 0 })
   claim @laughs >= old @laughs
 
   if @is_spent(gag) {
@@ -59,6 +73,8 @@ pub fn Comedy.land(edit self, gag: Gag, at: Vector) {
 }
 
 pub fn Comedy.freshen(edit self) {
+  claim @spent.is_empty() and @laughs == old @laughs
+
   @spent.clear()
   @flop = none
 }
@@ -73,7 +89,7 @@ pub fn Comedy.pass_time(edit self, distance: F64) {
 
 // Looks for the gags that depend only on where the two puppets are. Call it once a tick.
 pub fn Comedy.spot_gag(edit self, crocodile: Vector, policeman: Stance, set: Stage) -> Gag? {
-  claim @laughs == old @laughs
+  claim @laughs == old @laughs and identical(@spent, old @spent)
 
   is_on_his_left = crocodile.x < policeman.x
   has_passed = is_on_his_left != @was_on_his_left

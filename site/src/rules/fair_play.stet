@@ -1,8 +1,9 @@
 // What a player can count on from the policeman, over a whole tick. None of this runs on the page.
 import ./sausages { Piece, snatching_distance }
 import ./show { Show, blow_radius }
-import ./sight { Part, policeman_sees }
+import ./sight { Part, Seat, child_sees, policeman_sees }
 import ./stage { Stage }
+import ./vanishing { is_in_sight }
 import ./vector { Vector }
 
 fn ticked(take play: Show, hand: Vector?) -> Show {
@@ -33,6 +34,25 @@ pub proof fn what_is_hidden_makes_no_difference(
   )
 
   claim identical(ticked(one, hand).policeman, ticked(other, other_hand).policeman)
+}
+
+spec fn anyone_sees(point: Vector, scene: Show) -> Bool {
+  policeman_sees(scene.policeman.stance, point, scene.act.set()) or any seat: Seat {
+    child_sees(seat, point, scene.act.set(), scene.policeman.stance.x)
+  }
+}
+
+// He's in sight just when someone sees one of his own points, or a link that he holds.
+pub proof fn only_what_he_holds_gives_him_away(scene: Show, parts: [Part]) {
+  require identical(parts, scene.parts())
+  claim is_in_sight(parts, scene.act.set(), scene.policeman.stance)
+    == ((any part in scene.crocodile.parts() { anyone_sees(part.at, scene) })
+      or any piece in scene.sausages.pieces {
+        piece.is_held()
+          and any link in 0..piece.links() { anyone_sees(piece.middle_of(link), scene) }
+      })
+
+  prove every seat: Seat { Seat.all.has(seat) }
 }
 
 pub spec fn hits_the_crocodile(blow: Vector?, scene: Show) -> Bool {

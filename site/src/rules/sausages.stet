@@ -319,6 +319,7 @@ pub fn Sausages.move_clear(edit self, jaws: Vector) {
 // Takes hold of a loose piece that's close to the jaws, and says whether there was one.
 pub fn Sausages.snatch(edit self, jaws: Vector) -> Bool {
   claim have_same_lengths(old @pieces, @pieces)
+  claim every i, piece in old @pieces { piece.bait != :just_left or identical(@pieces[i], piece) }
 
   index = @pieces.find_where(
     piece => not piece.is_held()

@@ -12,7 +12,7 @@ import ./policeman { Deed, Policeman }
 import ./sausages { Sausages }
 import ./sight { Kind, Part, Stance, child_sees, policeman_sees }
 import ./stage
-import ./vanishing { Vanishing, is_in_sight }
+import ./vanishing { Vanishing, count_after, is_in_sight }
 import ./vector { Vector }
 
 pub const ticks_per_second = 60
@@ -95,9 +95,16 @@ pub fn Show.parts(self) -> List<Part> {
 
   // His head isn't left out, and nor is any sausage.
   claim identical(result.first(), some(Part { kind: :crocodile, at: @crocodile.at }))
+  claim every own in @crocodile.parts() {
+    any part in result { identical(part, own) }
+  }
+
   claim every piece in @sausages.pieces {
     every link in 0..piece.links() {
-      any part in result { identical(part.at, piece.middle_of(link)) }
+      any part in result {
+        identical(part.at, piece.middle_of(link))
+          and (part.kind == :held_sausage) == piece.is_held()
+      }
     }
   }
 
@@ -231,6 +238,21 @@ pub fn Show.tick(edit self, hand: Vector?) {
     @comedy.laughs == old @comedy.laughs
   }
 
+  // The count toward a vanishing goes by what everyone is looking at.
+  claim if is_playing {
+    @vanishing.ticks_since_seen == count_after(
+      old @vanishing.ticks_since_seen,
+      is_in_sight(scene.parts(), @act.set(), old @policeman.stance),
+    )
+  }
+
+  // No gag pays twice without a vanishing in between, and a vanishing makes them all fresh first.
+  claim if is_playing and @vanishing.ticks_since_seen == ticks_per_second {
+    @comedy.pays_once(old @comedy.laughs, [])
+  } else {
+    @comedy.pays_once(old @comedy.laughs, old @comedy.spent)
+  }
+
   // He starts to leave only at the door, and nothing is stolen before then.
   claim if old @progress != :leaving {
     @sausages.stolen == old @sausages.stolen and (@progress != :leaving or @is_at_door())
@@ -250,6 +272,7 @@ pub fn Show.tick(edit self, hand: Vector?) {
 
   @ticks += 1
   @move_thief(hand)
+  prove identical(self, scene)
   parts = @parts()
 
   // A vanishing comes before any gag on the same tick.
@@ -269,12 +292,26 @@ pub fn Show.can_leave_bait(self) -> Bool {
 
 // This comes between ticks, so everyone gets their first look at the bait on the next.
 pub fn Show.leave_bait(edit self) {
+  // Nobody is told of it.
+  claim identical(self, Show { ..old self, sausages: @sausages })
+
+  claim if old @progress == :sneaking
+      and not old @crocodile.is_dazed()
+      and old @sausages.is_free()
+      and old @sausages.held() >= 2 {
+    @sausages.held() == old @sausages.held() - 1
+      and @sausages.dropped() == old @sausages.dropped() + 1
+  } else {
+    identical(self, old self)
+  }
+
   if @can_leave_bait() { @sausages.leave_bait(@crocodile.jaws()) }
 }
 
 fn Show.move_thief(edit self, hand: Vector?) {
   claim identical(@policeman, old @policeman) and identical(@audience, old @audience)
   claim @act == old @act and @progress == old @progress and @comedy.laughs == old @comedy.laughs
+  claim identical(@comedy.spent, old @comedy.spent) and identical(@vanishing, old @vanishing)
   claim @sausages.stolen == old @sausages.stolen
     and @sausages.confiscated == old @sausages.confiscated
 
@@ -313,6 +350,18 @@ fn Show.fight_hooks(edit self) {
 }
 
 fn Show.try_to_vanish(edit self, parts: [Part]) {
+  claim identical(self, Show { ..old self, vanishing: @vanishing, comedy: @comedy, cues: @cues })
+  claim @vanishing.ticks_since_seen == count_after(
+    old @vanishing.ticks_since_seen,
+    is_in_sight(parts, @act.set(), @policeman.stance),
+  )
+  claim @comedy.laughs == old @comedy.laughs
+  claim if @vanishing.ticks_since_seen == ticks_per_second {
+    @comedy.spent.is_empty()
+  } else {
+    identical(@comedy, old @comedy)
+  }
+
   is_seen = is_in_sight(parts, @act.set(), @policeman.stance)
   if @vanishing.count(is_seen, @crocodile.at) {
     @comedy.freshen()
@@ -329,6 +378,8 @@ fn Show.let_everyone_look(edit self, parts: [Part]) -> Deed? {
 
 fn Show.carry_out(edit self, deed: Deed) {
   claim @progress == old @progress and (@is_at_risk() or @comedy.laughs == old @comedy.laughs)
+  claim @comedy.pays_once(old @comedy.laughs, old @comedy.spent)
+  claim identical(@vanishing, old @vanishing)
 
   match deed {
     :whistle => @cues.push(:whistle)
@@ -395,6 +446,7 @@ fn Show.bonk(edit self) {
 fn Show.play_gag(edit self, gag: Gag) {
   claim identical(self, Show { ..old self, comedy: @comedy, cues: @cues })
   claim @is_at_risk() or identical(self, old self)
+  claim @comedy.pays_once(old @comedy.laughs, old @comedy.spent)
 
   if not @is_at_risk() { return }
   before = @comedy.laughs

@@ -35,6 +35,9 @@ pub fn Vanishing.is_possible(self) -> Bool {
 
 // Counts one tick, and says whether he has just vanished.
 pub fn Vanishing.count(edit self, is_seen: Bool, at: Vector) -> Bool {
+  claim @ticks_since_seen == count_after(old @ticks_since_seen, is_seen)
+  claim result == (@ticks_since_seen == ticks_to_vanish)
+
   if edit @puff is some(puff) { puff.age += 1 }
   if @puff?.age == puff_ticks { @puff = none }
 
@@ -42,4 +45,28 @@ pub fn Vanishing.count(edit self, is_seen: Bool, at: Vector) -> Bool {
   if @ticks_since_seen != ticks_to_vanish { return false }
   @puff = Puff { at }
   true
+}
+
+pub spec fn count_after(ticks_since_seen: Int?, is_seen: Bool) -> Int? {
+  if is_seen { return 0 }
+  (try ticks_since_seen) + 1
+}
+
+// `looks` says whether he was seen on each tick since the act began.
+spec fn count_over(looks: [Bool]) -> Int? {
+  if looks.is_empty() { return none }
+  count_after(count_over(looks[..looks.size - 1]), looks[looks.size - 1])
+}
+
+// So when the count is at 60, nobody has seen him for 60 ticks, and somebody did just before them.
+pub proof fn the_count_is_unbroken(looks: [Bool]) {
+  claim if count_over(looks) is some(ticks) {
+    0 <= ticks < looks.size
+      and looks[looks.size - 1 - ticks]
+      and every i in looks.size - ticks..looks.size { not looks[i] }
+  } else {
+    every is_seen in looks { not is_seen }
+  }
+
+  if not looks.is_empty() { the_count_is_unbroken(looks[..looks.size - 1]) }
 }
