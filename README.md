@@ -10,6 +10,13 @@ It's written in Stet, whose pages are experimental, and has been tried only in C
     stet test           # runs the tests, some of which need Chromium
     stet release        # writes the site to site/dist
 
+## Open questions
+
+- **Should a bonk jolt links that are already on the floor?** It always has, wherever they lie, so
+  it can shift bait too. The ticket calls bait an ordinary dropped piece, so that was left.
+- **Should "Seen by" leave out dropped links?** It counts the children who can see anything, so it
+  can say 6 while he's vanishing and they're looking at his bait.
+
 ## How to play
 
 Choose an act, and pick up the crocodile. Steer with the pointer, a finger, the arrow keys or WASD.
@@ -24,9 +31,9 @@ E leaves a link as bait, and P pauses.
   see him or a link that he holds, and he vanishes after one unbroken second of that. He has to be
   seen before each vanishing. A gag on the very tick of a vanishing comes after it.
 - **Leave bait** with E or "Leave a link". One link falls from his jaws, unless he holds fewer than
-  two, is dazed, snagged or leaving, or play is stopped. He won't snatch it until he has been clear
-  of it, and once he does it's no longer bait. If the policeman pockets it while he's out of sight,
-  that's "Wrong way".
+  two, is dazed, snagged or leaving, or play is stopped. He won't snatch it until it has been about
+  three links from his jaws, and once he does it's no longer bait. If the policeman pockets it while
+  he's out of sight, that's "Wrong way".
 - **Pop up.** Go down one trapdoor and come up the other, behind the policeman's back and no further
   from him than his beam is long.
 - **Mind the string.** The truncheon breaks it, and so does tugging when it's caught on a hook.
@@ -54,8 +61,9 @@ the three bonks are this page's answers. Without the door, a dash across the top
 ## The rules that it keeps
 
 The proofs are about the code in site/src/rules, and cover the calls that return. They reach as far
-as `Show.tick`, which is what the page calls. On each tick the crocodile moves, then everyone looks,
-and then the policeman acts. So "really there" means at the moment of looking.
+as `Show.tick` and `Show.leave_bait`, which are what the page calls. On each tick the crocodile
+moves, then everyone looks, and then the policeman acts. So "really there" and "out of sight" mean
+at the moment of looking.
 
 **The policeman acts only on what he sees or what the audience has shouted.**
 - Proved: in two shows where he starts a tick alike, and sees and hears the same, he walks, faces
@@ -97,10 +105,26 @@ and then the policeman acts. So "really there" means at the moment of looking.
   string is never caught while he's leaving.
 - Only tested: where it breaks, how it swings, snags and is reeled in, and that a getaway ends.
 
+**No gag pays twice without a vanishing, and he vanishes only after a whole second out of sight.**
+- Proved: a spent gag stays spent until he vanishes, which makes them all fresh before any gag on
+  that tick. A tick's laughs are just the full worth of the gags that it spends, once each.
+- Proved: he vanishes just when 60 ticks in a row have passed out of sight, straight after one in
+  sight. He's in sight just when a child or the policeman sees one of his points or a held link.
+- Only tested: what counts as each gag, moving about between uses, that a spent gag makes no noise,
+  that sweeping leaves the door shut, and that each act can be won with every link.
+
+**Bait is one link, which has to be seen to be known about.**
+- Proved: leaving bait moves exactly one link from held to dropped, and changes nothing but the
+  sausages. It changes nothing at all if he holds fewer than two, or is dazed, snagged or leaving.
+- Proved: bait is always a single loose link. So what's proved above of the policeman and the
+  children covers it: he learns of it only by sight or a shout, and they shout only if they see it.
+- Only tested: the key and the button, that they do nothing in a pause, when he can snatch bait
+  back, and "Wrong way".
+
 It's also proved that no laugh is earned while he's safe from a bonk, that the clip for the replay
 holds the loudest frame that it was given, that an act's review has its stolen count, and that the
 curtain call's count ends at the number that it was given. Handing those over is only tested, as are
-which gags earn what, the stars, the controls and all that's drawn. The notes of two sounds are
+the stars, the controls, the playbill's demo and all that's drawn. The notes of two sounds are
 tested, but nobody has listened to them.
 
 The claims share their geometry with the code, so that's only tested: distances, which side of the
@@ -119,6 +143,8 @@ Only one of its routes reaches the door snagged, so retuning the physics may mea
 | panels/ | The playbill, the scoreboard and the notices beside the booth. |
 | game.stet, controls.stet | The page's state, its clock and its input. |
 | score.stet, synth.stet | The sound. |
+
+On a phone the panel lists the gags without their recipes during play, and gives them in a pause.
 
 The panel uses Stet's look. It leaves out widgets/dialog, since a modal would cover the curtain
 call, and widgets/shortcuts, which reports presses while steering needs keys that are held.
