@@ -63,6 +63,9 @@ pub type Show {
   claim if @progress == :leaving { @sausages.is_free() and @sausages.make_a_supper() }
 
 pub fn Show.new(act: Act) -> Show {
+  // He can't vanish until he has been seen.
+  claim result.vanishing.ticks_since_seen is none
+
   crocodile = Crocodile(acts.opening_mark, act.set())
   Show {
     act,
