@@ -10,13 +10,6 @@ It's written in Stet, whose pages are experimental, and has been tried only in C
     stet test           # runs the tests, some of which need Chromium
     stet release        # writes the site to site/dist
 
-## Open questions
-
-- **Should a bonk jolt links that are already on the floor?** It always has, wherever they lie, so
-  it can shift bait too. The ticket calls bait an ordinary dropped piece, so that was left.
-- **Should "Seen by" leave out dropped links?** It counts the children who can see anything, so it
-  can say 6 while he's vanishing and they're looking at his bait.
-
 ## How to play
 
 Choose an act, and pick up the crocodile. Steer with the pointer, a finger, the arrow keys or WASD.
@@ -36,12 +29,21 @@ E leaves a link as bait, and P pauses.
   he's out of sight, that's "Wrong way".
 - **Pop up.** Go down one trapdoor and come up the other, behind the policeman's back and no further
   from him than his beam is long.
+- **Watch the policeman.** If the last that he saw or heard of the crocodile was at a trapdoor, he
+  checks the spot, is puzzled, and then guards the other one. If it was at one trapdoor and then
+  straight away at the other, he has caught on, and only glances at the clue first. He walks until
+  the trapdoor is within reach, waits three seconds facing it, and goes back to his patrol. A fresh
+  clue draws him off. So wait him out, or double back.
 - **Mind the string.** The truncheon breaks it, and so does tugging when it's caught on a hook.
   Touch a dropped piece to snatch it back before the policeman confiscates it, link by link. He
   can't hit or pocket a piece that's hidden.
 - **Mind your head.** A blow to the head or body, or flying into the policeman, is a bonk, which
-  drops everything. Three bonks end the act, and so does having every sausage confiscated. A blow on
-  the tail isn't a bonk, and can earn "Missed me".
+  flings all that he holds, and disturbs no link that was already dropped. Three bonks end the act,
+  and so does having every sausage confiscated. A blow on the tail isn't a bonk, and can earn
+  "Missed me".
+
+"Seen by" counts the children who can see him or a link that he holds. They still point at dropped
+links, and shout about them.
 
 He must free a snag before he can leave. Once he's leaving, a blow can still cut the string, but he
 always keeps some of it. A piece is stolen once its last link is through the door.
