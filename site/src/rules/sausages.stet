@@ -273,14 +273,15 @@ pub fn Sausages.break_at(edit self, index: Int, point: Vector) {
   }
 }
 
+// Only what he was holding is flung.
 pub fn Sausages.drop_all(edit self, fling: Vector = Vector {}) {
   claim have_same_lengths(old @pieces, @pieces)
   claim every piece in @pieces { not piece.is_held() and piece.caught is none }
 
   for edit piece in @pieces {
+    if piece.is_held() { rope.toss(edit piece.knots, fling) }
     piece.grip = none
     piece.caught = none
-    rope.toss(edit piece.knots, fling)
   }
 }
 

@@ -50,6 +50,15 @@ test "a piece is confiscated a sausage at a time, but not while it's held" {
   expect sausages.pieces.is_empty() and sausages.confiscated == 2
 }
 
+test "when he drops everything, a piece that had already broken off isn't flung" {
+  var sausages = laid_out(10)
+  sausages.break_at(0, on_floor(712))
+  loose = copy sausages.pieces[1]
+  sausages.drop_all(fling: Vector(9.0, -5.0))
+  expect sausages.pieces[0].knots.all(knot => knot.velocity == Vector(9.0, -5.0))
+  expect sausages.pieces[1] == loose
+}
+
 test "nothing is stolen until the whole piece is offstage" {
   var sausages = laid_out(5)
   for x in 800..1300 {

@@ -465,6 +465,37 @@ test "a link that was lost to a break or a bonk isn't bait, even if it once was"
   expect show.cues.has(:pocket) and show.cues.all(cue => cue == :pocket)
 }
 
+test "a bonk flings what he holds, and leaves his bait where it lies" {
+  var show = Show(:high_street)
+  bench_policeman(edit show)
+  for (x, y) in [(235.0, 410.0), (700.0, 580.0)] {
+    show.follow(x, y, 200)
+    show.leave_bait()
+  }
+
+  show.follow(600.0, 580.0, 200)
+  show.follow(550.0, 400.0, 200)
+  bait = copy show.sausages.pieces[1..].map(piece => piece.middles()[0])
+  expect bait.size == 2 and bait[0].x < 340.0 and bait[1].y > stage.floor
+
+  if each(true, false) {
+    show.land_blow(copy show.crocodile.at)
+  } else {
+    park_policeman(edit show, 560.0)
+    show.follow(550.0, 400.0, 1)
+    bench_policeman(edit show)
+  }
+
+  expect show.bonks == 1 and show.sausages.dropped() == 12
+  expect show.sausages.pieces[0].knots.all(knot => knot.velocity.x.abs() > 7.0)
+  for _ in 0..45 {
+    show.tick(none)
+    for i, was in bait {
+      expect show.sausages.pieces[i + 1].middles()[0].distance_to(was) < 0.01
+    }
+  }
+}
+
 type Hindrance = one_link | snagged | dazed | leaving | over
 
 test "no bait is left while anything hinders him" {
