@@ -87,6 +87,20 @@ test "bait has its own look, is shouted about, and sends the policeman the wrong
   expect ledger(tab) == "11 held + 1 confiscated" and tab.count(css(".ribbon")) == 0
 }
 
+test "“Seen by” leaves out the children who can see only the bait" {
+  set_time_limit(120s)
+  tab = open_act()
+  tab.set_frame_rate(20)
+  lead(tab, 350.0, 450.0, 500ms)
+  tab.press("e")
+  expect tab.texts(css(".watchers")) == ["6 children"]
+  lead(tab, 200.0, 430.0, 500ms)
+  expect becomes_true(4s, () => tab.has_text(css(".speech"), "He’s left some"))
+  expect tab.texts(css(".watchers")) == ["0 children"] and tab.count(css(".pointing")) == 6
+  lead(tab, 268.0, 410.0, 1s)
+  expect tab.texts(css(".watchers")) == ["1 child"] and tab.count(css(".pointing")) == 6
+}
+
 test "the playbill explains both tricks" {
   expect open_tab("/").texts(css(".lessons b"))[3..5] == ["Vanish", "Bait"]
 }

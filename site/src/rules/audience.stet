@@ -78,18 +78,32 @@ pub fn Audience.new_shout(self) -> Shout? {
   if @ticks_since_shout == 0 { @latest } else { none }
 }
 
-pub fn Audience.watchers(self) -> Int { @children.count(child => child.watching is not none) }
+// A child looks at a dropped link only if there's nothing more exciting to see.
+pub fn Audience.watchers(self) -> Int {
+  @children.count(child => child.watching is some(part) and part.kind != :dropped_sausage)
+}
 
-// The "Seen by" figure is the number of seats from which anything is visible.
+pub spec fn has_dropped_links_last(parts: [Part]) -> Bool {
+  every later in 0..parts.size {
+    every earlier in 0..later {
+      parts[earlier].kind != :dropped_sausage or parts[later].kind == :dropped_sausage
+    }
+  }
+}
+
+pub spec fn sees_the_thief(seat: Seat, parts: [Part], set: Stage, policeman_x: F64) -> Bool {
+  parts.any(part => part.kind != :dropped_sausage and child_sees(seat, part.at, set, policeman_x))
+}
+
+// The "Seen by" figure is the number of seats from which he, or a link that he holds, is visible.
 pub proof fn the_watchers_add_up(audience: Audience, parts: [Part], set: Stage, policeman_x: F64) {
-  require audience.points_at(parts, set, policeman_x)
-  claim audience.watchers()
-    == Seat.all.count(seat => parts.any(part => child_sees(seat, part.at, set, policeman_x)))
+  require audience.points_at(parts, set, policeman_x) and has_dropped_links_last(parts)
+  claim audience.watchers() == Seat.all.count(seat => sees_the_thief(seat, parts, set, policeman_x))
 
   prove audience.children.map(child => child.seat) == Seat.all
   prove every child in audience.children {
-    (child.watching is not none)
-      == parts.any(part => child_sees(child.seat, part.at, set, policeman_x))
+    (child.watching is some(part) and part.kind != :dropped_sausage)
+      == sees_the_thief(child.seat, parts, set, policeman_x)
   }
 }
 

@@ -95,6 +95,7 @@ pub spec fn Show.really_has(self, part: Part) -> Bool {
 // Everything that could be seen, with the most exciting first.
 pub fn Show.parts(self) -> List<Part> {
   claim every part in result { @really_has(part) }
+  claim audience.has_dropped_links_last(result)
 
   // His head isn't left out, and nor is any sausage.
   claim identical(result.first(), some(Part { kind: :crocodile, at: @crocodile.at }))

@@ -402,7 +402,8 @@ test "leaving bait in a hiding place doesn't jerk the string into view" {
   show.leave_bait()
   for _ in 0..120 {
     show.follow(x, y, 1)
-    expect show.audience.watchers() == 0 and show.sausages.dropped() == 1
+    expect show.audience.children.all(child => child.watching is none)
+    expect show.sausages.dropped() == 1
   }
 }
 
@@ -419,6 +420,24 @@ fn Show.lure_policeman(edit self) -> List<Text> {
   }
 
   heard
+}
+
+test "children who see only his bait point and shout, but he isn't seen by them" {
+  var show = Show(:high_street)
+  bench_policeman(edit show)
+  show.follow(350.0, 450.0, 60)
+  show.leave_bait()
+  show.follow(200.0, 430.0, 300)
+  expect show.follow(200.0, 430.0, 84).any(cue => cue is :shout(_))
+  expect show.audience.latest?.part.kind == :dropped_sausage
+  expect show.audience.children.all(child => child.watching?.kind == :dropped_sausage)
+  expect show.audience.watchers() == 0
+
+  // The shop ends at 340, and only Otis can see this far round it.
+  parts = show.crocodile.parts() + [Part { kind: :held_sausage, at: Vector(314.0, 450.0) }]
+  _ = show.let_everyone_look(parts + links_of(show.sausages, :dropped_sausage))
+  expect show.audience.children.count(child => child.watching?.kind == :dropped_sausage) == 5
+  expect show.audience.watchers() == 1
 }
 
 test "he vanishes while they shout about his bait, and earns 6 when it's pocketed" {

@@ -50,8 +50,9 @@ fn check_vanishing(scene: Show, after: Show) {
   (set, stance) = (scene.act.set(), scene.policeman.stance)
   held = scene.sausages.pieces.filter(piece => piece.is_held()).flat_map(piece => piece.middles())
   points = scene.crocodile.parts().map(part => part.at) + held
-  is_seen = points.any(point => policeman_sees(stance, point, set))
-    or Seat.all.any(seat => points.any(point => child_sees(seat, point, set, stance.x)))
+  watchers = Seat.all.count(seat => points.any(point => child_sees(seat, point, set, stance.x)))
+  is_seen = watchers > 0 or points.any(point => policeman_sees(stance, point, set))
+  expect after.audience.watchers() == watchers
   expect after.vanishing.is_out_of_sight() == not is_seen
   expect after.cues.has(:vanish) == (not is_seen and scene.vanishing.ticks_since_seen == 59)
 }
