@@ -75,15 +75,18 @@ table thought(duty: Duty, is_listening: Bool) -> Str {
   _                        | true => "Eh?"
   :investigating           | _    => "Aha!"
   :puzzled                 | _    => "Where?"
+  :heading_off             | _    => "The other one!"
+  :guarding                | _    => "I’ll be waiting…"
   :patrolling              | _    => ""
 }
 
 fn lean(puppet: Policeman) -> F64 {
   time = F64(puppet.duty_ticks)
   match puppet.duty {
-    :patrolling | :investigating | :chasing =>
+    :patrolling | :investigating | :heading_off | :chasing =>
       puppet.duty.speed * 2.0 + (puppet.stance.x / 9.0).sin() * 3.5
     :puzzled => (time / 9.0).sin() * 6.0
+    :guarding => 0.0
     :startled => -9.0
     :winding_up => -time * 0.5
     :swinging | :pocketing => max(14.0 - time * 0.4, 0.0)

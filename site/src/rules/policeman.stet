@@ -1,5 +1,6 @@
 // The policeman's mind. This file knows nothing of the crocodile or the sausages: all that he has
 // to go on is what his lantern lights and what the children shout.
+import ./hunch { Hunch, hunch_after }
 import ./sight { Part, Stance, policeman_sees }
 import ./stage { Stage }
 import ./vector { Vector }
@@ -12,6 +13,7 @@ pub const swing_ticks = 34
 const startle_ticks = 16
 const pocket_ticks = 36
 const puzzle_ticks = 80
+pub const guard_ticks = 180
 
 const reach = 150.0
 const shoulder_height = 92.0
@@ -23,6 +25,8 @@ pub table Duty  | speed: F64 | is_absorbing: Bool {
   patrolling    | 1.1        | false
   investigating | 2.4        | false
   puzzled       | 0.0        | false
+  heading_off   | 2.4        | false
+  guarding      | 0.0        | false
   chasing       | 3.4        | false
   startled      | 0.0        | true
   winding_up    | 0.0        | true
@@ -35,6 +39,9 @@ claim every duty: Duty {
   duty.is_absorbing == (duty is :startled | :winding_up | :swinging | :pocketing)
 }
 
+// He goes to guard a trapdoor at the pace at which he checks a clue.
+claim Duty.heading_off.speed == Duty.investigating.speed
+
 pub type Deed = whistle | give_up | strike(Vector) | grab(Vector)
 
 pub type Policeman {
@@ -46,6 +53,9 @@ pub type Policeman {
   // The latest shout, while it's still sinking in.
   pub readonly heard: Part? = none,
   pub readonly ticks_since_heard: Int = 0,
+  hunch: Hunch? = none,
+  // The middle of the trapdoor that he last set out to guard.
+  post: Vector? = none,
   pace: F64,
 }
 
@@ -58,6 +68,8 @@ pub fn Policeman.new(stance: Stance, pace: F64) -> Policeman {
 pub spec fn Policeman.aim_while(self, duty: Duty) -> Vector? {
   if @duty == duty { @lead?.at } else { none }
 }
+
+pub fn Policeman.is_on_guard(self) -> Bool { @duty is :heading_off | :guarding }
 
 // Plays his part for one tick. `shouted` is what a child has just shouted about, if anything.
 pub fn Policeman.react(edit self, parts: [Part], set: Stage, shouted: Part?) -> Deed? {
@@ -101,13 +113,14 @@ pub fn Policeman.react(edit self, parts: [Part], set: Stage, shouted: Part?) -> 
   claim if result is some(:strike(at)) { identical(some(at), old @aim_while(:winding_up)) }
   claim if result is some(:grab(at)) { identical(some(at), old @aim_while(:pocketing)) }
 
-  // He turns round only for a shout that he takes up, or at the end of his patrol.
+  // He turns round only for a shout that he takes up, at the end of his patrol, or to go on guard.
   claim if @stance.facing != old @stance.facing {
     (has_sunk_in and @heard is none)
       or (@duty == :patrolling and not (patrol_start < @stance.x < patrol_end))
+      or (@is_on_guard() and not old @is_on_guard())
   }
 
-  @act_on(@sightings(parts, set), shouted)
+  @act_on(@sightings(parts, set), set, shouted)
 }
 
 fn Policeman.sightings(self, parts: [Part], set: Stage) -> List<Part> {
@@ -143,15 +156,19 @@ pub proof fn he_cannot_cheat(
   )
 }
 
-fn Policeman.act_on(edit self, seen: [Part], shouted: Part?) -> Deed? {
+fn Policeman.act_on(edit self, seen: [Part], set: Stage, shouted: Part?) -> Deed? {
   @duty_ticks += 1
   @ticks_since_heard += 1
-  if shouted is not none {
+  if shouted is some(clue) {
     @heard = shouted
     @ticks_since_heard = 0
+    @hunch = hunch_after(@hunch, clue, set, false)
   }
 
+  // Even in the middle of a blow, he notices where the crocodile goes.
+  if seen.first() is some(clue) { @hunch = hunch_after(@hunch, clue, set, true) }
   if not @duty.is_absorbing { @choose_lead(seen) }
+  if @trapdoor_to_guard(set) is some(trapdoor) { @go_on_guard(trapdoor) }
   @carry_on()
 }
 
@@ -169,12 +186,35 @@ fn Policeman.choose_lead(edit self, seen: [Part]) {
     @lead = seen.first_where(part => @can_reach(part.at)) else first
     if @duty != :chasing { @begin(:startled) }
   } else if @ticks_since_heard >= beat and @heard is some(clue) {
-    @stance.facing = if clue.at.x < @stance.x { :left } else { :right }
+    @face(clue.at.x)
     @lead = @heard.take()
     @begin(:investigating)
   } else if @duty == :chasing {
     @begin(:investigating)
   }
+}
+
+// The penny drops when he has puzzled over a clue, and has no shout left to think about.
+fn Policeman.trapdoor_to_guard(self, set: Stage) -> F64? {
+  idea = try @hunch
+  has_penny_dropped = match idea.theory {
+    :gone_down => @duty == :puzzled and @duty_ticks >= puzzle_ticks
+    :already_tried => false
+  }
+
+  if not has_penny_dropped or @heard is not none { return none }
+  set.trapdoors.first_where(x => x != idea.trapdoor)
+}
+
+fn Policeman.go_on_guard(edit self, trapdoor: F64) {
+  @hunch = @hunch.map(idea => Hunch { trapdoor: idea.trapdoor, theory: :already_tried })
+  @post = Vector(trapdoor, stage.floor)
+  @face(trapdoor)
+  @begin(if @can_reach_post() { :guarding } else { :heading_off })
+}
+
+fn Policeman.face(edit self, x: F64) {
+  @stance.facing = if x < @stance.x { :left } else { :right }
 }
 
 fn Policeman.carry_on(edit self) -> Deed? {
@@ -209,6 +249,8 @@ fn Policeman.follow_up(edit self, lead: Part) -> Deed? {
       return :give_up
     }
     :puzzled if @duty_ticks >= puzzle_ticks => @begin(:patrolling)
+    :heading_off if @can_reach_post() => @begin(:guarding)
+    :guarding if @duty_ticks >= guard_ticks => @begin(:patrolling)
     else => return none
   }
 
@@ -223,3 +265,4 @@ fn Policeman.begin(edit self, duty: Duty) {
 pub fn Policeman.shoulder(self) -> Vector { Vector(@stance.x, stage.floor - shoulder_height) }
 
 fn Policeman.can_reach(self, point: Vector) -> Bool { @shoulder().distance_to(point) <= reach }
+fn Policeman.can_reach_post(self) -> Bool { @post is some(spot) and @can_reach(spot) }

@@ -1,4 +1,5 @@
-import ./sight { Kind }
+import ./acts { Act }
+import ./sight { Facing, Kind }
 
 fn on_duty() -> Policeman { Policeman(Stance { x: 600.0, facing: :right }, 1.0) }
 fn part_at(kind: Kind, x: F64) -> Part { Part { kind, at: Vector(x, 450.0) } }
@@ -62,4 +63,88 @@ test "his truncheon reaches five links from his shoulder, and no further" {
   var rooted = Policeman(Stance { x: 600.0, facing: :right }, 0.0)
   deeds = rooted.run(100, [Part { kind: :crocodile, at: Vector(x, 408.0) }])
   expect deeds.any(deed => deed is :strike(_)) == is_struck
+}
+
+const boards = Stage { trapdoors: [450.0, 900.0] }
+
+// Plays these ticks with nothing to see or hear, and returns his duties in turn.
+fn Policeman.leave_alone(edit self, ticks: Int) -> ignorable List<Duty> {
+  var duties = List<Duty>()
+  for _ in 0..ticks {
+    _ = @react([], boards, none)
+    if duties.last() != @duty { duties.push(@duty) }
+  }
+
+  duties
+}
+
+fn Policeman.hear(edit self, clue: Part) { _ = @react([], boards, clue) }
+
+test "a shout about the crocodile or his string at a trapdoor is checked, and the other guarded" {
+  var policeman = on_duty()
+  policeman.hear(part_at(each(Kind.crocodile, Kind.tail, Kind.held_sausage), each(390.0, 510.0)))
+  expect policeman.leave_alone(3000)
+    == [:patrolling, :investigating, :puzzled, :heading_off, :guarding, :patrolling]
+}
+
+test "he guards nothing for a dropped link, or for a clue that's beside or high above a trapdoor" {
+  var policeman = on_duty()
+  policeman.hear(each(part_at(:dropped_sausage, 450.0), part_at(:crocodile, 389.0), Part {
+    kind: :crocodile,
+    at: Vector(450.0, 349.0),
+  }))
+
+  expect policeman.leave_alone(3000) == [:patrolling, :investigating, :puzzled, :patrolling]
+}
+
+test "news of the crocodile elsewhere changes his mind, but the string can't overrule his eyes" {
+  (was_seen, kind, guards) = each(
+    (true, Kind.crocodile, false),
+    (true, Kind.held_sausage, true),
+    (false, Kind.held_sausage, false),
+    (false, Kind.dropped_sausage, true),
+  )
+  var policeman = on_duty()
+  clue = part_at(:crocodile, 900.0)
+  if was_seen { _ = policeman.react([clue], boards, none) } else { policeman.hear(clue) }
+  policeman.hear(part_at(kind, 700.0))
+  expect policeman.leave_alone(3000).has(:guarding) == guards
+}
+
+test "he faces the trapdoor and stays put, if it's already within reach" {
+  (x, facing) = each((782.0, Facing.right), (1018.0, Facing.left))
+  var policeman = Policeman(Stance { x, facing: facing.opposite() }, 1.0)
+  policeman.lead = part_at(:crocodile, 450.0)
+  policeman.go_on_guard(900.0)
+  expect policeman.leave_alone(179) == [:guarding] and policeman.stance == Stance { x, facing }
+}
+
+test "on the way or while waiting, a clue draws him off as it would from his patrol, for good" {
+  var policeman = on_duty()
+  policeman.hear(part_at(:crocodile, 450.0))
+  duty = each(Duty.heading_off, Duty.guarding)
+  while policeman.duty != duty { policeman.leave_alone(1) }
+
+  if each(true, false) {
+    expect policeman.react([part_at(:dropped_sausage, 800.0)], boards, none) == :whistle
+  } else {
+    policeman.hear(part_at(:tail, 200.0))
+    expect policeman.leave_alone(47) == [duty] and policeman.stance.facing == :right
+    expect policeman.leave_alone(1) == [:investigating] and policeman.stance.facing == :left
+  }
+
+  duties = policeman.leave_alone(3000)
+  expect duties.last() == :patrolling and not duties.any(next => next is :heading_off | :guarding)
+}
+
+test "left alone on guard, he's patrolling within ten seconds, wherever he started" {
+  act = each(Act.all)
+  for trapdoor in act.set().trapdoors {
+    for x in 150..=1050 {
+      var policeman = Policeman(Stance { x: F64(x), facing: :left }, act.pace)
+      policeman.lead = part_at(:crocodile, 0.0)
+      policeman.go_on_guard(trapdoor)
+      expect policeman.leave_alone(600).reversed()[..2] == [:patrolling, :guarding]
+    }
+  }
 }

@@ -22,8 +22,9 @@ pub const blow_radius = 34.0
 // A beat is long enough to notice, and it ends before the next shout could put him off.
 claim ticks_per_second / 2 <= policeman.beat < audience.ticks_between_shouts
 
-// It takes one second to vanish.
+// It takes one second to vanish, and he guards a trapdoor for three.
 claim vanishing.ticks_to_vanish == ticks_per_second
+claim policeman.guard_ticks == 3 * ticks_per_second
 
 pub type Ending = escaped | nicked | empty_jawed
 pub type Progress = sneaking | leaving | over(Ending)

@@ -1,0 +1,32 @@
+// Where the policeman thinks that the crocodile has gone. He can't see into the cellar, so he goes
+// by the last that he saw or heard of him, and can be wrong.
+import ./sight { Part }
+import ./stage { Stage }
+import ./vector { Vector }
+
+// A thing is at a trapdoor if it's within this column. That's too narrow to take in the edge of any
+// flat, and is as high as he can pop up before a child shouts.
+const column_half_width = stage.trapdoor_half_width + 12.0
+const column_height = 150.0
+
+pub type Theory = gone_down | already_tried
+
+// It's first-hand if he saw the crocodile himself there, and not just the string.
+pub data Hunch { trapdoor: F64, theory: Theory, is_first_hand: Bool = false }
+
+// What he thinks once he has seen a clue, or heard of it.
+pub fn hunch_after(hunch: Hunch?, clue: Part, set: Stage, is_seen: Bool) -> Hunch? {
+  if clue.kind == :dropped_sausage { return hunch }
+
+  // The string flails about as it's pulled down, and he isn't put off by that.
+  is_string = clue.kind == :held_sausage
+  if is_string and hunch?.is_first_hand == true { return hunch }
+
+  trapdoor = try trapdoor_at(clue.at, set)
+  Hunch { trapdoor, theory: :gone_down, is_first_hand: is_seen and not is_string }
+}
+
+fn trapdoor_at(point: Vector, set: Stage) -> F64? {
+  if stage.floor - point.y > column_height { return none }
+  set.trapdoors.first_where(x => (x - point.x).abs() <= column_half_width)
+}
