@@ -30,10 +30,10 @@ E leaves a link as bait, and P pauses.
 - **Pop up.** Go down one trapdoor and come up the other, behind the policeman's back and no further
   from him than his beam is long.
 - **Watch the policeman.** If the last that he saw or heard of the crocodile was at a trapdoor, he
-  checks the spot, is puzzled, and then guards the other one. If it was at one trapdoor and then
-  straight away at the other, he has caught on, and only glances at the clue first. He walks until
-  the trapdoor is within reach, waits three seconds facing it, and goes back to his patrol. A fresh
-  clue draws him off. So wait him out, or double back.
+  checks the spot, is puzzled, and then guards the other one. If news from one trapdoor is followed
+  by news from the other, he has caught on, and only glances toward the clue before he goes. He
+  walks until the trapdoor is within reach, waits three seconds facing it, and goes back to his
+  patrol. A fresh clue draws him off. So wait him out, or double back.
 - **Mind the string.** The truncheon breaks it, and so does tugging when it's caught on a hook.
   Touch a dropped piece to snatch it back before the policeman confiscates it, link by link. He
   can't hit or pocket a piece that's hidden.

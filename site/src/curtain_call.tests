@@ -12,17 +12,18 @@ pub fn blunder(tab: BrowserTab) {
   }
 }
 
-// Peeps out of each trapdoor in turn until the door opens, and then leaves by it.
+// Peeps out of each trapdoor in turn until the door opens, and waits out the policeman to leave.
 pub fn triumph(tab: BrowserTab) {
   for turn in 0..30 {
     x = if turn % 2 == 0 { 450.0 } else { 900.0 }
     lead(tab, x, 585.0, 1500ms)
-    policeman_x = position(tab, ".policeman").x
-    if x == 900.0 and policeman_x < 700.0 and tab.is_visible("EXIT") { break }
-    if (policeman_x - x).abs() > 80.0 { lead(tab, x, 490.0, 400ms) }
+    if tab.is_visible("EXIT") { break }
+    if (position(tab, ".policeman").x - x).abs() > 80.0 { lead(tab, x, 490.0, 400ms) }
     lead(tab, x, 585.0, 200ms)
   }
 
+  lead(tab, 900.0, 585.0, 1500ms)
+  expect becomes_true(20s, () => position(tab, ".policeman").x < 700.0)
   lead(tab, 1070.0, 430.0, 100ms)
   expect becomes_true(6s, () => tab.is_visible("Watch the replay"))
 }

@@ -136,3 +136,37 @@ test "he guards nothing when the crocodile slips behind the shop" {
     expect not play.policeman.is_on_guard()
   }
 }
+
+test "someone who keeps peeping, and never looks at the policeman, soon gets no more pop-ups" {
+  var play = Show(each(Act.all)), pop_ups = 0
+  (peep_ticks, ticks_below) = (each(15, 25, 40), each(90, 120, 180))
+  for turn in 0..20 {
+    x = play.act.set().trapdoors[turn % 2]
+    follow(edit play, Vector(x, cellar), ticks_below)
+    if follow(edit play, Vector(x, 480.0), peep_ticks).has(:laugh(:pop_up, 4)) { pop_ups += 1 }
+    follow(edit play, Vector(x, cellar), 12)
+  }
+
+  expect pop_ups <= 2
+}
+
+test "in every act, someone who waits him out earns a pop-up, and keeps the whole string" {
+  var play = Show(each(Act.all))
+  [down, up] = play.act.set().trapdoors else panic("there are two")
+  follow(edit play, Vector(down, 450.0), 45)
+  await_duty(edit play, Vector(down, cellar), :guarding)
+  await_duty(edit play, Vector(up, cellar), :patrolling)
+  while play.policeman.stance.ahead(Vector(up, stage.floor)) > -60.0 {
+    play.tick(Vector(up, cellar))
+  }
+
+  expect follow(edit play, Vector(up, 450.0), 25).has(:laugh(:pop_up, 4))
+  expect play.sausages.held() == play.act.sausages
+}
+
+test "hiding under the trapdoor that he's checking is still “Too late”" {
+  var play = approached(740.0)
+  dive_in_the_beam(edit play, 450.0)
+  await_duty(edit play, Vector(450.0, cellar), :puzzled)
+  expect play.cues.has(:laugh(:too_late, 4))
+}

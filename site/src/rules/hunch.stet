@@ -9,7 +9,8 @@ import ./vector { Vector }
 const column_half_width = stage.trapdoor_half_width + 12.0
 const column_height = 150.0
 
-pub type Theory = gone_down | already_tried
+// He has caught on to `peeping` when news from one trapdoor is followed by news from the other.
+pub type Theory = gone_down | peeping | already_tried
 
 // It's first-hand if he saw the crocodile himself there, and not just the string.
 pub data Hunch { trapdoor: F64, theory: Theory, is_first_hand: Bool = false }
@@ -23,7 +24,12 @@ pub fn hunch_after(hunch: Hunch?, clue: Part, set: Stage, is_seen: Bool) -> Hunc
   if is_string and hunch?.is_first_hand == true { return hunch }
 
   trapdoor = try trapdoor_at(clue.at, set)
-  Hunch { trapdoor, theory: :gone_down, is_first_hand: is_seen and not is_string }
+  is_peeping = hunch is some(last) and (last.trapdoor != trapdoor or last.theory == :peeping)
+  Hunch {
+    trapdoor,
+    theory: if is_peeping { :peeping } else { :gone_down },
+    is_first_hand: is_seen and not is_string,
+  }
 }
 
 fn trapdoor_at(point: Vector, set: Stage) -> F64? {

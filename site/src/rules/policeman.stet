@@ -13,6 +13,7 @@ pub const swing_ticks = 34
 const startle_ticks = 16
 const pocket_ticks = 36
 const puzzle_ticks = 80
+const glance_ticks = 18
 pub const guard_ticks = 180
 
 const reach = 150.0
@@ -188,21 +189,28 @@ fn Policeman.choose_lead(edit self, seen: [Part]) {
   } else if @ticks_since_heard >= beat and @heard is some(clue) {
     @face(clue.at.x)
     @lead = @heard.take()
-    @begin(:investigating)
+    @check_lead()
   } else if @duty == :chasing {
-    @begin(:investigating)
+    @check_lead()
   }
+}
+
+// He's too wise to trudge after a peeper, but a dropped link still fetches him.
+fn Policeman.check_lead(edit self) {
+  is_wise = @hunch?.theory == :peeping and @lead?.kind != :dropped_sausage
+  @begin(if is_wise { :puzzled } else { :investigating })
 }
 
 // The penny drops when he has puzzled over a clue, and has no shout left to think about.
 fn Policeman.trapdoor_to_guard(self, set: Stage) -> F64? {
   idea = try @hunch
-  has_penny_dropped = match idea.theory {
-    :gone_down => @duty == :puzzled and @duty_ticks >= puzzle_ticks
-    :already_tried => false
+  ticks_to_think = match idea.theory {
+    :gone_down => puzzle_ticks
+    :peeping => glance_ticks
+    :already_tried => return none
   }
 
-  if not has_penny_dropped or @heard is not none { return none }
+  if @duty != :puzzled or @duty_ticks < ticks_to_think or @heard is not none { return none }
   set.trapdoors.first_where(x => x != idea.trapdoor)
 }
 

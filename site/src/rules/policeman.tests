@@ -111,6 +111,35 @@ test "news of the crocodile elsewhere changes his mind, but the string can't ove
   expect policeman.leave_alone(3000).has(:guarding) == guards
 }
 
+// He has heard of the crocodile at the left trapdoor, and just now at the right one.
+fn wise_to_peeping() -> Policeman {
+  var policeman = on_duty()
+  policeman.hear(part_at(:crocodile, 450.0))
+  policeman.leave_alone(83)
+  policeman.hear(part_at(:crocodile, 900.0))
+  policeman
+}
+
+test "after news from each trapdoor in turn, he only glances at the clue, a beat late" {
+  var policeman = wise_to_peeping()
+  policeman.leave_alone(47)
+  x = policeman.stance.x
+  expect policeman.stance.facing == :left
+  expect policeman.leave_alone(18) == [:puzzled] and policeman.stance.facing == :right
+  expect policeman.leave_alone(1) == [:guarding] and policeman.stance == Stance { x, facing: :left }
+}
+
+test "he isn't too wise to go after a dropped link, or a crocodile who stays up" {
+  var policeman = wise_to_peeping()
+  (delay, kind) = each((1, Kind.dropped_sausage), (83, Kind.crocodile))
+  policeman.leave_alone(delay)
+  policeman.hear(part_at(kind, 900.0))
+  policeman.leave_alone(47)
+  expect policeman.leave_alone(1) == [:investigating]
+  while policeman.duty == :investigating { policeman.leave_alone(1) }
+  expect policeman.duty == :puzzled and policeman.stance.x > 840.0
+}
+
 test "he faces the trapdoor and stays put, if it's already within reach" {
   (x, facing) = each((782.0, Facing.right), (1018.0, Facing.left))
   var policeman = Policeman(Stance { x, facing: facing.opposite() }, 1.0)

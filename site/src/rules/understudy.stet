@@ -45,14 +45,18 @@ fn on_stage(play: Show) -> Vector {
   over_the_helmet(play, Vector(way_down, if is_lined_up { cellar_height } else { 440.0 }))
 }
 
+// He makes for the other trapdoor, but doubles back if that's being watched.
 fn below_stage(play: Show) -> Vector {
-  way_up = play.act.set().trapdoors.first_where(x => x != play.comedy.way_down)
-    else panic("every act has two trapdoors")
-  ahead = play.policeman.stance.ahead(Vector(way_up, stage.floor))
+  way_up = play.act.set().trapdoors.min_by(x => (is_watched(play, x), x == play.comedy.way_down))
+    else panic("every act has trapdoors")
   is_time = (can_swoop(play) or can_leave(play))
-    and (ahead < -70.0 or ahead > 200.0)
+    and not is_watched(play, way_up)
     and (play.crocodile.at.x - way_up).abs() < 30.0
   Vector(way_up, if is_time { 400.0 } else { cellar_height })
+}
+
+fn is_watched(play: Show, trapdoor: F64) -> Bool {
+  -70.0 <= play.policeman.stance.ahead(Vector(trapdoor, stage.floor)) <= 200.0
 }
 
 fn can_leave(play: Show) -> Bool {
