@@ -30,7 +30,8 @@ aside {
 }
 
 .blurb { font-size: 1.08em; font-style: italic; text-align: center }
-.acts, .lessons { display: grid; gap: 0.65em }
+.acts { display: grid; gap: 0.65em }
+.lessons { gap: 0.35em; line-height: 1.18 }
 .lessons b { color: var(--red) }
 
 .ticket {

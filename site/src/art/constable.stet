@@ -30,11 +30,12 @@ pub view Beam(stance: Stance) {
 // Given the middle of an open trapdoor that's under him, he stands astride it.
 pub view PolicemanPuppet(puppet: Policeman, hole: F64?) {
   if hole is some(middle) { <g><Legs x={puppet.stance.x} hole={middle}/></g> }
-  <g class="policeman ink" transform={svg.move_to(Vector(puppet.stance.x, stage.floor))}>
+  <g class="policeman ink" class.guarding={puppet.duty == :guarding} transform={svg.move_to(Vector(puppet.stance.x, stage.floor))}>
     <g class="turning" class.leftward={puppet.stance.facing == :left}>
       <g transform="rotate({lean(puppet).round_to(1)})">
         <Tunic is_hitched_up={hole is not none}/>
         <Head is_alarmed={puppet.duty is :startled | :chasing | :winding_up}/>
+        if puppet.is_on_guard() { <Squint/> }
         <g class="helmet" class.popped={puppet.duty == :startled}><Helmet/></g>
       </g>
       <Arm puppet={puppet}/>
@@ -46,9 +47,13 @@ pub view PolicemanPuppet(puppet: Policeman, hole: F64?) {
 pub fn above_helmet(stance: Stance) -> Vector { Vector(stance.x, stage.floor - 194.0) }
 
 pub view Thought(puppet: Policeman) {
+  // His words on guard are long enough to run into the wings.
+  margin = if puppet.is_on_guard() { 170.0 } else { 0.0 }
+  x = puppet.stance.x.clamp(stage.left + margin, stage.right - margin)
+
   <text
     class="lettering outlined thought"
-    transform={svg.move_to(above_helmet(puppet.stance))}
+    transform={svg.move_to(above_helmet(Stance { ..puppet.stance, x }))}
     font-size="36"
   >
     {thought(puppet.duty, puppet.heard is not none)}
@@ -86,7 +91,7 @@ fn lean(puppet: Policeman) -> F64 {
     :patrolling | :investigating | :heading_off | :chasing =>
       puppet.duty.speed * 2.0 + (puppet.stance.x / 9.0).sin() * 3.5
     :puzzled => (time / 9.0).sin() * 6.0
-    :guarding => 0.0
+    :guarding => min(time, 11.0)
     :startled => -9.0
     :winding_up => -time * 0.5
     :swinging | :pocketing => max(14.0 - time * 0.4, 0.0)
@@ -124,6 +129,7 @@ view Arm(puppet: Policeman) {
     :swinging => (shoulder + stroke - stroke.with_length(truncheon_length - 8.0), stroke.degrees())
     :pocketing => (shoulder + stroke * min(0.3 + time / 30.0, 1.0), -110.0)
     :startled | :chasing => (Vector(44.0, -84.0), -75.0 + (time / 2.0).sin() * 18.0)
+    :guarding => (Vector(62.0, -58.0), -14.0 - (time / 9.0).sin().abs() * 26.0)
     else => (Vector(34.0, -50.0), -58.0)
   }
 
@@ -181,6 +187,13 @@ view Head(is_alarmed: Bool) {
     stroke-width="2"
   />
   <ellipse cx="26" cy="-114" rx="10" ry="7" fill="#ee6f5e" stroke-width="2.5"/>
+}
+
+// Heavy lids, which slant down toward the trapdoor.
+view Squint() {
+  for x in [21, 6] {
+    <path class="lid" d="M {x - 7} -128 a 7 7 0 0 1 14 4 Z" fill={skin} stroke-width="2.5"/>
+  }
 }
 
 view Helmet() {

@@ -39,6 +39,7 @@ pub view Playbill() {
     <li>
       <b>"Bait"</b>" him with E or “Leave a link”, and be out of sight when he pockets it."
     </li>
+    <li><b>"Watch"</b>" him: slip down one trapdoor, and he’ll guard the other."</li>
     <li class="upright-only"><b>"Turn"</b>" your screen sideways for a bigger booth."</li>
   </ul>
 }
