@@ -30,7 +30,11 @@ pub view Beam(stance: Stance) {
 // Given the middle of an open trapdoor that's under him, he stands astride it.
 pub view PolicemanPuppet(puppet: Policeman, hole: F64?) {
   if hole is some(middle) { <g><Legs x={puppet.stance.x} hole={middle}/></g> }
-  <g class="policeman ink" class.guarding={puppet.duty == :guarding} transform={svg.move_to(Vector(puppet.stance.x, stage.floor))}>
+  <g
+    class="policeman ink"
+    class.guarding={puppet.duty == :guarding}
+    transform={svg.move_to(Vector(puppet.stance.x, stage.floor))}
+  >
     <g class="turning" class.leftward={puppet.stance.facing == :left}>
       <g transform="rotate({lean(puppet).round_to(1)})">
         <Tunic is_hitched_up={hole is not none}/>

@@ -17,6 +17,14 @@ pub data Hunch { trapdoor: F64, theory: Theory, is_first_hand: Bool = false }
 
 // What he thinks once he has seen a clue, or heard of it.
 pub fn hunch_after(hunch: Hunch?, clue: Part, set: Stage, is_seen: Bool) -> Hunch? {
+  // He suspects a trapdoor only for the crocodile, or a link that he holds, close beside it.
+  claim identical(result, hunch)
+    or if result is some(idea) {
+      clue.kind != :dropped_sausage
+        and (clue.at.x - idea.trapdoor).abs() <= 60.0
+        and any x in set.trapdoors { identical(x, idea.trapdoor) }
+    }
+
   if clue.kind == :dropped_sausage { return hunch }
 
   // The string flails about as it's pulled down, and he isn't put off by that.
@@ -34,5 +42,5 @@ pub fn hunch_after(hunch: Hunch?, clue: Part, set: Stage, is_seen: Bool) -> Hunc
 
 fn trapdoor_at(point: Vector, set: Stage) -> F64? {
   if stage.floor - point.y > column_height { return none }
-  set.trapdoors.first_where(x => (x - point.x).abs() <= column_half_width)
+  set.trapdoors.first_where(x => (point.x - x).abs() <= column_half_width)
 }

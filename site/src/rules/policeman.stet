@@ -121,6 +121,39 @@ pub fn Policeman.react(edit self, parts: [Part], set: Stage, shouted: Part?) -> 
       or (@is_on_guard() and not old @is_on_guard())
   }
 
+  // He sets out only with no shout still sinking in, and for a trapdoor that isn't the suspect one.
+  claim if @is_on_guard() and not old @is_on_guard() {
+    @heard is none
+      and @hunch is some(idea)
+      and idea.theory == :already_tried
+      and @post is some(spot)
+      and spot.x != idea.trapdoor
+      and (any x in set.trapdoors { identical(x, spot.x) })
+      and (@stance.facing == :left) == (spot.x < old @stance.x)
+  }
+
+  // With no news he gets no new ideas, and he tries each one only once.
+  claim if shouted is none and not sees_something and not old @has_idea_to_try() {
+    not @has_idea_to_try() and (old @is_on_guard() or not @is_on_guard())
+  }
+
+  // A fresh clue always draws him off.
+  claim if old @is_on_guard() and sees_something { @duty == :startled }
+  claim if old @is_on_guard() and has_sunk_in { not @is_on_guard() }
+
+  // Left alone, he waits without moving until his time is up.
+  spec is_left_alone = not sees_something and shouted is none and old @heard is none
+  claim if old @duty == :guarding and is_left_alone and old @is_steady() {
+    @stance == old @stance
+      and @duty == if old @duty_ticks + 1 < guard_ticks { :guarding } else { :patrolling }
+  }
+
+  // Nor does he ever get stuck, on the way or there.
+  claim if old @is_steady() and has_trapdoors_on_his_beat(set) { @is_steady() }
+  claim if old @is_on_guard() and is_left_alone and old @is_steady() {
+    @heard is none and @is_nearer_patrol_than(old self)
+  }
+
   @act_on(@sightings(parts, set), set, shouted)
 }
 
@@ -274,3 +307,55 @@ pub fn Policeman.shoulder(self) -> Vector { Vector(@stance.x, stage.floor - shou
 
 fn Policeman.can_reach(self, point: Vector) -> Bool { @shoulder().distance_to(point) <= reach }
 fn Policeman.can_reach_post(self) -> Bool { @post is some(spot) and @can_reach(spot) }
+
+// The rest is for the proofs about guarding.
+
+spec fn Policeman.has_idea_to_try(self) -> Bool {
+  @hunch is some(idea) and idea.theory != :already_tried
+}
+
+spec fn is_on_his_beat(x: F64) -> Bool { stage.left + 50.0 <= x <= stage.right - 50.0 }
+
+pub spec fn has_trapdoors_on_his_beat(set: Stage) -> Bool {
+  every x in set.trapdoors { is_on_his_beat(x) }
+}
+
+// This is how he starts every act, and how every tick leaves him. On his way to a trapdoor, it's
+// still ahead of him, and he has gained at least two pixels on it for every tick.
+pub spec fn Policeman.is_steady(self) -> Bool {
+  0.9 <= @pace <= 1.3
+    and is_on_his_beat(@stance.x)
+    and @duty_ticks >= 0
+    and (@duty == :patrolling or @lead is not none)
+    and (@duty != :guarding or @duty_ticks < guard_ticks)
+    and (@duty != :heading_off
+      or (@duty_ticks < 450
+        and @post is some(spot)
+        and is_on_his_beat(spot.x)
+        and spot.y == stage.floor
+        and 100.0 < @stance.ahead(spot) <= 900.0 - 2.0 * F64(@duty_ticks)))
+}
+
+// The most that his guard can still take.
+spec fn Policeman.guard_ticks_left(self) -> Int {
+  claim if @is_steady() and @is_on_guard() { 0 < result <= 630 }
+
+  (if @duty == :heading_off { 450 } else { 0 }) + guard_ticks - @duty_ticks
+}
+
+spec fn Policeman.is_nearer_patrol_than(self, before: Policeman) -> Bool {
+  @duty == :patrolling or (@is_on_guard() and 0 < @guard_ticks_left() < before.guard_ticks_left())
+}
+
+// `moments` is how he is on each tick while he's left alone, which `react` claims goes like this.
+pub proof fn he_never_gets_stuck_on_guard(moments: [Policeman]) {
+  require moments.size >= 1 and moments[0].is_on_guard()
+  require 0 < moments[0].guard_ticks_left() < moments.size
+  require every i in 1..moments.size {
+    if moments[i - 1].is_on_guard() { moments[i].is_nearer_patrol_than(moments[i - 1]) }
+  }
+
+  claim any moment in moments { moment.duty == :patrolling }
+
+  if moments[1].is_on_guard() { he_never_gets_stuck_on_guard(moments[1..]) }
+}

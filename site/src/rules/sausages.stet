@@ -146,6 +146,13 @@ pub spec fn Sausages.has(self, piece: Piece) -> Bool {
   any mine in @pieces { identical(mine, piece) }
 }
 
+// Each of these pieces that was loose is still where it was, moving as it was, and bait if it was.
+pub spec fn Sausages.leaves_dropped_links(self, before: [Piece]) -> Bool {
+  @pieces.size == before.size and every i, piece in before {
+    piece.is_held() or (identical(@pieces[i].knots, piece.knots) and @pieces[i].bait == piece.bait)
+  }
+}
+
 // No piece has broken, grown, shrunk or gone.
 spec fn have_same_lengths(before: [Piece], after: [Piece]) -> Bool {
   after.size == before.size and every i, piece in before { after[i].links() == piece.links() }
@@ -277,6 +284,7 @@ pub fn Sausages.break_at(edit self, index: Int, point: Vector) {
 pub fn Sausages.drop_all(edit self, fling: Vector = Vector {}) {
   claim have_same_lengths(old @pieces, @pieces)
   claim every piece in @pieces { not piece.is_held() and piece.caught is none }
+  claim @leaves_dropped_links(old @pieces)
 
   for edit piece in @pieces {
     if piece.is_held() { rope.toss(edit piece.knots, fling) }

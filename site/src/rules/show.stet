@@ -26,6 +26,8 @@ claim ticks_per_second / 2 <= policeman.beat < audience.ticks_between_shouts
 claim vanishing.ticks_to_vanish == ticks_per_second
 claim policeman.guard_ticks == 3 * ticks_per_second
 
+claim every act: Act { policeman.has_trapdoors_on_his_beat(act.set()) }
+
 pub type Ending = escaped | nicked | empty_jawed
 pub type Progress = sneaking | leaving | over(Ending)
 
@@ -66,6 +68,7 @@ pub type Show {
 pub fn Show.new(act: Act) -> Show {
   // He can't vanish until he has been seen.
   claim result.vanishing.ticks_since_seen is none
+  claim result.policeman.is_steady()
 
   crocodile = Crocodile(acts.opening_mark, act.set())
   Show {
@@ -172,6 +175,9 @@ pub fn Show.tick(edit self, hand: Vector?) {
       policeman.reaction(old @policeman, scene.parts(), @act.set(), @audience.new_shout()?.part).0,
     )
   }
+
+  // So `he_never_gets_stuck_on_guard` applies at every moment of every act.
+  claim if old @policeman.is_steady() { @policeman.is_steady() }
 
   // His blow and his grab land just where he chose.
   claim before Show.land_blow(_, at) {
@@ -404,6 +410,7 @@ fn Show.is_hiding_nearby(self) -> Bool {
 
 // The truncheon can't hurt a crocodile or a string that has got behind a flat.
 fn Show.land_blow(edit self, at: Vector) {
+  claim if @bonks != old @bonks { @sausages.leaves_dropped_links(old @sausages.pieces) }
   claim if not hits_the_crocodile(at, old self) {
     @bonks == old @bonks
       and identical(@crocodile, old @crocodile)
@@ -440,6 +447,8 @@ fn Show.can_break(self, piece: Int) -> Bool {
 fn Show.is_at_risk(self) -> Bool { @progress == :sneaking and @crocodile.can_be_bonked() }
 
 fn Show.bonk(edit self) {
+  claim @sausages.leaves_dropped_links(old @sausages.pieces)
+
   if not @is_at_risk() { return }
   @bonks += 1
   @crocodile.bonk(@policeman.stance.x)

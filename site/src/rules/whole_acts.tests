@@ -75,6 +75,17 @@ fn check_policeman(before: Show, after: Show) {
   heading = if after.policeman.duty == :patrolling { was.facing } else { now.facing }
   expect 0.0 <= (now.x - was.x) * heading.sign < 5.0
 
+  // On guard he faces a trapdoor, and waits only where it's within his reach of 150.
+  if after.policeman.is_on_guard() {
+    expect after.act.set().trapdoors
+      .map(x => Vector(x, stage.floor))
+      .any(
+        spot => now.ahead(spot) >= 0.0
+          and (after.policeman.shoulder().distance_to(spot) <= 150.0)
+            == (after.policeman.duty == :guarding)
+      )
+  }
+
   if before.policeman.duty == :winding_up and after.policeman.duty != :winding_up {
     expect after.cues.any(cue => cue is :bonk | :snap | :swish)
   }
