@@ -137,6 +137,17 @@ test "he guards nothing when the crocodile slips behind the shop" {
   }
 }
 
+test "he guards nothing when the end of his beam catches just a snout beside the shop" {
+  for x in 690..780 by 3 {
+    var play = approached(F64(x))
+    follow(edit play, Vector(350.0, 410.0), 40)
+    for _ in 0..450 {
+      play.tick(Vector(200.0, 430.0))
+      expect not play.policeman.is_on_guard()
+    }
+  }
+}
+
 test "someone who keeps peeping, and never looks at the policeman, soon gets no more pop-ups" {
   var play = Show(each(Act.all)), pop_ups = 0
   (peep_ticks, ticks_below) = (each(15, 25, 40), each(90, 120, 180))

@@ -4,10 +4,10 @@ import ./sight { Part }
 import ./stage { Stage }
 import ./vector { Vector }
 
-// A thing is at a trapdoor if it's within this column. That's too narrow to take in the edge of any
-// flat, and is as high as he can pop up before a child shouts.
-const column_half_width = stage.trapdoor_half_width + 12.0
-const column_height = 150.0
+// A thing is at a trapdoor if it's over the opening, up to as high as he can pop before a child
+// shouts. So is one that's within `lip` of both the edge and the floor, like a link sliding in.
+const greatest_height = 150.0
+const lip = 12.0
 
 // He has caught on to `peeping` when news from one trapdoor is followed by news from the other.
 pub type Theory = gone_down | peeping | already_tried
@@ -41,6 +41,8 @@ pub fn hunch_after(hunch: Hunch?, clue: Part, set: Stage, is_seen: Bool) -> Hunc
 }
 
 fn trapdoor_at(point: Vector, set: Stage) -> F64? {
-  if stage.floor - point.y > column_height { return none }
-  set.trapdoors.first_where(x => (point.x - x).abs() <= column_half_width)
+  height = stage.floor - point.y
+  if height > greatest_height { return none }
+  half_width = stage.trapdoor_half_width + if height <= lip { lip } else { 0.0 }
+  set.trapdoors.first_where(x => (point.x - x).abs() <= half_width)
 }

@@ -82,17 +82,26 @@ fn Policeman.hear(edit self, clue: Part) { _ = @react([], boards, clue) }
 
 test "a shout about the crocodile or his string at a trapdoor is checked, and the other guarded" {
   var policeman = on_duty()
-  policeman.hear(part_at(each(Kind.crocodile, Kind.tail, Kind.held_sausage), each(390.0, 510.0)))
+  (x, y) = each((402.0, 450.0), (498.0, 350.0), (390.0, 492.0), (510.0, 492.0))
+  policeman.hear(Part {
+    kind: each(Kind.crocodile, Kind.tail, Kind.held_sausage),
+    at: Vector(x, y),
+  })
+
   expect policeman.leave_alone(3000)
     == [:patrolling, :investigating, :puzzled, :heading_off, :guarding, :patrolling]
 }
 
 test "he guards nothing for a dropped link, or for a clue that's beside or high above a trapdoor" {
   var policeman = on_duty()
-  policeman.hear(each(part_at(:dropped_sausage, 450.0), part_at(:crocodile, 389.0), Part {
-    kind: :crocodile,
-    at: Vector(450.0, 349.0),
-  }))
+  policeman.hear(
+    each(
+      part_at(:dropped_sausage, 450.0),
+      part_at(:crocodile, 401.0),
+      Part { kind: :held_sausage, at: Vector(389.0, 492.0) },
+      Part { kind: :crocodile, at: Vector(450.0, 349.0) },
+    )
+  )
 
   expect policeman.leave_alone(3000) == [:patrolling, :investigating, :puzzled, :patrolling]
 }
