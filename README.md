@@ -10,6 +10,12 @@ It's written in Stet, whose pages are experimental, and has been tried only in C
     stet test           # runs the tests, some of which need Chromium
     stet release        # writes the site to site/dist
 
+## Open questions
+
+- **Should "Missed me" pay for ducking back down a trapdoor?** A guard stands within reach, so he
+  swings at a peeper, and misses. Of 216 rhythms of blind peeping, 54 still earned three stars
+  within two minutes (it was 138), mostly by that gag. The ticket keeps the gags, so it was left.
+
 ## How to play
 
 Choose an act, and pick up the crocodile. Steer with the pointer, a finger, the arrow keys or WASD.
@@ -57,6 +63,8 @@ the three bonks are this page's answers. Without the door, a dash across the top
 
 - Sight goes by points: six on the crocodile, and the middle of each sausage. So up to half a
   sausage, or his chin, feet or crest, can show unnoticed, and that doesn't stop a vanishing.
+- The policeman guards on a hunch. A dive that he neither sees nor hears of doesn't bring one on,
+  and a crocodile who was last seen just passing over a trapdoor does.
 - Only the knots bump into the boards, so a link may briefly lie across them. It can still be
   snatched.
 
@@ -75,10 +83,20 @@ at the moment of looking.
   whistle, a blow or a grab.
 - Proved: he takes aim only at what he sees within reach. His blow or grab lands on that spot, and
   harms only a crocodile who's in the open near it, or a piece with a sausage that is. A bonk still
-  drops the pieces that are hidden.
+  drops the held pieces that are hidden.
 - Proved: he can't see behind him, beyond his lantern's beam, through the floor or behind scenery.
 - Only tested: that he does see what's lit, gives chase and strikes, that he walks forward at a
   walking pace, how far he can reach, and the bonk for flying into him.
+
+**The policeman never gets stuck on guard.**
+- Proved: in every act, if he has no shout sinking in and sees and hears nothing more, he's back on
+  patrol within 630 ticks. At the trapdoor he keeps still until he has been there three seconds. He
+  doesn't go on guard again without news.
+- Proved: he suspects a trapdoor only for the crocodile or a held link within two links' length of
+  its middle, measured along the floor. He sets out facing the other one, and never while a shout is
+  sinking in. Anything that he sees, or a shout that's a beat old, draws him off.
+- Only tested: that he does go on guard and how soon, that he catches on to peeping, where he stops,
+  and that "Pop-up" can still be earned in each act.
 
 **Children shout only about things visible from their seats.**
 - Proved: each shout is about something that's really there, is the kind of thing that its words
@@ -88,8 +106,8 @@ at the moment of looking.
   the air" for one that's higher than his helmet, "over your head" for one that's close to him too,
   and a prop or a trapdoor for one near it.
 - Proved: each child points at something real that's visible from their seat, and at nothing only
-  if there's none. "Seen by" is the number of seats from which anything is visible. The
-  crocodile's head and every sausage are among the things to see.
+  if there's none. "Seen by" is the number of seats from which he, or a link that he holds, is
+  visible. The crocodile's head and every sausage are among the things to see.
 - Only tested: that they do see what's in the open and shout about it, that his eyes, snout and
   tail are among the things to see, whose turn it is, and the words for each place.
 - Sight treats the policeman as a rectangle. A bubble stays up long enough to read, even if the
@@ -100,6 +118,8 @@ at the moment of looking.
   piece is empty, and the two halves of a break add up to the piece that broke.
 - Proved: no break, snag or bonk changes the stolen or the confiscated count. Links are confiscated
   one at a time, from a loose piece, and only by the policeman's grab.
+- Proved: a bonk changes neither the place nor the speed of a link that was already dropped, and
+  bait stays bait.
 - Proved: nothing is stolen until he has his laughs and has reached the door. From then on, just the
   pieces that are wholly through it are stolen, and the curtain waits until he holds none. A lost
   act steals nothing.
