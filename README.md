@@ -73,7 +73,8 @@ the three bonks are this page's answers. Without the door, a dash across the top
 The proofs are about the code in site/src/rules, and cover the calls that return. They reach as far
 as `Show.tick` and `Show.leave_bait`, which are what the page calls. On each tick the crocodile
 moves, then everyone looks, and then the policeman acts. So "really there" and "out of sight" mean
-at the moment of looking.
+at the moment of looking. There are 60 ticks in a second. A beat is the 0.8 seconds that a shout
+takes to sink in, and a lead is the clue that the policeman is acting on.
 
 **The policeman acts only on what he sees or what the audience has shouted.**
 - Proved: in two shows where he starts a tick alike, and sees and hears the same, he walks, faces
@@ -89,14 +90,19 @@ at the moment of looking.
   walking pace, how far he can reach, and the bonk for flying into him.
 
 **The policeman never gets stuck on guard.**
-- Proved: in every act, if he has no shout sinking in and sees and hears nothing more, he's back on
-  patrol within 630 ticks. At the trapdoor he keeps still until he has been there three seconds. He
-  doesn't go on guard again without news.
+- Proved: once he has set out to guard, and is left alone, he's back on patrol within 10.5 seconds.
+  He keeps still at the trapdoor, for three seconds at most. He doesn't go on guard again without
+  news.
+- "Left alone" means that he sees nothing, hears nothing and has no shout sinking in. A dropped link
+  that only the children can see keeps them shouting, and can keep him from both his patrol and his
+  guard for as long as it lies there.
 - Proved: he suspects a trapdoor only for the crocodile or a held link within two links' length of
   its middle, measured along the floor. He sets out facing the other one, and never while a shout is
   sinking in. Anything that he sees, or a shout that's a beat old, draws him off.
-- Only tested: that he does go on guard and how soon, that he catches on to peeping, where he stops,
-  and that "Pop-up" can still be earned in each act.
+- Only tested: that he does go on guard and how soon, where he stops, that he waits the whole three
+  seconds, that he returns to his patrol from anything but guarding, and that "Pop-up" can still be
+  earned in each act. Catching on to peeping is tested only for low peeps, and can fail for high
+  ones (see REVIEWS.md).
 
 **Children shout only about things visible from their seats.**
 - Proved: each shout is about something that's really there, is the kind of thing that its words
