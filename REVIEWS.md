@@ -50,3 +50,54 @@ the rules, since every shout is a fresh clue, and "never stuck" is proved only f
 
 README.md's question about "Missed me" is still open. In act I, blind peeping every three seconds or
 so earned up to 58 laughs in 20 peeps with no pop-up at all, where the third star needs 30.
+
+## 2027-01-08, a second look, at ce9fa97
+
+This one left guarding alone, and looked at the string, bait, the controls and the curtain call.
+Each finding was seen in the released page, in Chromium and in real time. The counts come from
+driving `Show.tick` and `Show.leave_bait` with a player's moves alone.
+
+**Tried, with nothing found:**
+- 1,560 random routes by the hooks, the hiding places and the cellar. No knot went through the
+  boards, and the string was reeled out of sight in each of some 1,400 long hides.
+- 901 snags, each eased after a quarter of a second by letting go, by keeping still and by going
+  back to the hook. All came free, and none snapped.
+- Touch, a pointer outside the booth, blocked storage, dark mode, and windows from 320 to 1400 wide.
+- A replay started twice, a phone turned during it, and "Play it again" tapped twice.
+- Nearly three minutes of act III, which kept 60 frames a second and stayed at about 5 MB.
+
+### Bugs
+
+**1. Five seconds of bait gets rid of the string, and he still has every link.**
+- Input: open act III, pick him up at (235, 410), and press E 21 times, about 150 ms apart. Point at
+  (235, 370) for half a second and at (247, 476) for a second and a half. Then fly anywhere.
+- Right answer: 22 held links can be seen, and are a burden. SPEC.md has "a long string of sausages
+  trailing behind", whose links "drag, swing and snag".
+- What it did: the panel said "22 held" and "Not seen yet". All 22 hung from one spot in his jaws,
+  on top of each other and behind his body. In flight no sausage showed at all, and at rest only the
+  tip of one.
+- Nothing trails or catches for the rest of the act, and it works in all three. The same 150 random
+  flights among the hooks had 218 snags and 328 breaks with the string whole, and none after this.
+  The demo's puppeteer stole every link of act III in 50 of 50 tries after it, and in 31 without.
+
+**2. With empty jaws he's told to let the policeman pocket his last links, which loses the act.**
+- Input: open act I, and at once hold the pointer at (1020, 290) for 2.5 s. Press E three times, go
+  to (880, 400) until he's bonked, and then hide behind the cloud at (880, 215).
+- Right answer: advice to snatch a link back. He holds none, and having them all confiscated ends
+  the act.
+- What it did: at "3 dropped + 9 confiscated", the advice changed from "Touch the dropped sausages
+  to snatch them back" to "Your bait is down. Be out of sight when he pockets it." He stayed hidden,
+  and two seconds later it was "No supper tonight!" With one link left, the advice was "“Wrong way”
+  is spent. Show yourself, then hide again."
+- It's rare, since a bonk usually leaves some link where the policeman never gets it. It's akin to
+  the first review's bug 2, but here the door is shut, and the advice costs the act.
+
+### For the owner to decide
+
+- **Should E go by its letter or by its place?** It goes by its place, though the button and the
+  playbill say "E". With the key events of a Dvorak keyboard, E left no bait, and steered him out
+  from behind the shop into sight. With Colemak's it did nothing. P goes by its letter, so with a
+  Russian keyboard's it didn't pause.
+- **Should the "Paused" sign cover the cellar?** Pause with him at (450, 590). It says "Click him,
+  touch him", and hides all of him but the tops of his eyes. A click anywhere in the picture does
+  resume play.
