@@ -101,6 +101,27 @@ test "“Seen by” leaves out the children who can see only the bait" {
   expect tab.texts(css(".watchers")) == ["1 child"] and tab.count(css(".pointing")) == 6
 }
 
+test "bait that's snatched back is drawn as one long string behind him" {
+  set_time_limit(120s)
+  tab = open_tab("/")
+  tab.click("Play act III: Over the Rooftops")
+  tab.set_frame_rate(20)
+  lead(tab, 235.0, 410.0, 150ms)
+  for _ in 0..21 {
+    tab.press("e")
+    wait(150ms)
+  }
+
+  expect ledger(tab) == "1 held + 21 dropped"
+  lead(tab, 235.0, 370.0, 500ms)
+  lead(tab, 247.0, 476.0, 1500ms)
+  lead(tab, 235.0, 270.0, 1s)
+  expect ledger(tab) == "22 held" and tab.count(css(".piece")) == 1
+  lead(tab, 1000.0, 270.0, 1500ms)
+  last_link = position(tab, ".piece .sausage:nth-child(22)")
+  expect last_link.distance_to(position(tab, ".crocodile")) > 500.0
+}
+
 test "the playbill explains both tricks" {
   expect open_tab("/").texts(css(".lessons b"))[3..5] == ["Vanish", "Bait"]
 }

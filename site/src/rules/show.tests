@@ -241,6 +241,11 @@ pub fn open_door(edit show: Show) {
   }
 }
 
+// Brings the truncheon down on this knot of the first piece.
+pub fn strike(edit show: Show, knot: Int) {
+  show.land_blow(copy show.sausages.pieces[0].knots[knot].at)
+}
+
 // Breaks the last piece near this knot.
 pub fn cut(edit show: Show, knot: Int) {
   index = show.sausages.pieces.size - 1
