@@ -97,6 +97,10 @@ pub type Sausages {
   claim every piece in @pieces {
     if piece.grip is some(knot) { 0 <= knot <= piece.links() }
   }
+  // All the links that he holds are one string.
+  claim every i, piece in @pieces {
+    every j, other in @pieces { i == j or not (piece.is_held() and other.is_held()) }
+  }
   // Bait is a single loose link.
   claim every piece in @pieces {
     if piece.is_bait() { piece.links() == 1 and not piece.is_held() }

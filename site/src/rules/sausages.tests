@@ -40,6 +40,13 @@ test "a break at the very end takes off one sausage, and a lone sausage is dropp
   expect lengths(sausages) == [1, 1] and sausages.held() == 0
 }
 
+test "wherever he's gripping the string and wherever it breaks, he keeps just one half" {
+  var sausages = laid_out(4)
+  sausages.pieces[0].grip = each(0..=4)
+  sausages.break_at(0, on_floor(800 - 30 * each(0..=4)))
+  expect sausages.pieces.size == 2 and sausages.pieces.count(piece => piece.is_held()) == 1
+}
+
 test "a piece is confiscated a sausage at a time, but not while it's held" {
   var sausages = laid_out(2)
   expect sausages.confiscate(on_floor(770), Stage {}) is none
@@ -116,5 +123,6 @@ test "the sausages add up after any run of mishaps" (mishaps: List<Mishap>) {
     }
 
     expect sausages.pieces.flat_map(piece => piece.middles()).size + sausages.confiscated == 8
+    expect sausages.pieces.count(piece => piece.is_held()) <= 1
   }
 }

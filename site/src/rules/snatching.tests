@@ -1,6 +1,7 @@
 // What he snatches back trails as one string with what he holds.
 import ./acts { Act }
-import ./show { Show, bench_policeman, strike }
+import ./rope
+import ./show { Show, bench_policeman, cut, strike }
 import ./vector { Vector }
 
 fn follow(edit play: Show, x: F64, y: F64, ticks: Int) {
@@ -61,4 +62,35 @@ test "a string that the truncheon has cut is one string of twelve once he snatch
   expect trail(play) > 320.0
   play.leave_bait()
   expect play.sausages.held() == 11 and play.sausages.dropped() == 1
+}
+
+type Loss = bait | cut(u8)
+type Losses = List<Loss> where it.size <= 21
+
+// He loses links in the cellar, sweeps it for them, and then flies the length of it.
+fn after_losing(act: Act, losses: [Loss]) -> Show {
+  var play = Show(act)
+  bench_policeman(edit play)
+  follow(edit play, 235.0, 585.0, 200)
+  for loss in losses {
+    match loss {
+      :bait => play.leave_bait()
+      :cut(knot) => cut(edit play, knot)
+    }
+
+    follow(edit play, 235.0, 585.0, 5)
+  }
+
+  for x in [400.0, 130.0, 400.0, 130.0] { follow(edit play, x, 605.0, 60) }
+  follow(edit play, 1070.0, 605.0, 100)
+  play
+}
+
+test "however he loses links and gets them back, they trail as far as an unbroken string" (
+  act: Act,
+  losses: Losses,
+) {
+  play = after_losing(act, losses)
+  expect play.sausages.held() == act.sausages
+  expect trail(play).is_near(trail(after_losing(act, [])), rope.link_length)
 }
