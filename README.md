@@ -41,8 +41,8 @@ E leaves a link as bait, and P pauses.
   walks until the trapdoor is within reach, waits three seconds facing it, and goes back to his
   patrol. A fresh clue draws him off. So wait him out, or double back.
 - **Mind the string.** The truncheon breaks it, and so does tugging when it's caught on a hook.
-  Touch a dropped piece to snatch it back before the policeman confiscates it, link by link. He
-  can't hit or pocket a piece that's hidden.
+  Touch a dropped piece to snatch it back before the policeman confiscates it, link by link. What
+  you snatch is tied to the tail of the string. He can't hit or pocket a piece that's hidden.
 - **Mind your head.** A blow to the head or body, or flying into the policeman, is a bonk, which
   flings all that he holds, and disturbs no link that was already dropped. Three bonks end the act,
   and so does having every sausage confiscated. A blow on the tail isn't a bonk, and can earn
@@ -65,6 +65,8 @@ the three bonks are this page's answers. Without the door, a dash across the top
   sausage, or his chin, feet or crest, can show unnoticed, and that doesn't stop a vanishing.
 - The policeman guards on a hunch. A dive that he neither sees nor hears of doesn't bring one on,
   and a crocodile who was last seen just passing over a trapdoor does.
+- A snatched piece jumps to the tail of the string at once, however far off that is. With empty jaws
+  he grips a piece where he touches it, so both of its ends may trail.
 - Only the knots bump into the boards, so a link may briefly lie across them. It can still be
   snatched.
 
@@ -122,6 +124,8 @@ takes to sink in, and a lead is the clue that the policeman is acting on.
 **When the string breaks, its pieces add up to the original number of sausages.**
 - Proved: the held, dropped, confiscated and stolen sausages always add up to the act's number. No
   piece is empty, and the two halves of a break add up to the piece that broke.
+- Proved: all the links that he holds are one piece. A snatch moves links from dropped to held, and
+  gains or loses none.
 - Proved: no break, snag or bonk changes the stolen or the confiscated count. Links are confiscated
   one at a time, from a loose piece, and only by the policeman's grab.
 - Proved: a bonk changes neither the place nor the speed of a link that was already dropped, and
@@ -131,7 +135,8 @@ takes to sink in, and a lead is the clue that the policeman is acting on.
   act steals nothing.
 - Proved: an act is lost only after three bonks, or once every sausage has been confiscated. The
   string is never caught while he's leaving.
-- Only tested: where it breaks, how it swings, snags and is reeled in, and that a getaway ends.
+- Only tested: where it breaks, when he snatches, how it swings, snags and is reeled in, that a
+  mended string trails as far as an unbroken one, and that a getaway ends.
 
 **No gag pays twice without a vanishing, and he vanishes only after a whole second out of sight.**
 - Proved: a spent gag stays spent until he vanishes, which makes them all fresh before any gag on
@@ -159,7 +164,7 @@ The claims share their geometry with the code, so that's only tested: distances,
 policeman a spot is on, where a line of sight passes, and what he and the scenery cover.
 
 rules/whole_acts.tests plays generated routes as far as the curtain, and checks every tick. It also
-arranges getaways with several pieces, with a snag, and with a blow at each moment in the doorway.
+arranges getaways with a mended string, with a snag, and with a blow at each moment in the doorway.
 Only one of its routes reaches the door snagged, so retuning the physics may mean finding another.
 
 ## The code

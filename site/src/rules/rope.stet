@@ -46,6 +46,19 @@ pub fn toss(edit knots: [Knot], velocity: Vector) {
   for edit knot in knots { knot.velocity = velocity }
 }
 
+// Brings the knots from `first` on up to the end that they've just been tied to. One that's on the
+// other side of the floor is folded back along the string, so that it isn't pulled through the
+// boards.
+pub fn draw_in(edit knots: [Knot], first: Int) {
+  require first >= 2
+
+  for i in first..knots.size {
+    (at, leader) = (knots[i].at, knots[i - 1].at)
+    is_across = (at.y > stage.floor) != (leader.y > stage.floor)
+    knots[i].at = if is_across { knots[i - 2].at } else { at.leashed_to(leader, link_length) }
+  }
+}
+
 fn hold(edit knots: [Knot], pin: Pin) {
   bunch = pin.at + Vector(0.0, 14.0)
   for i in 0..knots.size {

@@ -66,13 +66,14 @@ fn Piece.nearest_knot(self, point: Vector) -> Int {
   nearest
 }
 
-// The part of a piece from one knot to another, which is held only if the grip is within it.
+// The part of a piece from one knot to another, which is held only if the grip is within it. If
+// it's broken at the grip, he keeps the first half.
 fn Piece.section(self, first: Int, last: Int) -> Piece {
   require 0 <= first < last < @knots.size
   claim result.links() == last - first
 
   var section = Piece { knots: @knots[first..last + 1] }
-  if @grip is some(grip) and first <= grip <= last {
+  if @grip is some(grip) and (first == 0 or first < grip) and grip <= last {
     section.grip = grip - first
     if @caught is some(caught) and first < caught.knot < last {
       section.caught = Snag { ..caught, knot: caught.knot - first }
@@ -80,6 +81,25 @@ fn Piece.section(self, first: Int, last: Int) -> Piece {
   }
 
   section
+}
+
+// Ties a loose piece to the end that's further from his jaws, so that the string trails in one
+// line.
+fn Piece.tie_on(edit self, loose: Piece) {
+  require @links() >= 1 and loose.links() >= 1
+  claim @links() == old @links() + loose.links()
+
+  if @grip is some(grip) and grip * 2 > @links() {
+    @knots.reverse()
+    @grip = @links() - grip
+    @caught = @caught.map(caught => Snag { ..caught, knot: @links() - caught.knot })
+  }
+
+  first = @knots.size
+  is_backward = loose.nearest_knot(@knots[first - 1].at) * 2 > loose.links()
+  knots = if is_backward { loose.knots.reversed() } else { loose.knots }
+  @knots.extend(knots[1..])
+  rope.draw_in(edit @knots, first)
 }
 
 pub type Sausages {
@@ -297,19 +317,15 @@ pub fn Sausages.drop_all(edit self, fling: Vector = Vector {}) {
   }
 }
 
-// Lets the link that's in his jaws fall, and the rest of its piece closes up over the gap.
+// Lets the link that's in his jaws fall, and the rest of the string closes up over the gap.
 pub fn Sausages.leave_bait(edit self, jaws: Vector) {
   require @held() >= 2
   claim @held() == old @held() - 1 and @dropped() == old @dropped() + 1
 
   index = @pieces.find_where(piece => piece.is_held()) else panic("he holds some")
   grip = @pieces[index].grip else panic("it's held")
-  if @pieces[index].links() == 1 {
-    _ = @pieces.remove(index)
-  } else {
-    _ = @pieces[index].knots.remove(grip)
-    @pieces[index].grip = min(grip, @pieces[index].links())
-  }
+  _ = @pieces[index].knots.remove(grip)
+  @pieces[index].grip = min(grip, @pieces[index].links())
 
   half = Vector(rope.link_length / 2.0, 0.0)
   @pieces.push(Piece {
@@ -329,19 +345,35 @@ pub fn Sausages.move_clear(edit self, jaws: Vector) {
   }
 }
 
-// Takes hold of a loose piece that's close to the jaws, and says whether there was one.
+// Takes up a loose piece that's close to the jaws, and says whether there was one.
 pub fn Sausages.snatch(edit self, jaws: Vector) -> Bool {
-  claim have_same_lengths(old @pieces, @pieces)
-  claim every i, piece in old @pieces { piece.bait != :just_left or identical(@pieces[i], piece) }
+  // Links go from dropped to held, and none is gained or lost on the way.
+  claim @held() + @dropped() == old @held() + old @dropped()
+  claim if result { @held() > old @held() } else { identical(self, old self) }
+  claim every piece in old @pieces { piece.bait != :just_left or @has(piece) }
 
   index = @pieces.find_where(
     piece => not piece.is_held()
       and piece.bait != :just_left
       and piece.is_within(snatching_distance, jaws)
   ) else return false
-  @pieces[index].bait = none
-  @pieces[index].grip = @pieces[index].nearest_knot(jaws)
+  @take_up(index, jaws)
   true
+}
+
+// A piece joins the string that he holds. With empty jaws, he grips it where he touches it.
+fn Sausages.take_up(edit self, index: Int, jaws: Vector) {
+  require 0 <= index < @pieces.size and not @pieces[index].is_held()
+  claim @held() == old @held() + old @pieces[index].links()
+
+  if @pieces.find_where(piece => piece.is_held()) is some(string) {
+    loose = copy @pieces[index]
+    @pieces[string].tie_on(loose)
+    _ = @pieces.remove(index)
+  } else {
+    @pieces[index].bait = none
+    @pieces[index].grip = @pieces[index].nearest_knot(jaws)
+  }
 }
 
 pub type Evidence = lost_link | bait

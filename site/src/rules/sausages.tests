@@ -26,10 +26,34 @@ test "a break leaves the near part in the jaws, and the far part can be snatched
   expect lengths(sausages) == [3, 7] and sausages.held() == 3 and sausages.dropped() == 7
   expect not sausages.snatch(on_floor(800))
   expect sausages.snatch(on_floor(650))
-  expect sausages.held() == 10 and sausages.pieces[1].grip == 2
+  expect sausages.pieces == laid_out(10).pieces
+}
 
-  sausages.break_at(1, on_floor(680))
-  expect lengths(sausages) == [3, 1, 6] and sausages.pieces[2].grip == 1 and sausages.dropped() == 1
+test "with empty jaws he grips a piece where he touches it, and keeps that part in a break" {
+  var sausages = laid_out(7)
+  sausages.drop_all()
+  expect sausages.snatch(on_floor(740)) and sausages.pieces[0].grip == 2
+  sausages.break_at(0, on_floor(770))
+  expect lengths(sausages) == [1, 6] and sausages.pieces[1].grip == 1 and sausages.dropped() == 1
+}
+
+test "a piece is tied to the end that's further from his jaws, and a snag stays on its knot" {
+  var sausages = laid_out(10)
+  sausages.pieces[0].grip = 9
+  sausages.break_at(0, on_floor(740))
+  sausages.pieces[1].caught = Snag { knot: 2, hook: on_floor(680) }
+  expect sausages.snatch(on_floor(770))
+
+  [string] = sausages.pieces else panic("it's one string")
+  expect string.knots == laid_out(10).pieces[0].knots.reversed()
+  expect string.grip == 1 and string.caught?.knot == 6 and string.knots[6].at == on_floor(680)
+}
+
+test "a piece from the cellar isn't pulled through the boards to a tail that's still upstairs" {
+  var sausages = stretched(4, Vector(800.0, 622.0), Vector(-30.0, 0.0))
+  sausages = Sausages { total: 10, pieces: sausages.pieces + laid_out(6).pieces }
+  expect sausages.snatch(Vector(800.0, 600.0)) and lengths(sausages) == [10]
+  expect sausages.pieces[0].knots.all(knot => knot.at.y == 492.0)
 }
 
 test "a break at the very end takes off one sausage, and a lone sausage is dropped whole" {

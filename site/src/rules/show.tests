@@ -253,7 +253,7 @@ pub fn cut(edit show: Show, knot: Int) {
   show.sausages.break_at(index, at)
 }
 
-// The same, but he has both halves in his jaws.
+// The same, but he snatches the loose half straight back.
 pub fn cut_and_hold(edit show: Show, knot: Int) {
   cut(edit show, knot)
   loose = copy show.sausages.pieces.first_where(piece => not piece.is_held()) else return
@@ -368,6 +368,18 @@ test "a piece that he snatches while he's hiding is reeled in, and doesn't leap 
   expect show.sausages.pieces[0].knots[12].at.x > 650.0
 }
 
+test "so is a piece that he adds to the string while he's hiding" {
+  var show = Show(:high_street)
+  bench_policeman(edit show)
+  show.follow(700.0, 460.0, 300)
+  show.sausages = laid_out(12)
+  cut(edit show, 3)
+  expect show.follow(700.0, 460.0, 1).has(:chomp) and show.sausages.held() == 12
+  expect show.sausages.pieces[0].knots[12].at.x < 500.0
+  show.follow(700.0, 460.0, 200)
+  expect show.sausages.pieces[0].knots[12].at.x > 650.0
+}
+
 test "the children see his eyes when he peeps out of a trapdoor, and not once he ducks" {
   var show = Show(:high_street)
   bench_policeman(edit show)
@@ -474,12 +486,14 @@ test "a link that was lost to a break or a bonk isn't bait, even if it once was"
     show.follow(x, y, 80)
   }
 
-  expect show.sausages.held() == 12 and show.sausages.pieces[1].links() == 1
-  if each(true, false) { show.bonk() } else { cut(edit show, 0) }
+  // What was bait is now the last link of the string, which he lifts out of the trapdoor.
+  show.follow(1070.0, 170.0, 120)
+  expect show.sausages.held() == 12
+  if each(true, false) { show.bonk() } else { cut(edit show, 11) }
   show.crocodile = Crocodile(acts.opening_mark, show.act.set())
   show.follow(235.0, 410.0, 200)
 
-  link = copy show.sausages.pieces[1].middles()[0]
+  link = show.parts().last()?.at else panic("it's lying there")
   show.cues.clear()
   while show.sausages.exposed_near(link, 1.0, show.act.set(), false) is not none {
     show.carry_out(:grab(link))

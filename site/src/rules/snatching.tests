@@ -40,6 +40,7 @@ test "bait that's snatched back streams out as far as a string that was never br
 
 test "bait that's snatched back catches on a hook, and snaps there" {
   var play = after_baiting(21)
+  bench_policeman(edit play)
   follow(edit play, 235.0, 170.0, 60)
   while play.sausages.snagged() is none and play.ticks < 600 { follow(edit play, 1000.0, 170.0, 1) }
   caught = play.sausages.snagged() else panic("it never caught")
@@ -67,7 +68,7 @@ test "a string that the truncheon has cut is one string of twelve once he snatch
 type Loss = bait | cut(u8)
 type Losses = List<Loss> where it.size <= 21
 
-// He loses links in the cellar, sweeps it for them, and then flies the length of it.
+// He loses links in the cellar, sweeps it for them, and then flies across the stage.
 fn after_losing(act: Act, losses: [Loss]) -> Show {
   var play = Show(act)
   bench_policeman(edit play)
@@ -82,7 +83,8 @@ fn after_losing(act: Act, losses: [Loss]) -> Show {
   }
 
   for x in [400.0, 130.0, 400.0, 130.0] { follow(edit play, x, 605.0, 60) }
-  follow(edit play, 1070.0, 605.0, 100)
+  follow(edit play, 240.0, 370.0, 150)
+  follow(edit play, 1070.0, 370.0, 90)
   play
 }
 
