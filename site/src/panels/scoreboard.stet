@@ -87,6 +87,16 @@ view VanishingMeter(ticks_since_seen: Int?) {
 }
 
 fn advice(play: Show) -> Text {
+  // With empty jaws, nothing else can save the act.
+  claim if play.progress == :sneaking and play.sausages.held() == 0 { result.starts_with("Touch") }
+
+  // He's never sent to a door that won't let him out, or told to give up his last links.
+  claim if result.starts_with("The stage door is open") {
+    play.is_door_open() and play.sausages.held() > 0 and play.sausages.is_free()
+  }
+
+  claim if result.starts_with("Your bait is down") { play.sausages.held() > 0 }
+
   if play.progress != :sneaking { return "Heave! Every link has to clear the door." }
   if play.sausages.snagged() is not none { return "Snagged! Give it slack, or it will snap." }
   if play.comedy.flop is some(flop) {
