@@ -48,6 +48,8 @@ E leaves a link as bait, and P pauses.
   and so does having every sausage confiscated. A blow on the tail isn't a bonk, and can earn
   "Missed me".
 
+While he holds no link, the advice is to snatch one back, ahead of any other.
+
 "Seen by" counts the children who can see him or a link that he holds. They still point at dropped
 links, and shout about them.
 
@@ -153,6 +155,12 @@ takes to sink in, and a lead is the clue that the policeman is acting on.
   children covers it: he learns of it only by sight or a shout, and they shout only if they see it.
 - Only tested: the key and the button, that they do nothing in a pause, when he can snatch bait
   back, and "Wrong way".
+
+**The advice doesn't strand him.**
+- Proved: while he's sneaking with empty jaws, it tells him to touch a link. It sends him to the
+  door only if that's open, he holds a link and the string is free, and tells him to let his bait be
+  pocketed only if he holds a link. The claims know each piece of advice by its first words.
+- Only tested: the rest of its words, and which advice he gets otherwise.
 
 It's also proved that no laugh is earned while he's safe from a bonk, that the clip for the replay
 holds the loudest frame that it was given, that an act's review has its stolen count, and that the

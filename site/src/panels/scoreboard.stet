@@ -98,6 +98,10 @@ fn advice(play: Show) -> Text {
   claim if result.starts_with("Your bait is down") { play.sausages.held() > 0 }
 
   if play.progress != :sneaking { return "Heave! Every link has to clear the door." }
+  if play.sausages.held() == 0 {
+    return "Touch a link to snatch it back. You can’t leave without one."
+  }
+
   if play.sausages.snagged() is not none { return "Snagged! Give it slack, or it will snap." }
   if play.comedy.flop is some(flop) {
     remedy = if play.vanishing.is_possible() {

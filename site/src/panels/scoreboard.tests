@@ -48,6 +48,7 @@ test "once he has snatched one back, the rest is bait again" {
   follow_until(edit play, 880.0, 215.0, now => now.sausages.confiscated == 9)
   expect play.sausages.dropped() == 3 and is_told_to_snatch(play)
   link = play.parts().last()?.at else panic("there are three")
+  follow(edit play, link.x, 260.0, 15)
   follow_until(edit play, link.x, link.y, now => now.sausages.held() > 0)
   expect advice(play) == "Your bait is down. Be out of sight when he pockets it."
 }
