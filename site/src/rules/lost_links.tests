@@ -1,0 +1,70 @@
+// A dropped link that the children can see, and the policeman can't get.
+import ./acts { Act }
+import ./cues { Cue }
+import ./show { Show, ticks_per_second }
+import ./sight { policeman_sees }
+import ./vector { Vector }
+
+const behind_the_shop = Vector(200.0, 430.0)
+
+fn follow(edit play: Show, hand: Vector, ticks: Int) -> ignorable List<Cue> {
+  var cues = List<Cue>()
+  for _ in 0..ticks {
+    play.tick(hand)
+    cues.extend(play.cues)
+  }
+
+  cues
+}
+
+// It takes him up to 20 seconds to walk his beat there and back.
+fn expect_whole_patrol(edit play: Show, hand: Vector) {
+  var leftmost = play.policeman.stance.x, rightmost = play.policeman.stance.x
+  for _ in 0..20 * ticks_per_second {
+    play.tick(hand)
+    expect play.policeman.duty == :patrolling
+    leftmost = min(leftmost, play.policeman.stance.x)
+    rightmost = max(rightmost, play.policeman.stance.x)
+  }
+
+  expect leftmost <= 420.0 and rightmost >= 1000.0
+}
+
+// The shop ends at 340, and the link lands just behind its edge.
+fn link_left_behind_the_shop() -> Show {
+  var play = Show(:high_street)
+  follow(edit play, Vector(315.0, 450.0), 60)
+  play.leave_bait()
+  play
+}
+
+test "after a link that he can't get has lain for 30 seconds, he patrols and guards as usual" {
+  var play = link_left_behind_the_shop()
+  follow(edit play, behind_the_shop, 30 * ticks_per_second)
+  expect_whole_patrol(edit play, behind_the_shop)
+  expect play.sausages.dropped() == 1
+
+  while play.policeman.stance.facing == :right or not (730.0 < play.policeman.stance.x < 740.0) {
+    play.tick(behind_the_shop)
+  }
+
+  // He goes over the link, so as not to snatch it.
+  below = Vector(450.0, 585.0)
+  follow(edit play, Vector(400.0, 380.0), 25)
+  while play.crocodile.at.y < 490.0 { play.tick(below) }
+  expect policeman_sees(play.policeman.stance, play.crocodile.at, play.act.set())
+  for _ in 0..15 * ticks_per_second {
+    if play.policeman.duty != :guarding { play.tick(below) }
+  }
+
+  expect play.policeman.duty == :guarding and play.policeman.stance.facing == :right
+  expect play.policeman.stance.x.is_near(782.5, 1.5) and play.sausages.dropped() == 1
+}
+
+test "bait in the open still draws him to pocket it" {
+  var play = Show(:high_street)
+  follow(edit play, Vector(520.0, 330.0), 60)
+  play.leave_bait()
+  expect follow(edit play, behind_the_shop, 10 * ticks_per_second).has(:laugh(:wrong_way, 6))
+  expect play.sausages.confiscated == 1
+}
