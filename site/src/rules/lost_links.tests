@@ -1,8 +1,9 @@
 // A dropped link that the children can see, and the policeman can't get.
 import ./acts { Act }
 import ./cues { Cue }
-import ./show { Show, ticks_per_second }
+import ./show { Show, let_fall, ticks_per_second }
 import ./sight { policeman_sees }
+import ./stage
 import ./vector { Vector }
 
 const behind_the_shop = Vector(200.0, 430.0)
@@ -67,4 +68,35 @@ test "bait in the open still draws him to pocket it" {
   play.leave_bait()
   expect follow(edit play, behind_the_shop, 10 * ticks_per_second).has(:laugh(:wrong_way, 6))
   expect play.sausages.confiscated == 1
+}
+
+// Everywhere along the floor that a flat or a trapdoor begins or ends.
+fn edges(act: Act) -> List<F64> {
+  set = act.set()
+  xs = List.filled_by(1000, i => stage.left + F64(i))
+  xs.filter(
+    x => set.is_in_the_open(Vector(x, 492.0)) != set.is_in_the_open(Vector(x + 1.0, 492.0))
+      or set.trapdoors.any(middle => (x - middle).abs() == stage.trapdoor_half_width)
+  )
+}
+
+data Fall { edge: u8, offset: u8, links: u8, degrees: u8 }
+
+test "wherever links fall, he has pocketed them or forgotten them within 30 seconds" (
+  act: Act,
+  falls: [Fall; 3],
+) {
+  set_time_limit(120s)
+  var play = Show(act)
+  (below, spots) = (Vector(150.0, 600.0), edges(act))
+  follow(edit play, below, 5 * ticks_per_second)
+  for fall in falls {
+    x = spots[Int(fall.edge) % spots.size] + F64(fall.offset % 61) - 30.0
+    step = Vector.from_degrees(F64(fall.degrees) * 1.4) * 30.0
+    let_fall(edit play, 1 + Int(fall.links) % 3, Vector(x, 380.0), step)
+  }
+
+  follow(edit play, below, 30 * ticks_per_second)
+  expect_whole_patrol(edit play, below)
+  expect play.parts().all(part => not act.set().is_in_the_open(part.at))
 }

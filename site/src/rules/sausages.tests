@@ -17,6 +17,13 @@ pub fn stretched(links: Int, start: Vector, step: Vector) -> Sausages {
   Sausages { total: links, pieces: [Piece { knots }] }
 }
 
+// The last few links of the string are loose, and stretch from this place.
+pub fn shortened(string: Sausages, links: Int, start: Vector, step: Vector) -> Sausages {
+  var pieces = string.pieces + stretched(links, start, step).pieces
+  pieces[0].knots.truncate(pieces[0].knots.size - links)
+  Sausages { ..string, pieces }
+}
+
 fn on_floor(x: Int) -> Vector { Vector(F64(x), 492.0) }
 fn lengths(sausages: Sausages) -> List<Int> { sausages.pieces.map(piece => piece.links()) }
 

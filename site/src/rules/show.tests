@@ -1,4 +1,4 @@
-import ./sausages { laid_out, stretched, strewn }
+import ./sausages { laid_out, shortened, stretched, strewn }
 import ./sight { Facing, Seat }
 
 fn Show.follow(edit self, x: F64, y: F64, ticks: Int) -> ignorable List<Cue> {
@@ -267,6 +267,11 @@ pub fn lay_string_by_him(edit show: Show) {
   jaws = show.crocodile.jaws()
   show.sausages =
     stretched(show.act.sausages, jaws, Vector(if jaws.x < 600.0 { 20.0 } else { -20.0 }, 0.0))
+}
+
+// The last few links of his string fall from this place.
+pub fn let_fall(edit show: Show, links: Int, start: Vector, step: Vector) {
+  show.sausages = shortened(show.sausages, links, start, step)
 }
 
 // Stands him here, facing the door.
