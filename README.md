@@ -51,7 +51,8 @@ E leaves a link as bait, and P pauses.
 While he holds no link, the advice is to snatch one back, ahead of any other.
 
 "Seen by" counts the children who can see him or a link that he holds. They still point at dropped
-links, and shout about them.
+links, and shout about them. But the policeman can't get a link that's behind scenery, so they tire
+of one there ten seconds after it was dropped, and he goes back to his rounds.
 
 He must free a snag before he can leave. Once he's leaving, a blow can still cut the string, but he
 always keeps some of it. A piece is stolen once its last link is through the door.
@@ -97,9 +98,10 @@ takes to sink in, and a lead is the clue that the policeman is acting on.
 - Proved: once he has set out to guard, and is left alone, he's back on patrol within 10.5 seconds.
   He keeps still at the trapdoor, for three seconds at most. He doesn't go on guard again without
   news.
-- "Left alone" means that he sees nothing, hears nothing and has no shout sinking in. A dropped link
-  that only the children can see keeps them shouting, and can keep him from both his patrol and his
-  guard for as long as it lies there.
+- "Left alone" means that he sees nothing, hears nothing and has no shout sinking in.
+- Proved: nobody shouts about a link behind scenery once it has been loose for ten seconds. Only
+  tested: that a link's time goes up on every tick of the show, that he pockets those in the open,
+  and that he's patrolling and guarding again within 30 seconds.
 - Proved: he suspects a trapdoor only for the crocodile or a held link within two links' length of
   its middle, measured along the floor. He sets out facing the other one, and never while a shout is
   sinking in. Anything that he sees, or a shout that's a beat old, draws him off.
@@ -116,8 +118,9 @@ takes to sink in, and a lead is the clue that the policeman is acting on.
   the air" for one that's higher than his helmet, "over your head" for one that's close to him too,
   and a prop or a trapdoor for one near it.
 - Proved: each child points at something real that's visible from their seat, and at nothing only
-  if there's none. "Seen by" is the number of seats from which he, or a link that he holds, is
-  visible. The crocodile's head and every sausage are among the things to see.
+  if there's none, apart from links that they've tired of. "Seen by" is the number of seats from
+  which he, or a link that he holds, is visible. The crocodile's head and every sausage are among
+  the things to see.
 - Only tested: that they do see what's in the open and shout about it, that his eyes, snout and
   tail are among the things to see, whose turn it is, and the words for each place.
 - Sight treats the policeman as a rectangle. A bubble stays up long enough to read, even if the

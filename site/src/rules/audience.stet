@@ -8,6 +8,9 @@ import ./vector { Vector }
 const reaction_ticks = 18
 pub const ticks_between_shouts = 84
 
+// This leaves the policeman time for one last look, and a guard, within 30 seconds of the drop.
+pub const ticks_to_tire = 600
+
 pub type Hint =
   | behind_you
   | above_you
@@ -62,13 +65,23 @@ pub fn Audience.ringing(self) -> Shout? {
   if @ticks_since_shout < ticks_between_shouts + 20 { @latest } else { none }
 }
 
-// Each child points at the first of these parts that's visible from their own seat, if there is
-// one.
+// A child can see a little way round a flat, where the policeman can neither see nor reach. They
+// tire of a link that's left there, or they'd keep him pacing beside it for ever.
+fn is_old_news(part: Part, set: Stage) -> Bool {
+  part.kind == :dropped_sausage
+    and part.ticks_loose >= ticks_to_tire
+    and not set.is_in_the_open(part.at)
+}
+
+// Each child points at the first of these parts that's visible from their own seat and isn't old
+// news, if there is one.
 pub spec fn Audience.points_at(self, parts: [Part], set: Stage, policeman_x: F64) -> Bool {
   every child in @children {
     identical(
       child.watching,
-      parts.first_where(part => child_sees(child.seat, part.at, set, policeman_x)),
+      parts.first_where(
+        part => child_sees(child.seat, part.at, set, policeman_x) and not is_old_news(part, set)
+      ),
     )
   }
 }
@@ -114,6 +127,7 @@ pub fn Audience.watch(edit self, parts: [Part], set: Stage, policeman: Stance) -
   claim if result is some(shout) {
     (any part in parts { identical(part, shout.part) })
       and child_sees(shout.seat, shout.part.at, set, policeman.x)
+      and not is_old_news(shout.part, set)
       and shout.hint.is_true_of(shout.part.at, set, policeman)
   }
 
@@ -143,10 +157,13 @@ pub fn Audience.watch(edit self, parts: [Part], set: Stage, policeman: Stance) -
 }
 
 fn first_in_sight(seat: Seat, parts: [Part], set: Stage, policeman_x: F64) -> Part? {
-  claim (result is none)
-    == (every part in parts { not child_sees(seat, part.at, set, policeman_x) })
+  claim (result is none) == (every part in parts {
+    not child_sees(seat, part.at, set, policeman_x) or is_old_news(part, set)
+  })
 
-  parts.first_where(part => child_sees(seat, part.at, set, policeman_x))
+  parts.first_where(
+    part => child_sees(seat, part.at, set, policeman_x) and not is_old_news(part, set)
+  )
 }
 
 // It's the turn of whoever has been bursting to tell for longest, or among equals the nearest.

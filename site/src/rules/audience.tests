@@ -45,3 +45,19 @@ test "a shout says truly what and where the thing is" {
   )
   expect shouts_at([part], 18) == [words]
 }
+
+test "they tire of a dropped link after ten seconds, but only if it's behind scenery" {
+  (kind, x, ticks_loose, shouts) = each(
+    (Kind.dropped_sausage, 696.0, 599, 2),
+    (Kind.dropped_sausage, 696.0, 600, 0),
+    (Kind.dropped_sausage, 706.0, 6000, 2),
+    (Kind.held_sausage, 696.0, 6000, 2),
+  )
+  expect shouts_at([Part { kind, at: Vector(x, 492.0), ticks_loose }], 110).size == shouts
+}
+
+test "a link that they've tired of doesn't keep a child's eye from a new one" {
+  stale = Part { kind: :dropped_sausage, at: Vector(696.0, 492.0), ticks_loose: 600 }
+  expect shouts_at([stale, part_at(:dropped_sausage, 1050.0, 492.0)], 18)
+    == ["Otis: He’s left some over THERE!"]
+}

@@ -1,7 +1,7 @@
 // A dropped link that the children can see, and the policeman can't get.
 import ./acts { Act }
 import ./cues { Cue }
-import ./show { Show, let_fall, ticks_per_second }
+import ./show { Show, bench_policeman, let_fall, ticks_per_second }
 import ./sight { policeman_sees }
 import ./stage
 import ./vector { Vector }
@@ -60,6 +60,22 @@ test "after a link that he can't get has lain for 30 seconds, he patrols and gua
 
   expect play.policeman.duty == :guarding and play.policeman.stance.facing == :right
   expect play.policeman.stance.x.is_near(782.5, 1.5) and play.sausages.dropped() == 1
+}
+
+test "a link that's dropped again is news again, and doesn't revive one that they've tired of" {
+  var play = link_left_behind_the_shop()
+  expect follow(edit play, behind_the_shop, 600).count(cue => cue is :shout(_)) >= 6
+  expect follow(edit play, behind_the_shop, 1200).all(cue => cue is not :shout(_))
+  play.leave_bait()
+  expect follow(edit play, behind_the_shop, 300).all(cue => cue is not :shout(_))
+
+  bench_policeman(edit play)
+  follow(edit play, Vector(315.0, 470.0), 60)
+  expect play.sausages.held() == 11
+  follow(edit play, Vector(315.0, 450.0), 60)
+  play.leave_bait()
+  follow(edit play, behind_the_shop, 400)
+  expect play.audience.ringing()?.part.kind == :dropped_sausage
 }
 
 test "bait in the open still draws him to pocket it" {

@@ -19,7 +19,13 @@ pub type Bait = just_left | waiting
 
 // There is one sausage between each knot and the next. `grip` is the knot that's in the
 // crocodile's jaws, if he has this piece.
-pub data Piece { knots: List<Knot>, grip: Int? = none, caught: Snag? = none, bait: Bait? = none }
+pub data Piece {
+  knots: List<Knot>,
+  grip: Int? = none,
+  caught: Snag? = none,
+  bait: Bait? = none,
+  ticks_loose: Int = 0,
+}
 
 pub fn Piece.links(self) -> Int { @knots.size - 1 }
 pub fn Piece.is_held(self) -> Bool { @grip is not none }
@@ -206,8 +212,12 @@ pub fn Sausages.exposed_near(
 
 pub fn Sausages.swing(edit self, jaws: Vector, set: Stage, gathered: F64 = 0.0) {
   claim have_same_lengths(old @pieces, @pieces)
+  claim every i, piece in old @pieces {
+    @pieces[i].ticks_loose == if piece.is_held() { 0 } else { piece.ticks_loose + 1 }
+  }
 
   for edit piece in @pieces {
+    piece.ticks_loose = if piece.is_held() { 0 } else { piece.ticks_loose + 1 }
     var pins = List<Pin>()
     if piece.grip is some(knot) { pins.push(Pin { knot, at: jaws, gathered }) }
     if piece.caught is some(caught) { pins.push(Pin { knot: caught.knot, at: caught.hook }) }

@@ -26,6 +26,9 @@ claim ticks_per_second / 2 <= policeman.beat < audience.ticks_between_shouts
 claim vanishing.ticks_to_vanish == ticks_per_second
 claim policeman.guard_ticks == 3 * ticks_per_second
 
+// The children tire of a link after ten.
+claim audience.ticks_to_tire == 10 * ticks_per_second
+
 claim every act: Act { policeman.has_trapdoors_on_his_beat(act.set()) }
 
 pub type Ending = escaped | nicked | empty_jawed
@@ -91,7 +94,7 @@ pub spec fn Show.really_has(self, part: Part) -> Bool {
       piece.is_held() and piece.has_link_at(part.at)
     }
     :dropped_sausage => any piece in @sausages.pieces {
-      not piece.is_held() and piece.has_link_at(part.at)
+      not piece.is_held() and piece.has_link_at(part.at) and piece.ticks_loose == part.ticks_loose
     }
   }
 }
@@ -122,7 +125,9 @@ pub fn Show.parts(self) -> List<Part> {
 fn links_of(string: Sausages, kind: Kind) -> List<Part> {
   claim every part in result {
     part.kind == kind and any piece in string.pieces {
-      piece.is_held() == (kind == :held_sausage) and piece.has_link_at(part.at)
+      piece.is_held() == (kind == :held_sausage)
+        and piece.has_link_at(part.at)
+        and piece.ticks_loose == part.ticks_loose
     }
   }
 
@@ -135,7 +140,8 @@ fn links_of(string: Sausages, kind: Kind) -> List<Part> {
   }
 
   pieces = string.pieces.filter(piece => piece.is_held() == (kind == :held_sausage))
-  pieces.flat_map(piece => piece.middles()).map(at => Part { kind, at })
+  pieces.flat_map(piece => piece.middles()
+    .map(at => Part { kind, at, ticks_loose: piece.ticks_loose }))
 }
 
 // What everyone looks at on the next tick: the thief has moved, and nobody has reacted yet. Claims
@@ -162,6 +168,13 @@ pub fn Show.tick(edit self, hand: Vector?) {
       and shout.hint.is_true_of(shout.part.at, @act.set(), old @policeman.stance)
   } else {
     identical(@audience.latest, old @audience.latest)
+  }
+
+  // Nobody goes on sending him after a link that he can't get.
+  claim if is_playing
+      and @audience.new_shout() is some(shout)
+      and shout.part.kind == :dropped_sausage {
+    @act.set().is_in_the_open(shout.part.at) or shout.part.ticks_loose < 10 * ticks_per_second
   }
 
   claim if is_playing {

@@ -5,8 +5,9 @@ import ./vector { Vector }
 
 pub type Kind = crocodile | tail | held_sausage | dropped_sausage
 
-// Something that could give the crocodile away, and where it is.
-pub data Part { kind: Kind, at: Vector }
+// Something that could give the crocodile away, and where it is. A dropped link also says how long
+// ago it was dropped.
+pub data Part { kind: Kind, at: Vector, ticks_loose: Int = 0 }
 
 pub table Seat | child: Str | x: F64 {
   mabel        | "Mabel"    | 150.0
