@@ -161,6 +161,31 @@ test "someone who keeps peeping, and never looks at the policeman, soon gets no 
   expect pop_ups <= 2
 }
 
+// Peeps from each trapdoor in turn, 20 times. Returns the pop-ups, and whether he stood guard.
+fn peep_blindly(act: Act, y: F64, ticks_below: Int, ticks_up: Int) -> (Int, Bool) {
+  var play = Show(act), pop_ups = 0, has_guarded = false
+  for turn in 0..20 {
+    x = act.set().trapdoors[turn % 2]
+    for tick in 0..ticks_below + ticks_up + 25 {
+      play.tick(Vector(x, if ticks_below <= tick < ticks_below + ticks_up { y } else { cellar }))
+      if play.cues.has(:laugh(:pop_up, 4)) { pop_ups += 1 }
+      has_guarded = has_guarded or play.policeman.duty == :guarding
+    }
+  }
+
+  (pop_ups, has_guarded)
+}
+
+test "he catches on to a high peeper" {
+  (pop_ups, has_guarded) = peep_blindly(:seaside, each(330.0, 280.0), 150, 30)
+  expect pop_ups <= 3 and has_guarded
+}
+
+test "he catches on to a peeper who stays up until the beam finds just his tail" {
+  (pop_ups, has_guarded) = peep_blindly(:high_street, 280.0, 90, 70)
+  expect pop_ups <= 3 and has_guarded
+}
+
 test "in every act, someone who waits him out earns a pop-up, and keeps the whole string" {
   var play = Show(each(Act.all))
   [down, up] = play.act.set().trapdoors else panic("there are two")
