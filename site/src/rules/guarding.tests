@@ -186,6 +186,21 @@ test "he catches on to a peeper who stays up until the beam finds just his tail"
   expect pop_ups <= 3 and has_guarded
 }
 
+type PeepHeight = u16 where 170 <= it <= 480
+type TicksBelow = u8 where 60 <= it <= 240
+type TicksUp = u8 where 15 <= it <= 70
+
+test "at any height and in any rhythm, peeping that keeps paying puts him on guard" (
+  act: Act,
+  y: PeepHeight,
+  ticks_below: TicksBelow,
+  ticks_up: TicksUp,
+) {
+  set_time_limit(120s)
+  (pop_ups, has_guarded) = peep_blindly(act, F64(y), ticks_below, ticks_up)
+  expect pop_ups <= 3 or has_guarded
+}
+
 test "in every act, someone who waits him out earns a pop-up, and keeps the whole string" {
   var play = Show(each(Act.all))
   [down, up] = play.act.set().trapdoors else panic("there are two")

@@ -25,6 +25,11 @@ pub fn hunch_after(hunch: Hunch?, clue: Part, set: Stage, is_seen: Bool) -> Hunc
         and any x in set.trapdoors { identical(x, idea.trapdoor) }
     }
 
+  // News of him over one trapdoor and then over the other always makes a peeper, at any height.
+  claim if clue.kind == :crocodile and hunch is some(last) and trapdoor_under(clue.at, set) is some(x) and (x != last.trapdoor or last.theory == :peeping) {
+    result?.theory == :peeping
+  }
+
   if clue.kind == :dropped_sausage { return hunch }
 
   // The string flails about as it's pulled down, and he isn't put off by that.
@@ -45,4 +50,8 @@ fn trapdoor_at(point: Vector, set: Stage) -> F64? {
   if height > greatest_height { return none }
   half_width = stage.trapdoor_half_width + if height <= lip { lip } else { 0.0 }
   set.trapdoors.first_where(x => (point.x - x).abs() <= half_width)
+}
+
+spec fn trapdoor_under(point: Vector, set: Stage) -> F64? {
+  set.trapdoors.first_where(x => (point.x - x).abs() <= stage.trapdoor_half_width)
 }
