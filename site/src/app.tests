@@ -201,7 +201,8 @@ test "bumping the policeman costs a bonk and the string, and Restart gives them 
   tab.key_down("right")
   expect becomes_true(3s, () => tab.texts(css(".bonks")) == ["1 of 3"])
   expect tab.texts(css(".ledger")) == ["12 dropped"]
-  expect tab.texts(css(".advice")) == ["Touch a link to snatch it back. You can’t leave without one."]
+  expect tab.texts(css(".advice"))
+    == ["Touch a link to snatch it back. You can’t leave without one."]
   tab.click("Restart")
   wait(1s)
   expect tab.texts(css(".bonks")) == ["0 of 3"] and tab.texts(css(".ledger")) == ["12 held"]

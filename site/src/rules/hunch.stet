@@ -4,13 +4,18 @@ import ./sight { Part }
 import ./stage { Stage }
 import ./vector { Vector }
 
-// A thing is at a trapdoor if it's over the opening, up to as high as he can pop before a child
-// shouts. So is one that's within `lip` of both the edge and the floor, like a link sliding in.
-const greatest_height = 150.0
+// A thing is at a trapdoor if it's over the opening, at any height. So is one that's within `lip`
+// of both the edge and the floor, like a link sliding in.
 const lip = 12.0
 
+// From higher than this, the crocodile may only be flying past.
+const diving_height = 150.0
+
+// This is as far from the middle of a trapdoor as the tail of a crocodile who's over it can be.
+const tail_reach = 145.0
+
 // He has caught on to `peeping` when news from one trapdoor is followed by news from the other.
-pub type Theory = gone_down | peeping | already_tried
+pub type Theory = flying_past | gone_down | peeping | already_tried
 
 // It's first-hand if he saw the crocodile himself there, and not just the string.
 pub data Hunch { trapdoor: F64, theory: Theory, is_first_hand: Bool = false }
@@ -26,7 +31,11 @@ pub fn hunch_after(hunch: Hunch?, clue: Part, set: Stage, is_seen: Bool) -> Hunc
     }
 
   // News of him over one trapdoor and then over the other always makes a peeper, at any height.
-  claim if clue.kind == :crocodile and hunch is some(last) and trapdoor_under(clue.at, set) is some(x) and (x != last.trapdoor or last.theory == :peeping) {
+  spec is_over_one = any x in set.trapdoors { (clue.at.x - x).abs() <= stage.trapdoor_half_width }
+  claim if clue.kind == :crocodile
+      and is_over_one
+      and hunch is some(last)
+      and ((clue.at.x - last.trapdoor).abs() > 60.0 or last.theory == :peeping) {
     result?.theory == :peeping
   }
 
@@ -36,8 +45,17 @@ pub fn hunch_after(hunch: Hunch?, clue: Part, set: Stage, is_seen: Bool) -> Hunc
   is_string = clue.kind == :held_sausage
   if is_string and hunch?.is_first_hand == true { return hunch }
 
-  trapdoor = try trapdoor_at(clue.at, set)
+  trapdoor = trapdoor_at(clue.at, set) else {
+    // Nor does a tail that sticks out beside the trapdoor change his mind.
+    is_beside = hunch is some(last) and (clue.at.x - last.trapdoor).abs() <= tail_reach
+    return if clue.kind == :tail and is_beside { hunch } else { none }
+  }
+
   is_peeping = hunch is some(last) and (last.trapdoor != trapdoor or last.theory == :peeping)
+  if not is_peeping and stage.floor - clue.at.y > diving_height {
+    return Hunch { trapdoor, theory: :flying_past }
+  }
+
   Hunch {
     trapdoor,
     theory: if is_peeping { :peeping } else { :gone_down },
@@ -47,11 +65,6 @@ pub fn hunch_after(hunch: Hunch?, clue: Part, set: Stage, is_seen: Bool) -> Hunc
 
 fn trapdoor_at(point: Vector, set: Stage) -> F64? {
   height = stage.floor - point.y
-  if height > greatest_height { return none }
   half_width = stage.trapdoor_half_width + if height <= lip { lip } else { 0.0 }
   set.trapdoors.first_where(x => (point.x - x).abs() <= half_width)
-}
-
-spec fn trapdoor_under(point: Vector, set: Stage) -> F64? {
-  set.trapdoors.first_where(x => (point.x - x).abs() <= stage.trapdoor_half_width)
 }

@@ -240,7 +240,7 @@ fn Policeman.trapdoor_to_guard(self, set: Stage) -> F64? {
   ticks_to_think = match idea.theory {
     :gone_down => puzzle_ticks
     :peeping => glance_ticks
-    :already_tried => return none
+    :flying_past | :already_tried => return none
   }
 
   if @duty != :puzzled or @duty_ticks < ticks_to_think or @heard is not none { return none }
@@ -311,7 +311,7 @@ fn Policeman.can_reach_post(self) -> Bool { @post is some(spot) and @can_reach(s
 // The rest is for the proofs about guarding.
 
 spec fn Policeman.has_idea_to_try(self) -> Bool {
-  @hunch is some(idea) and idea.theory != :already_tried
+  @hunch is some(idea) and idea.theory is :gone_down | :peeping
 }
 
 spec fn is_on_his_beat(x: F64) -> Bool { stage.left + 50.0 <= x <= stage.right - 50.0 }

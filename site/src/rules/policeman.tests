@@ -138,6 +138,22 @@ test "after news from each trapdoor in turn, he only glances at the clue, a beat
   expect policeman.leave_alone(1) == [:guarding] and policeman.stance == Stance { x, facing: :left }
 }
 
+test "news from high over each trapdoor in turn puts him on guard too, unless other news comes between" {
+  (kind, x, guards) = each(
+    (Kind.crocodile, 450.0, true),
+    (Kind.tail, 595.0, true),
+    (Kind.tail, 596.0, false),
+    (Kind.crocodile, 499.0, false),
+  )
+  var policeman = on_duty()
+  for (what, across) in [(Kind.crocodile, 450.0), (kind, x), (Kind.crocodile, 900.0)] {
+    policeman.hear(Part { kind: what, at: Vector(across, 170.0) })
+    policeman.leave_alone(83)
+  }
+
+  expect policeman.leave_alone(3000).has(:guarding) == guards
+}
+
 test "he isn't too wise to go after a dropped link, or a crocodile who stays up" {
   var policeman = wise_to_peeping()
   (delay, kind) = each((1, Kind.dropped_sausage), (83, Kind.crocodile))
