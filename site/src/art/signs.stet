@@ -143,7 +143,7 @@ pub view Prompt(at: Vector, has_begun: Bool) {
   <g transform={svg.move_to(at)}>
     <circle class="pulsing" r="94" fill="none" stroke="#ffdf7e" stroke-width="7"/>
   </g>
-  <g class="ink" transform="translate(600 622)">
+  <g class="prompt ink" transform="translate(600 622)">
     <rect x="-310" y="-56" width="620" height="112" rx="16" fill="#fff4dc"/>
     <text class="lettering" y="-6" font-size="38" fill="#b3232a">
       if has_begun { "Paused" } else { "Pick up the crocodile" }

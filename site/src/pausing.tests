@@ -1,0 +1,29 @@
+// Where the sign goes while play is stopped.
+import test_tabs { BrowserTab, css, wait }
+import ./helpers { lead, open_act, position }
+import ./rules/vector { Vector }
+
+with test_tabs
+
+// The top left and bottom right corners of something, in the picture's units.
+fn corners(tab: BrowserTab, selector: Str) -> (Vector, Vector) {
+  (box, picture) = (tab.bounding_box(css(selector)), tab.bounding_box(css(".picture")))
+  scale = 1200.0 / picture.width
+  corner = Vector(box.x - picture.x, box.y - picture.y) * scale
+  (corner, corner + Vector(box.width, box.height) * scale)
+}
+
+test "the “Paused” sign covers no part of the crocodile" {
+  set_time_limit(120s)
+  tab = open_act()
+  tab.set_frame_rate(20)
+  for spot in [Vector(450.0, 590.0), Vector(700.0, 590.0), Vector(600.0, 250.0)] {
+    lead(tab, spot.x, spot.y, 2s)
+    tab.press("p")
+    expect tab.is_visible("Paused") and position(tab, ".crocodile").distance_to(spot) < 5.0
+
+    // Whatever is below y = 630 is behind the front of the booth.
+    (sign, him) = (corners(tab, ".prompt"), corners(tab, "g:has(> .crocodile)"))
+    expect sign.0.y > min(him.1.y, 630.0) or sign.1.y < him.0.y
+  }
+}
