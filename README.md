@@ -19,7 +19,7 @@ It's written in Stet, whose pages are experimental, and has been tried only in C
 ## How to play
 
 Choose an act, and pick up the crocodile. Steer with the pointer, a finger, the arrow keys or WASD.
-E leaves a link as bait, and P pauses.
+E leaves a link as bait, and P pauses. The "Paused" sign hangs below the cellar, clear of him.
 
 - **Hide** behind scenery or down a trapdoor. If he keeps still there, he reels the string in. The
   children at the ends of the row can see a little way round the edges.

@@ -139,16 +139,17 @@ view BaitTag(at: Vector) {
   </g>
 }
 
+// The sign hangs on the front of the booth, below the cellar, where it can never cover him.
 pub view Prompt(at: Vector, has_begun: Bool) {
   <g transform={svg.move_to(at)}>
     <circle class="pulsing" r="94" fill="none" stroke="#ffdf7e" stroke-width="7"/>
   </g>
-  <g class="prompt ink" transform="translate(600 622)">
-    <rect x="-310" y="-56" width="620" height="112" rx="16" fill="#fff4dc"/>
-    <text class="lettering" y="-6" font-size="38" fill="#b3232a">
+  <g class="prompt ink" transform="translate(600 {stage.cellar_bottom + 48.0})">
+    <rect x="-310" y="-44" width="620" height="88" rx="16" fill="#fff4dc"/>
+    <text class="lettering" y="-4" font-size="38" fill="#b3232a">
       if has_begun { "Paused" } else { "Pick up the crocodile" }
     </text>
-    <text class="lettering" y="32" font-size="23" fill="#33202a">
+    <text class="lettering" y="28" font-size="23" fill="#33202a">
       "Click him, touch him or press an arrow key. P pauses."
     </text>
   </g>
