@@ -10,12 +10,6 @@ It's written in Stet, whose pages are experimental, and has been tried only in C
     stet test           # runs the tests, some of which need Chromium
     stet release        # writes the site to site/dist
 
-## Open questions
-
-- **Should "Missed me" pay for ducking back down a trapdoor?** A guard stands within reach, so he
-  swings at a peeper, and misses. Of 216 rhythms of blind peeping, 54 still earned three stars
-  within two minutes (it was 138), mostly by that gag. The ticket keeps the gags, so it was left.
-
 ## How to play
 
 Choose an act, and pick up the crocodile. Steer with the pointer, a finger, the arrow keys or WASD.
@@ -77,6 +71,10 @@ the three bonks are this page's answers. Without the door, a dash across the top
   he grips a piece where he touches it, so both of its ends may trail.
 - Only the knots bump into the boards, so a link may briefly lie across them. It can still be
   snatched.
+- "Missed me" pays for ducking down a trapdoor, even for a blind peeper, since that's a real dodge
+  at the risk of a bonk.
+- E goes by its place on the keyboard, as WASD does, and P by its letter. So on another layout, the
+  key for bait is the one where QWERTY has its E.
 
 ## The rules that it keeps
 
