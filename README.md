@@ -29,11 +29,12 @@ E leaves a link as bait, and P pauses. The "Paused" sign hangs below the cellar,
   he's out of sight, that's "Wrong way".
 - **Pop up.** Go down one trapdoor and come up the other, behind the policeman's back and no further
   from him than his beam is long.
-- **Watch the policeman.** If the last that he saw or heard of the crocodile was at a trapdoor, he
-  checks the spot, is puzzled, and then guards the other one. If news from over one trapdoor is
-  followed by news from over the other, at any height, he has caught on, and only glances toward the
-  clue before he goes. He walks until the trapdoor is within reach, waits three seconds facing it,
-  and goes back to his patrol. A fresh clue draws him off. So wait him out, or double back.
+- **Watch the policeman.** If the last that he saw or heard of the crocodile was low over a
+  trapdoor, he checks the spot, is puzzled, and then guards the other one. If news from over one
+  trapdoor is followed by news from over the other, at any height, he has caught on, and only
+  glances toward the clue before he goes. He walks until the trapdoor is within reach, waits three
+  seconds facing it, and goes back to his patrol. A fresh clue draws him off. So wait him out, or
+  double back.
 - **Mind the string.** The truncheon breaks it, and so does tugging when it's caught on a hook.
   Touch a dropped piece to snatch it back before the policeman confiscates it, link by link. What
   you snatch is tied to the tail of the string. He can't hit or pocket a piece that's hidden.
@@ -63,10 +64,9 @@ the three bonks are this page's answers. Without the door, a dash across the top
 - The policeman guards on a hunch. A dive that he neither sees nor hears of doesn't bring one on,
   and a crocodile who was last seen passing low over a trapdoor does.
 - He catches on to peeping only by where along the floor the news comes from. A flight that's
-  reported over one trapdoor and next over the other looks like peeping. A peeper who's reported
-  anywhere else in between, other than by a tail beside the trapdoor, makes him start again. And a
-  few rhythms keep drawing him off his guard: 17 of 2,500 that were tried earned over three pop-ups
-  in 20 peeps, and none over seven.
+  reported over one trapdoor and next over the other looks like peeping. A peeper whose head or
+  body is reported anywhere else in between makes him start again. And a few rhythms still get past
+  him: 17 of 2,500 that were tried earned over three pop-ups in 20 peeps, and none over seven.
 - A snatched piece jumps to the tail of the string at once, however far off that is. With empty jaws
   he grips a piece where he touches it, so both of its ends may trail.
 - Only the knots bump into the boards, so a link may briefly lie across them. It can still be
@@ -112,7 +112,8 @@ takes to sink in, and a lead is the clue that the policeman is acting on.
   makes him suspect peeping, however high it is.
 - Only tested: that he does go on guard and how soon, where he stops, that he waits the whole three
   seconds, that he returns to his patrol from anything but guarding, and that "Pop-up" can still be
-  earned in each act. So is what he does about peeping, and how little that then pays.
+  earned in each act. So are which clues he weighs, what he does about peeping, and how little that
+  then pays.
 
 **Children shout only about things visible from their seats.**
 - Proved: each shout is about something that's really there, is the kind of thing that its words

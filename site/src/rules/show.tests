@@ -373,7 +373,7 @@ test "a piece that he snatches while he's hiding is reeled in, and doesn't leap 
   expect show.sausages.pieces[0].knots[12].at.x > 650.0
 }
 
-test "so is a piece that he adds to the string while he's hiding" {
+test "a piece that he adds to the string while he's hiding is reeled in, and doesn't leap either" {
   var show = Show(:high_street)
   bench_policeman(edit show)
   show.follow(700.0, 460.0, 300)
