@@ -1,4 +1,4 @@
-import ../rules/show { open_door }
+import ../rules/show { follow, open_door }
 import ../rules/vector { Vector }
 
 test "someone who tries a spent gag after vanishing is told to be seen first" {
@@ -12,12 +12,8 @@ test "someone who tries a spent gag after vanishing is told to be seen first" {
   expect advice(play) == "“Under his nose” is spent. Show yourself, then hide again."
 }
 
-fn follow(edit play: Show, x: F64, y: F64, ticks: Int) {
-  for _ in 0..ticks { play.tick(Vector(x, y)) }
-}
-
-fn follow_until(edit play: Show, x: F64, y: F64, is_done: fn(Show) -> Bool) {
-  while not is_done(play) and play.ticks < 3000 { play.tick(Vector(x, y)) }
+fn follow_until(edit play: Show, hand: Vector, is_done: fn(Show) -> Bool) {
+  while not is_done(play) and play.ticks < 3000 { play.tick(hand) }
   expect is_done(play)
 }
 
@@ -26,9 +22,9 @@ fn is_told_to_snatch(play: Show) -> Bool { advice(play).contains("snatch") }
 // He leaves three links by the door, and is bonked with the other nine.
 fn bonked_after_baiting() -> Show {
   var play = Show(:high_street)
-  follow(edit play, 1020.0, 290.0, 150)
+  follow(edit play, Vector(1020.0, 290.0), 150)
   for _ in 0..3 { play.leave_bait() }
-  follow_until(edit play, 880.0, 400.0, now => now.bonks == 1)
+  follow_until(edit play, Vector(880.0, 400.0), now => now.bonks == 1)
   play
 }
 
@@ -37,7 +33,7 @@ test "with empty jaws he's told to snatch a link, until the last is pocketed" {
   while play.progress == :sneaking and play.ticks < 3000 {
     expect is_told_to_snatch(play)
     has_flopped = has_flopped or play.comedy.flop is not none
-    follow(edit play, 880.0, 215.0, 1)
+    follow(edit play, Vector(880.0, 215.0), 1)
   }
 
   expect has_flopped and play.progress == :over(:empty_jawed)
@@ -45,24 +41,24 @@ test "with empty jaws he's told to snatch a link, until the last is pocketed" {
 
 test "once he has snatched one back, the rest is bait again" {
   var play = bonked_after_baiting()
-  follow_until(edit play, 880.0, 215.0, now => now.sausages.confiscated == 9)
+  follow_until(edit play, Vector(880.0, 215.0), now => now.sausages.confiscated == 9)
   expect play.sausages.dropped() == 3 and is_told_to_snatch(play)
   link = play.parts().last()?.at else panic("there are three")
-  follow(edit play, link.x, 260.0, 15)
-  follow_until(edit play, link.x, link.y, now => now.sausages.held() > 0)
+  follow(edit play, Vector(link.x, 260.0), 15)
+  follow_until(edit play, link, now => now.sausages.held() > 0)
   expect advice(play) == "Your bait is down. Be out of sight when he pockets it."
 }
 
 test "with empty jaws he isn't told to leave, even in the open doorway" {
   var play = Show(:high_street)
   open_door(edit play)
-  follow(edit play, 620.0, 580.0, 200)
+  follow(edit play, Vector(620.0, 580.0), 200)
   for _ in 0..11 { play.leave_bait() }
-  follow_until(edit play, 900.0, 420.0, now => now.bonks == 1)
-  follow_until(edit play, 880.0, 215.0, now => now.sausages.confiscated == 1)
+  follow_until(edit play, Vector(900.0, 420.0), now => now.bonks == 1)
+  follow_until(edit play, Vector(880.0, 215.0), now => now.sausages.confiscated == 1)
   expect play.sausages.dropped() == 11 and is_told_to_snatch(play)
-  follow_until(edit play, 1065.0, 430.0, now => now.is_at_door())
+  follow_until(edit play, Vector(1065.0, 430.0), now => now.is_at_door())
   expect is_told_to_snatch(play)
-  follow_until(edit play, 620.0, 600.0, now => now.sausages.held() > 0)
+  follow_until(edit play, Vector(620.0, 600.0), now => now.sausages.held() > 0)
   expect advice(play) == "The stage door is open! Leave now, or stay for more laughs."
 }

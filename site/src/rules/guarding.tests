@@ -1,23 +1,12 @@
 // The policeman guarding the other trapdoor, in whole shows.
 import ./acts { Act }
-import ./cues { Cue }
 import ./policeman { Duty }
-import ./show { Show, bench_policeman, post_policeman }
+import ./show { Show, bench_policeman, follow, post_policeman }
 import ./sight { policeman_sees }
 import ./stage
 import ./vector { Vector }
 
 const cellar = 585.0
-
-fn follow(edit play: Show, hand: Vector?, ticks: Int) -> ignorable List<Cue> {
-  var cues = List<Cue>()
-  for _ in 0..ticks {
-    play.tick(hand)
-    cues.extend(play.cues)
-  }
-
-  cues
-}
 
 // Plays on until the policeman takes up a duty, and returns all of his duties up to then.
 fn await_duty(edit play: Show, hand: Vector?, duty: Duty) -> ignorable List<Duty> {

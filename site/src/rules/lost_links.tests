@@ -1,22 +1,11 @@
 // A dropped link that the children can see, and the policeman can't get.
 import ./acts { Act }
-import ./cues { Cue }
-import ./show { Show, bench_policeman, let_fall, ticks_per_second }
+import ./show { Show, bench_policeman, follow, let_fall, ticks_per_second }
 import ./sight { policeman_sees }
 import ./stage
 import ./vector { Vector }
 
 const behind_the_shop = Vector(200.0, 430.0)
-
-fn follow(edit play: Show, hand: Vector, ticks: Int) -> ignorable List<Cue> {
-  var cues = List<Cue>()
-  for _ in 0..ticks {
-    play.tick(hand)
-    cues.extend(play.cues)
-  }
-
-  cues
-}
 
 // It takes him up to 20 seconds to walk his beat there and back.
 fn expect_whole_patrol(edit play: Show, hand: Vector) {

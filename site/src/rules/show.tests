@@ -1,89 +1,15 @@
 import ./sausages { laid_out, shortened, stretched, strewn }
 import ./sight { Facing, Seat }
 
-fn Show.follow(edit self, x: F64, y: F64, ticks: Int) -> ignorable List<Cue> {
+// Plays these ticks with the hand in one place, and returns all that happens on them.
+pub fn follow(edit show: Show, hand: Vector?, ticks: Int) -> ignorable List<Cue> {
   var cues = List<Cue>()
   for _ in 0..ticks {
-    @tick(Vector(x, y))
-    cues.extend(@cues)
+    show.tick(hand)
+    cues.extend(show.cues)
   }
 
   cues
-}
-
-test "a crocodile who stays on his mark is never noticed" {
-  var show = Show(each(Act.all))
-  expect show.follow(235.0, 410.0, 1200).is_empty()
-  expect show.policeman.lead is none and show.sausages.held() == show.act.sausages
-}
-
-test "coming out brings a shout, then a whistle, then a bonk that costs him the string" {
-  var show = Show(:high_street)
-  cues = show.follow(400.0, 420.0, 300)
-  expect cues[0] == :shout(:otis)
-  expect cues.filter(cue => cue is not :shout(_))[..2] == [:whistle, :bonk]
-  expect show.bonks == 1 and show.sausages.dropped() == 12
-}
-
-test "flying into the policeman is a bonk, but only one" {
-  var show = Show(:high_street)
-  for _ in 0..150 { show.tick(Vector(show.policeman.stance.x, 400.0)) }
-  expect show.bonks == 1
-}
-
-test "the third bonk ends the act, and then nothing moves" {
-  var show = Show(:high_street)
-  show.bonks = 2
-  show.follow(400.0, 420.0, 350)
-  expect show.progress == :over(:nicked) and show.sausages.stolen == 0
-  ended = copy show
-  show.follow(900.0, 200.0, 10)
-  expect show == ended
-}
-
-test "the act ends once the policeman has picked up every sausage" {
-  var show = Show(:high_street)
-  show.sausages = Sausages(12, Vector(1040.0, 410.0))
-  show.sausages.drop_all()
-  show.follow(235.0, 410.0, 2500)
-  expect show.progress == :over(:empty_jawed) and show.sausages.confiscated == 12
-}
-
-test "a blow that lands on the string breaks it, and one that lands on nothing is a swish" {
-  var show = Show(:high_street)
-  show.follow(400.0, 150.0, 60)
-  show.cues.clear()
-  show.land_blow(Vector(800.0, 300.0))
-  show.land_blow(show.sausages.pieces[0].knots[5].at)
-  expect show.cues == [:swish, :snap] and show.sausages.held() == 5 and show.sausages.dropped() == 7
-}
-
-// The hedge runs from x = 575 to 785.
-test "he pockets the sausage that he can see, and not those just behind the hedge" {
-  var show = Show(:high_street)
-  show.sausages = strewn(List.filled(11, 770) + [800])
-  show.policeman = Policeman(Stance { x: 900.0, facing: :left }, show.act.pace)
-  show.follow(235.0, 410.0, 600)
-  expect show.sausages.confiscated == 1
-  expect show.sausages.pieces.all(piece => piece.middles()[0].x == 770.0)
-}
-
-test "a blow beside the hedge doesn't break the string behind it" {
-  var show = Show(:high_street)
-  show.sausages = laid_out(12)
-  show.land_blow(Vector(570.0, 492.0))
-  expect show.cues == [:snap]
-
-  show.sausages = laid_out(12)
-  show.land_blow(Vector(790.0, 492.0))
-  expect show.cues == [:snap, :swish] and show.sausages.held() == 12
-}
-
-test "a low swoop over the policeman gets three laughs" {
-  var show = Show(:high_street)
-  show.follow(300.0, 295.0, 30)
-  expect show.follow(1000.0, 295.0, 75).has(:laugh(:swoop, 3))
-  expect show.comedy.laughs == 3
 }
 
 // Stands him still, with his back to the middle of the booth.
@@ -91,146 +17,14 @@ fn park_policeman(edit show: Show, x: F64) {
   show.policeman = Policeman(Stance { x, facing: :right }, 0.0)
 }
 
-// Passes over a policeman at x = 800, and returns what "Over his head" earns.
-fn Show.skim_to(edit self, x: F64) -> Int {
-  var earned = 0
-  for _ in 0..100 {
-    park_policeman(edit self, 800.0)
-    if @follow(x, 300.0, 1).has(:laugh(:swoop, 3)) { earned += 3 }
-  }
-
-  earned
+// Stands him here, facing the door.
+pub fn post_policeman(edit show: Show, x: F64) {
+  show.policeman = Policeman(Stance { x, facing: :right }, show.act.pace)
 }
 
-test "a skim earns 3, then nothing, and 3 again once he has vanished" {
-  var show = Show(:high_street)
-  show.follow(300.0, 300.0, 30)
-  expect [show.skim_to(1050.0), show.skim_to(500.0), show.skim_to(1050.0)] == [3, 0, 0]
-  expect show.comedy.laughs == 3 and show.comedy.spent == [:swoop]
-
-  bench_policeman(edit show)
-  expect show.follow(900.0, 580.0, 240).has(:vanish) and show.comedy.spent == []
-  show.follow(1000.0, 300.0, 60)
-  expect show.skim_to(500.0) == 3 and show.comedy.laughs == 6
-}
-
-test "a spent gag makes no noise, and is remembered for three seconds" {
-  var show = Show(:high_street)
-  show.comedy.pass_time(300.0)
-  show.play_gag(:swoop)
-  show.follow(235.0, 410.0, 100)
-  show.comedy.pass_time(300.0)
-  show.play_gag(:swoop)
-  expect show.cues == [] and show.comedy.ringing is none
-  show.follow(235.0, 410.0, 179)
-  expect show.comedy.flop?.gag == :swoop
-  show.follow(235.0, 410.0, 1)
-  expect show.comedy.flop is none
-}
-
-// One tick of looking, in which a link that he holds is at this x. The shop ends at 340.
-fn Show.glimpse(edit self, x: F64) {
-  @try_to_vanish(@crocodile.parts() + [Part { kind: :held_sausage, at: Vector(x, 450.0) }])
-}
-
-test "one link, shown to one child for one tick, starts the second again" {
-  var show = Show(:high_street)
-  expect Seat.all.filter(seat => child_sees(seat, Vector(314.0, 450.0), show.act.set(), 800.0))
-    == [:otis]
-  show.comedy.pass_time(300.0)
-  show.play_gag(:swoop)
-  for _ in 0..2 {
-    show.glimpse(314.0)
-    for _ in 0..59 { show.glimpse(250.0) }
-  }
-
-  expect show.comedy.is_spent(:swoop) and not show.cues.has(:vanish)
-  show.glimpse(250.0)
-  expect not show.comedy.is_spent(:swoop) and show.cues.has(:vanish)
-}
-
-// He lies behind the hedge, and the policeman is put on the other side of him for one tick.
-fn Show.pass_under_his_nose(edit self) -> List<Cue> {
-  @comedy.pass_time(300.0)
-  park_policeman(edit self, if @policeman.stance.x < 680.0 { 690.0 } else { 670.0 })
-  @follow(680.0, 440.0, 1)
-}
-
-test "staying hidden doesn't freshen a gag, before he's been seen or after he has vanished" {
-  var show = Show(:high_street)
-  bench_policeman(edit show)
-  expect not show.follow(235.0, 410.0, 300).has(:vanish)
-  expect show.follow(680.0, 440.0, 300).has(:vanish)
-  expect show.pass_under_his_nose() == [:laugh(:stroll, 5)]
-  expect show.follow(680.0, 440.0, each(1, 60, 600)) == []
-  expect show.pass_under_his_nose() == [] and show.comedy.flop?.gag == :stroll
-}
-
-test "a gag on the very tick of a vanishing pays, and is spent again" {
-  var show = Show(:high_street)
-  bench_policeman(edit show)
-  while show.vanishing.ticks_since_seen != 58 { show.follow(680.0, 440.0, 1) }
-  expect show.pass_under_his_nose() == [:laugh(:stroll, 5)]
-  expect show.pass_under_his_nose() == [:vanish, :laugh(:stroll, 5)]
-  expect show.comedy.spent == [:stroll]
-}
-
-test "down one trapdoor and up the other, just behind the policeman's back, is a pop-up" {
-  (up, x, facing, laughs) = each(
-    (900.0, 980.0, Facing.right, 4),
-    (900.0, 980.0, Facing.left, 0),
-    (900.0, 540.0, Facing.left, 0),
-    (450.0, 550.0, Facing.right, 0),
-  )
-  var show = Show(:high_street)
-  bench_policeman(edit show)
-  show.follow(450.0, 580.0, 200)
-  show.follow(up, 580.0, 200)
-  show.policeman = Policeman(Stance { x, facing }, 0.0)
-  expect show.follow(up, 450.0, 25).has(:laugh(:pop_up, 4)) == (laughs > 0)
-  expect show.crocodile.at.y < 480.0 and show.comedy.laughs == laughs
-}
-
-test "a stale clue is funny only if the crocodile is hiding close to it" {
-  (x, y, laughs) = each((680.0, 430.0, 4), (800.0, 580.0, 4), (680.0, 200.0, 0), (235.0, 410.0, 0))
-  var show = Show(:high_street)
-  show.comedy.pass_time(300.0)
-  show.crocodile.at = Vector(x, y)
-  show.carry_out(:give_up)
-  expect show.comedy.laughs == laughs
-}
-
-test "a blow is funny only if it nearly lands" {
-  (x, laughs) = each((380.0, 3), (500.0, 0))
-  var show = Show(:high_street)
-  show.comedy.pass_time(300.0)
-  show.land_blow(Vector(x, 410.0))
-  expect show.comedy.laughs == laughs and show.bonks == 0
-}
-
-test "the door stays shut until the act has had its laughs" {
-  var show = Show(:high_street)
-  bench_policeman(edit show)
-  show.follow(1070.0, 430.0, 160)
-  expect show.is_at_door() and show.progress == :sneaking
-
-  show.cues.clear()
-  for gag in Gag.all { show.play_gag(gag) }
-  expect show.cues.count(cue => cue == :unlock) == 1
-  show.follow(1070.0, 430.0, 150)
-  expect show.progress == :over(:escaped) and show.sausages.stolen == 12
-}
-
-test "a blow just as the last link clears the door doesn't cost him that link" {
-  var show = Show(:high_street)
-  bench_policeman(edit show)
-  show.follow(1070.0, 430.0, 160)
-  open_door(edit show)
-  show.follow(1070.0, 430.0, 24)
-  post_policeman(edit show, 1000.0)
-  while show.progress == :leaving { show.tick(none) }
-  expect show.cues.has(:swish)
-  expect show.sausages.stolen == 12
+// Stands him with his face to the wall, where he can't reach anything.
+pub fn bench_policeman(edit show: Show) {
+  show.policeman = Policeman(Stance { x: 150.0, facing: :left }, 0.0)
 }
 
 pub fn open_door(edit show: Show) {
@@ -274,22 +68,232 @@ pub fn let_fall(edit show: Show, links: Int, start: Vector, step: Vector) {
   show.sausages = shortened(show.sausages, links, start, step)
 }
 
-// Stands him here, facing the door.
-pub fn post_policeman(edit show: Show, x: F64) {
-  show.policeman = Policeman(Stance { x, facing: :right }, show.act.pace)
+test "a crocodile who stays on his mark is never noticed" {
+  var show = Show(each(Act.all))
+  expect follow(edit show, Vector(235.0, 410.0), 1200).is_empty()
+  expect show.policeman.lead is none and show.sausages.held() == show.act.sausages
 }
 
-// Stands him with his face to the wall, where he can't reach anything.
-pub fn bench_policeman(edit show: Show) {
-  show.policeman = Policeman(Stance { x: 150.0, facing: :left }, 0.0)
+test "coming out brings a shout, then a whistle, then a bonk that costs him the string" {
+  var show = Show(:high_street)
+  cues = follow(edit show, Vector(400.0, 420.0), 300)
+  expect cues[0] == :shout(:otis)
+  expect cues.filter(cue => cue is not :shout(_))[..2] == [:whistle, :bonk]
+  expect show.bonks == 1 and show.sausages.dropped() == 12
+}
+
+test "flying into the policeman is a bonk, but only one" {
+  var show = Show(:high_street)
+  for _ in 0..150 { show.tick(Vector(show.policeman.stance.x, 400.0)) }
+  expect show.bonks == 1
+}
+
+test "the third bonk ends the act, and then nothing moves" {
+  var show = Show(:high_street)
+  show.bonks = 2
+  follow(edit show, Vector(400.0, 420.0), 350)
+  expect show.progress == :over(:nicked) and show.sausages.stolen == 0
+  ended = copy show
+  follow(edit show, Vector(900.0, 200.0), 10)
+  expect show == ended
+}
+
+test "the act ends once the policeman has picked up every sausage" {
+  var show = Show(:high_street)
+  show.sausages = Sausages(12, Vector(1040.0, 410.0))
+  show.sausages.drop_all()
+  follow(edit show, Vector(235.0, 410.0), 2500)
+  expect show.progress == :over(:empty_jawed) and show.sausages.confiscated == 12
+}
+
+test "a blow that lands on the string breaks it, and one that lands on nothing is a swish" {
+  var show = Show(:high_street)
+  follow(edit show, Vector(400.0, 150.0), 60)
+  show.cues.clear()
+  show.land_blow(Vector(800.0, 300.0))
+  show.land_blow(show.sausages.pieces[0].knots[5].at)
+  expect show.cues == [:swish, :snap] and show.sausages.held() == 5 and show.sausages.dropped() == 7
+}
+
+// The hedge runs from x = 575 to 785.
+test "he pockets the sausage that he can see, and not those just behind the hedge" {
+  var show = Show(:high_street)
+  show.sausages = strewn(List.filled(11, 770) + [800])
+  show.policeman = Policeman(Stance { x: 900.0, facing: :left }, show.act.pace)
+  follow(edit show, Vector(235.0, 410.0), 600)
+  expect show.sausages.confiscated == 1
+  expect show.sausages.pieces.all(piece => piece.middles()[0].x == 770.0)
+}
+
+test "a blow beside the hedge doesn't break the string behind it" {
+  var show = Show(:high_street)
+  show.sausages = laid_out(12)
+  show.land_blow(Vector(570.0, 492.0))
+  expect show.cues == [:snap]
+
+  show.sausages = laid_out(12)
+  show.land_blow(Vector(790.0, 492.0))
+  expect show.cues == [:snap, :swish] and show.sausages.held() == 12
+}
+
+test "a low swoop over the policeman gets three laughs" {
+  var show = Show(:high_street)
+  follow(edit show, Vector(300.0, 295.0), 30)
+  expect follow(edit show, Vector(1000.0, 295.0), 75).has(:laugh(:swoop, 3))
+  expect show.comedy.laughs == 3
+}
+
+// Passes over a policeman at x = 800, and returns what "Over his head" earns.
+fn Show.skim_to(edit self, x: F64) -> Int {
+  var earned = 0
+  for _ in 0..100 {
+    park_policeman(edit self, 800.0)
+    if follow(edit self, Vector(x, 300.0), 1).has(:laugh(:swoop, 3)) { earned += 3 }
+  }
+
+  earned
+}
+
+test "a skim earns 3, then nothing, and 3 again once he has vanished" {
+  var show = Show(:high_street)
+  follow(edit show, Vector(300.0, 300.0), 30)
+  expect [show.skim_to(1050.0), show.skim_to(500.0), show.skim_to(1050.0)] == [3, 0, 0]
+  expect show.comedy.laughs == 3 and show.comedy.spent == [:swoop]
+
+  bench_policeman(edit show)
+  expect follow(edit show, Vector(900.0, 580.0), 240).has(:vanish) and show.comedy.spent == []
+  follow(edit show, Vector(1000.0, 300.0), 60)
+  expect show.skim_to(500.0) == 3 and show.comedy.laughs == 6
+}
+
+test "a spent gag makes no noise, and is remembered for three seconds" {
+  var show = Show(:high_street)
+  show.comedy.pass_time(300.0)
+  show.play_gag(:swoop)
+  follow(edit show, Vector(235.0, 410.0), 100)
+  show.comedy.pass_time(300.0)
+  show.play_gag(:swoop)
+  expect show.cues == [] and show.comedy.ringing is none
+  follow(edit show, Vector(235.0, 410.0), 179)
+  expect show.comedy.flop?.gag == :swoop
+  follow(edit show, Vector(235.0, 410.0), 1)
+  expect show.comedy.flop is none
+}
+
+// One tick of looking, in which a link that he holds is at this x. The shop ends at 340.
+fn Show.glimpse(edit self, x: F64) {
+  @try_to_vanish(@crocodile.parts() + [Part { kind: :held_sausage, at: Vector(x, 450.0) }])
+}
+
+test "one link, shown to one child for one tick, starts the second again" {
+  var show = Show(:high_street)
+  expect Seat.all.filter(seat => child_sees(seat, Vector(314.0, 450.0), show.act.set(), 800.0))
+    == [:otis]
+  show.comedy.pass_time(300.0)
+  show.play_gag(:swoop)
+  for _ in 0..2 {
+    show.glimpse(314.0)
+    for _ in 0..59 { show.glimpse(250.0) }
+  }
+
+  expect show.comedy.is_spent(:swoop) and not show.cues.has(:vanish)
+  show.glimpse(250.0)
+  expect not show.comedy.is_spent(:swoop) and show.cues.has(:vanish)
+}
+
+// He lies behind the hedge, and the policeman is put on the other side of him for one tick.
+fn Show.pass_under_his_nose(edit self) -> List<Cue> {
+  @comedy.pass_time(300.0)
+  park_policeman(edit self, if @policeman.stance.x < 680.0 { 690.0 } else { 670.0 })
+  follow(edit self, Vector(680.0, 440.0), 1)
+}
+
+test "staying hidden doesn't freshen a gag, before he's been seen or after he has vanished" {
+  var show = Show(:high_street)
+  bench_policeman(edit show)
+  expect not follow(edit show, Vector(235.0, 410.0), 300).has(:vanish)
+  expect follow(edit show, Vector(680.0, 440.0), 300).has(:vanish)
+  expect show.pass_under_his_nose() == [:laugh(:stroll, 5)]
+  expect follow(edit show, Vector(680.0, 440.0), each(1, 60, 600)) == []
+  expect show.pass_under_his_nose() == [] and show.comedy.flop?.gag == :stroll
+}
+
+test "a gag on the very tick of a vanishing pays, and is spent again" {
+  var show = Show(:high_street)
+  bench_policeman(edit show)
+  while show.vanishing.ticks_since_seen != 58 { follow(edit show, Vector(680.0, 440.0), 1) }
+  expect show.pass_under_his_nose() == [:laugh(:stroll, 5)]
+  expect show.pass_under_his_nose() == [:vanish, :laugh(:stroll, 5)]
+  expect show.comedy.spent == [:stroll]
+}
+
+test "down one trapdoor and up the other, just behind the policeman's back, is a pop-up" {
+  (up, x, facing, laughs) = each(
+    (900.0, 980.0, Facing.right, 4),
+    (900.0, 980.0, Facing.left, 0),
+    (900.0, 540.0, Facing.left, 0),
+    (450.0, 550.0, Facing.right, 0),
+  )
+  var show = Show(:high_street)
+  bench_policeman(edit show)
+  follow(edit show, Vector(450.0, 580.0), 200)
+  follow(edit show, Vector(up, 580.0), 200)
+  show.policeman = Policeman(Stance { x, facing }, 0.0)
+  expect follow(edit show, Vector(up, 450.0), 25).has(:laugh(:pop_up, 4)) == (laughs > 0)
+  expect show.crocodile.at.y < 480.0 and show.comedy.laughs == laughs
+}
+
+test "a stale clue is funny only if the crocodile is hiding close to it" {
+  (x, y, laughs) = each((680.0, 430.0, 4), (800.0, 580.0, 4), (680.0, 200.0, 0), (235.0, 410.0, 0))
+  var show = Show(:high_street)
+  show.comedy.pass_time(300.0)
+  show.crocodile.at = Vector(x, y)
+  show.carry_out(:give_up)
+  expect show.comedy.laughs == laughs
+}
+
+test "a blow is funny only if it nearly lands" {
+  (x, laughs) = each((380.0, 3), (500.0, 0))
+  var show = Show(:high_street)
+  show.comedy.pass_time(300.0)
+  show.land_blow(Vector(x, 410.0))
+  expect show.comedy.laughs == laughs and show.bonks == 0
+}
+
+test "the door stays shut until the act has had its laughs" {
+  var show = Show(:high_street)
+  bench_policeman(edit show)
+  follow(edit show, Vector(1070.0, 430.0), 160)
+  expect show.is_at_door() and show.progress == :sneaking
+
+  show.cues.clear()
+  for gag in Gag.all { show.play_gag(gag) }
+  expect show.cues.count(cue => cue == :unlock) == 1
+  follow(edit show, Vector(1070.0, 430.0), 150)
+  expect show.progress == :over(:escaped) and show.sausages.stolen == 12
+}
+
+test "a blow just as the last link clears the door doesn't cost him that link" {
+  var show = Show(:high_street)
+  bench_policeman(edit show)
+  follow(edit show, Vector(1070.0, 430.0), 160)
+  open_door(edit show)
+  follow(edit show, Vector(1070.0, 430.0), 24)
+  post_policeman(edit show, 1000.0)
+  while show.progress == :leaving { show.tick(none) }
+  expect show.cues.has(:swish)
+  expect show.sausages.stolen == 12
 }
 
 // Flies high across the first act, until the string catches on its hook.
 fn snagged_show() -> Show {
   var show = Show(:high_street)
   bench_policeman(edit show)
-  show.follow(400.0, 145.0, 50)
-  while show.sausages.snagged() is none and show.ticks < 200 { show.follow(1000.0, 145.0, 1) }
+  follow(edit show, Vector(400.0, 145.0), 50)
+  while show.sausages.snagged() is none and show.ticks < 200 {
+    follow(edit show, Vector(1000.0, 145.0), 1)
+  }
+
   expect show.cues.has(:snag)
   show
 }
@@ -297,9 +301,9 @@ fn snagged_show() -> Show {
 test "a snag holds the crocodile back, and snaps if he keeps tugging" {
   var show = snagged_show()
   caught = show.sausages.snagged() else panic("it's snagged")
-  expect not show.follow(1000.0, 145.0, 65).has(:snap)
+  expect not follow(edit show, Vector(1000.0, 145.0), 65).has(:snap)
   expect show.crocodile.jaws().distance_to(caught.hook) < F64(caught.knot) * 30.0 + 1.0
-  expect show.follow(1000.0, 145.0, 25).has(:snap)
+  expect follow(edit show, Vector(1000.0, 145.0), 25).has(:snap)
   expect show.sausages.held() == caught.knot and show.sausages.dropped() == 12 - caught.knot
 }
 
@@ -313,18 +317,18 @@ test "a blow beyond the hook leaves the string caught, and a bonk frees it" {
 
 test "moving about on a slack string doesn't strain it" {
   var show = snagged_show()
-  show.follow(600.0, 145.0, 8)
+  follow(edit show, Vector(600.0, 145.0), 8)
   strain = show.sausages.snagged()?.strain
 
   // These are all within three links of the hook, which is the shortest tether.
-  show.follow(each(520.0, 560.0, 600.0), each(180.0, 260.0), 15)
+  follow(edit show, Vector(each(520.0, 560.0, 600.0), each(180.0, 260.0)), 15)
   expect strain is not none and show.sausages.snagged()?.strain == strain
 }
 
 test "a snag slips off if he eases back" {
   var show = snagged_show()
-  show.follow(1000.0, 145.0, 20)
-  show.follow(600.0, 145.0, 40)
+  follow(edit show, Vector(1000.0, 145.0), 20)
+  follow(edit show, Vector(600.0, 145.0), 40)
   expect show.sausages.snagged() is none and show.sausages.held() == 12
 }
 
@@ -343,7 +347,8 @@ test "the string gives away a hiding place, until he has reeled it in" {
   }
 
   expect show.parts().any(part => part.kind == :held_sausage and act.set().is_in_the_open(part.at))
-  (reeling, lying_low) = (show.follow(x, y, 200), show.follow(x, y, 300))
+  (reeling, lying_low) =
+    (follow(edit show, Vector(x, y), 200), follow(edit show, Vector(x, y), 300))
   expect lying_low.all(cue => cue == :vanish) and show.audience.watchers() == 0
   expect (reeling + lying_low).count(cue => cue == :vanish) == 1
   expect show.sausages.pieces[0].knots.all(knot => knot.velocity.length() < 2.0)
@@ -352,78 +357,79 @@ test "the string gives away a hiding place, until he has reeled it in" {
 test "he vanishes a second after the last link is hidden, and staying there does no more" {
   var show = Show(:high_street)
   bench_policeman(edit show)
-  show.follow(450.0, 580.0, 30)
-  while show.audience.watchers() > 0 { show.follow(450.0, 580.0, 1) }
-  expect not show.follow(450.0, 580.0, 58).has(:vanish)
-  expect show.follow(450.0, 580.0, 1).has(:vanish)
-  expect show.follow(450.0, 580.0, 600).is_empty()
+  follow(edit show, Vector(450.0, 580.0), 30)
+  while show.audience.watchers() > 0 { follow(edit show, Vector(450.0, 580.0), 1) }
+  expect not follow(edit show, Vector(450.0, 580.0), 58).has(:vanish)
+  expect follow(edit show, Vector(450.0, 580.0), 1).has(:vanish)
+  expect follow(edit show, Vector(450.0, 580.0), 600).is_empty()
 }
 
 test "a piece that he snatches while he's hiding is reeled in, and doesn't leap out of sight" {
   var show = Show(:high_street)
   bench_policeman(edit show)
-  show.follow(700.0, 460.0, 300)
+  follow(edit show, Vector(700.0, 460.0), 300)
   show.sausages = laid_out(12)
   show.sausages.drop_all()
-  expect show.follow(700.0, 460.0, 1).has(:chomp)
+  expect follow(edit show, Vector(700.0, 460.0), 1).has(:chomp)
 
   // The far end was lying at x = 440, and the hedge begins at 575.
   expect show.sausages.pieces[0].knots[12].at.x < 500.0
-  show.follow(700.0, 460.0, 200)
+  follow(edit show, Vector(700.0, 460.0), 200)
   expect show.sausages.pieces[0].knots[12].at.x > 650.0
 }
 
 test "a piece that he adds to the string while he's hiding is reeled in, and doesn't leap either" {
   var show = Show(:high_street)
   bench_policeman(edit show)
-  show.follow(700.0, 460.0, 300)
+  follow(edit show, Vector(700.0, 460.0), 300)
   show.sausages = laid_out(12)
   cut(edit show, 3)
-  expect show.follow(700.0, 460.0, 1).has(:chomp) and show.sausages.held() == 12
+  expect follow(edit show, Vector(700.0, 460.0), 1).has(:chomp) and show.sausages.held() == 12
   expect show.sausages.pieces[0].knots[12].at.x < 500.0
-  show.follow(700.0, 460.0, 200)
+  follow(edit show, Vector(700.0, 460.0), 200)
   expect show.sausages.pieces[0].knots[12].at.x > 650.0
 }
 
 test "the children see his eyes when he peeps out of a trapdoor, and not once he ducks" {
   var show = Show(:high_street)
   bench_policeman(edit show)
-  show.follow(450.0, 580.0, 300)
+  follow(edit show, Vector(450.0, 580.0), 300)
   expect show.audience.watchers() == 0
-  show.follow(450.0, 503.0, 120)
+  follow(edit show, Vector(450.0, 503.0), 120)
   expect show.audience.watchers() == 6 and show.audience.latest?.part.kind == :crocodile
-  show.follow(450.0, 540.0, 120)
+  follow(edit show, Vector(450.0, 540.0), 120)
   expect show.audience.watchers() == 0
 }
 
 test "nobody knows of bait in the cellar, and he takes it back only after moving clear" {
   var show = Show(:high_street)
   depth = each(552.0, 580.0, 620.0)
-  show.follow(620.0, depth, 400)
+  follow(edit show, Vector(620.0, depth), 400)
   expect show.vanishing.is_out_of_sight() and show.sausages.held() == 12
 
   var without = copy show
   show.leave_bait()
   for _ in 0..600 {
-    expect show.follow(620.0, depth, 1) == without.follow(620.0, depth, 1)
+    expect follow(edit show, Vector(620.0, depth), 1)
+      == follow(edit without, Vector(620.0, depth), 1)
     expect show.policeman == without.policeman and show.audience == without.audience
   }
 
   // Even sinking onto it isn't enough.
-  show.follow(620.0, 620.0, 60)
+  follow(edit show, Vector(620.0, 620.0), 60)
   expect show.sausages.held() == 11 and show.sausages.dropped() == 1
-  show.follow(760.0, 600.0, 60)
-  expect show.follow(620.0, 600.0, 60).has(:chomp) and show.sausages.held() == 12
+  follow(edit show, Vector(760.0, 600.0), 60)
+  expect follow(edit show, Vector(620.0, 600.0), 60).has(:chomp) and show.sausages.held() == 12
 }
 
 test "leaving bait in a hiding place doesn't jerk the string into view" {
   (act, x, y) = each((Act.high_street, 690.0, 440.0), (Act.rooftops, 620.0, 420.0))
   var show = Show(act)
   bench_policeman(edit show)
-  show.follow(x, y, 500)
+  follow(edit show, Vector(x, y), 500)
   show.leave_bait()
   for _ in 0..120 {
-    show.follow(x, y, 1)
+    follow(edit show, Vector(x, y), 1)
     expect show.audience.children.all(child => child.watching is none)
     expect show.sausages.dropped() == 1
   }
@@ -432,12 +438,12 @@ test "leaving bait in a hiding place doesn't jerk the string into view" {
 // He leaves a link just outside the shop, and goes back behind it. This stops on the tick before
 // the policeman's hand closes on the link, and returns all that's been heard.
 fn Show.lure_policeman(edit self) -> List<Text> {
-  @follow(350.0, 450.0, 30)
+  follow(edit self, Vector(350.0, 450.0), 30)
   @leave_bait()
   var heard = List<Text>()
   while not (@policeman.duty == :pocketing and @policeman.duty_ticks == 35) {
     expect @sausages.held() == 11 and @sausages.dropped() == 1 and @ticks < 900
-    if @follow(200.0, 430.0, 1).has(:vanish) { heard.push("a vanishing") }
+    if follow(edit self, Vector(200.0, 430.0), 1).has(:vanish) { heard.push("a vanishing") }
     if @audience.new_shout() is some(shout) { heard.push(shout.words()) }
   }
 
@@ -447,10 +453,10 @@ fn Show.lure_policeman(edit self) -> List<Text> {
 test "children who see only his bait point and shout, but he isn't seen by them" {
   var show = Show(:high_street)
   bench_policeman(edit show)
-  show.follow(350.0, 450.0, 60)
+  follow(edit show, Vector(350.0, 450.0), 60)
   show.leave_bait()
-  show.follow(200.0, 430.0, 300)
-  expect show.follow(200.0, 430.0, 84).any(cue => cue is :shout(_))
+  follow(edit show, Vector(200.0, 430.0), 300)
+  expect follow(edit show, Vector(200.0, 430.0), 84).any(cue => cue is :shout(_))
   expect show.audience.latest?.part.kind == :dropped_sausage
   expect show.audience.children.all(child => child.watching?.kind == :dropped_sausage)
   expect show.audience.watchers() == 0
@@ -466,7 +472,7 @@ test "he vanishes while they shout about his bait, and earns 6 when it's pockete
   var show = Show(:high_street)
   heard = show.lure_policeman()
   expect heard.has("a vanishing") and heard.any(words => words.starts_with("He’s left some"))
-  expect show.follow(200.0, 430.0, 1) == [:pocket, :laugh(:wrong_way, 6)]
+  expect follow(edit show, Vector(200.0, 430.0), 1) == [:pocket, :laugh(:wrong_way, 6)]
   expect show.sausages.held() == 11 and show.sausages.confiscated == 1
 }
 
@@ -477,7 +483,7 @@ test "pocketed bait earns nothing if a child can see his tail just then" {
   show.crocodile.facing = :left
   show.crocodile.spine = List.filled_by(5, i => Vector(264.0 + 19.0 * F64(i), 430.0))
   laughs = show.comedy.laughs
-  expect show.follow(245.0, 430.0, 1).has(:pocket) and show.comedy.laughs == laughs
+  expect follow(edit show, Vector(245.0, 430.0), 1).has(:pocket) and show.comedy.laughs == laughs
   expect show.audience.children.any(child => child.watching?.kind == :tail)
   expect show.audience.children.all(child => child.watching?.kind != :crocodile)
 }
@@ -485,18 +491,18 @@ test "pocketed bait earns nothing if a child can see his tail just then" {
 test "a link that was lost to a break or a bonk isn't bait, even if it once was" {
   var show = Show(:high_street)
   bench_policeman(edit show)
-  show.follow(450.0, 580.0, 200)
+  follow(edit show, Vector(450.0, 580.0), 200)
   show.leave_bait()
   for (x, y) in [(650.0, 600.0), (450.0, 600.0), (900.0, 600.0), (1020.0, 420.0)] {
-    show.follow(x, y, 80)
+    follow(edit show, Vector(x, y), 80)
   }
 
   // What was bait is now the last link of the string, which he lifts out of the trapdoor.
-  show.follow(1070.0, 170.0, 120)
+  follow(edit show, Vector(1070.0, 170.0), 120)
   expect show.sausages.held() == 12
   if each(true, false) { show.bonk() } else { cut(edit show, 11) }
   show.crocodile = Crocodile(acts.opening_mark, show.act.set())
-  show.follow(235.0, 410.0, 200)
+  follow(edit show, Vector(235.0, 410.0), 200)
 
   link = show.parts().last()?.at else panic("it's lying there")
   show.cues.clear()
@@ -512,12 +518,12 @@ test "a bonk flings what he holds, and leaves his bait where it lies" {
   var show = Show(:high_street)
   bench_policeman(edit show)
   for (x, y) in [(235.0, 410.0), (700.0, 580.0)] {
-    show.follow(x, y, 200)
+    follow(edit show, Vector(x, y), 200)
     show.leave_bait()
   }
 
-  show.follow(600.0, 580.0, 200)
-  show.follow(550.0, 400.0, 200)
+  follow(edit show, Vector(600.0, 580.0), 200)
+  follow(edit show, Vector(550.0, 400.0), 200)
   bait = copy show.sausages.pieces[1..].map(piece => piece.middles()[0])
   expect bait.size == 2 and bait[0].x < 340.0 and bait[1].y > stage.floor
 
@@ -525,7 +531,7 @@ test "a bonk flings what he holds, and leaves his bait where it lies" {
     show.land_blow(copy show.crocodile.at)
   } else {
     park_policeman(edit show, 560.0)
-    show.follow(550.0, 400.0, 1)
+    follow(edit show, Vector(550.0, 400.0), 1)
     bench_policeman(edit show)
   }
 

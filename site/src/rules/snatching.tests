@@ -1,12 +1,8 @@
 // What he snatches back trails as one string with what he holds.
 import ./acts { Act }
 import ./rope
-import ./show { Show, bench_policeman, cut, strike }
+import ./show { Show, bench_policeman, cut, follow, strike }
 import ./vector { Vector }
-
-fn follow(edit play: Show, x: F64, y: F64, ticks: Int) {
-  for _ in 0..ticks { play.tick(Vector(x, y)) }
-}
 
 // How far the furthest link that he holds is from his jaws.
 fn trail(play: Show) -> F64 {
@@ -18,22 +14,22 @@ fn trail(play: Show) -> F64 {
 fn after_baiting(links: Int) -> Show {
   var play = Show(:rooftops)
   for _ in 0..links {
-    follow(edit play, 235.0, 410.0, 9)
+    follow(edit play, Vector(235.0, 410.0), 9)
     play.leave_bait()
   }
 
-  follow(edit play, 235.0, 370.0, 30)
-  follow(edit play, 247.0, 476.0, 90)
+  follow(edit play, Vector(235.0, 370.0), 30)
+  follow(edit play, Vector(247.0, 476.0), 90)
   expect play.sausages.held() == 22
   play
 }
 
 test "bait that's snatched back streams out as far as a string that was never broken" {
   var mended = after_baiting(21), whole = after_baiting(0)
-  follow(edit mended, 235.0, 270.0, 60)
-  follow(edit whole, 235.0, 270.0, 60)
-  follow(edit mended, 1000.0, 270.0, 90)
-  follow(edit whole, 1000.0, 270.0, 90)
+  follow(edit mended, Vector(235.0, 270.0), 60)
+  follow(edit whole, Vector(235.0, 270.0), 60)
+  follow(edit mended, Vector(1000.0, 270.0), 90)
+  follow(edit whole, Vector(1000.0, 270.0), 90)
   expect trail(whole) > 500.0 and trail(mended).is_near(trail(whole), 30.0)
   expect mended.sausages.pieces.map(piece => piece.links()) == [22]
 }
@@ -41,25 +37,31 @@ test "bait that's snatched back streams out as far as a string that was never br
 test "bait that's snatched back catches on a hook, and snaps there" {
   var play = after_baiting(21)
   bench_policeman(edit play)
-  follow(edit play, 235.0, 170.0, 60)
-  while play.sausages.snagged() is none and play.ticks < 600 { follow(edit play, 1000.0, 170.0, 1) }
+  follow(edit play, Vector(235.0, 170.0), 60)
+  while play.sausages.snagged() is none and play.ticks < 600 {
+    follow(edit play, Vector(1000.0, 170.0), 1)
+  }
+
   caught = play.sausages.snagged() else panic("it never caught")
-  while not play.cues.has(:snap) and play.ticks < 800 { follow(edit play, 1000.0, 170.0, 1) }
+  while not play.cues.has(:snap) and play.ticks < 800 {
+    follow(edit play, Vector(1000.0, 170.0), 1)
+  }
+
   expect play.sausages.held() == caught.knot and play.sausages.dropped() == 22 - caught.knot
 }
 
 test "a string that the truncheon has cut is one string of twelve once he snatches it back" {
   var play = Show(:high_street)
   bench_policeman(edit play)
-  follow(edit play, 340.0, 150.0, 60)
+  follow(edit play, Vector(340.0, 150.0), 60)
   strike(edit play, 5)
-  follow(edit play, 340.0, 150.0, 90)
+  follow(edit play, Vector(340.0, 150.0), 90)
   expect play.sausages.held() == 5 and play.sausages.dropped() == 7
 
   lying = copy play.sausages.pieces[1].middles()[each(0, 3, 6)]
-  follow(edit play, lying.x, lying.y, 90)
+  follow(edit play, lying, 90)
   expect play.sausages.pieces.map(piece => (piece.links(), piece.is_held())) == [(12, true)]
-  follow(edit play, 1000.0, 400.0, 70)
+  follow(edit play, Vector(1000.0, 400.0), 70)
   expect trail(play) > 320.0
   play.leave_bait()
   expect play.sausages.held() == 11 and play.sausages.dropped() == 1
@@ -72,19 +74,19 @@ type Losses = List<Loss> where it.size <= 21
 fn after_losing(act: Act, losses: [Loss]) -> Show {
   var play = Show(act)
   bench_policeman(edit play)
-  follow(edit play, 235.0, 585.0, 200)
+  follow(edit play, Vector(235.0, 585.0), 200)
   for loss in losses {
     match loss {
       :bait => play.leave_bait()
       :cut(knot) => cut(edit play, knot)
     }
 
-    follow(edit play, 235.0, 585.0, 5)
+    follow(edit play, Vector(235.0, 585.0), 5)
   }
 
-  for x in [400.0, 130.0, 400.0, 130.0] { follow(edit play, x, 605.0, 60) }
-  follow(edit play, 240.0, 370.0, 150)
-  follow(edit play, 1070.0, 370.0, 90)
+  for x in [400.0, 130.0, 400.0, 130.0] { follow(edit play, Vector(x, 605.0), 60) }
+  follow(edit play, Vector(240.0, 370.0), 150)
+  follow(edit play, Vector(1070.0, 370.0), 90)
   play
 }
 

@@ -120,7 +120,7 @@ fn check_sausages(before: Show, after: Show) {
   expect caught.size <= 1 and caught.all(piece => piece.is_held())
 }
 
-fn follow(edit play: Show, hand: Vector, ticks: Int) {
+fn checked_ticks(edit play: Show, hand: Vector, ticks: Int) {
   for _ in 0..ticks { checked_tick(edit play, hand) }
 }
 
@@ -161,9 +161,9 @@ test "an act keeps the rules as far as the curtain, wherever the hand goes" (
   detour: [Spot; 2],
 ) {
   var play = Show(act)
-  for spot in opening { follow(edit play, spot.at(), 50) }
+  for spot in opening { checked_ticks(edit play, spot.at(), 50) }
   tease(edit play)
-  for spot in detour { follow(edit play, spot.at(), 50) }
+  for spot in detour { checked_ticks(edit play, spot.at(), 50) }
   dash(edit play)
   haul_away(edit play)
 }
@@ -175,14 +175,14 @@ test "an act keeps the rules as far as the curtain, wherever he leaves bait" (
 ) {
   var play = Show(act)
   for i, spot in spots {
-    follow(edit play, spot.at(), 20 + Int(presses[i]) / 4)
+    checked_ticks(edit play, spot.at(), 20 + Int(presses[i]) / 4)
     (held, dropped) = (play.sausages.held(), play.sausages.dropped())
     left = if play.can_leave_bait() { 1 } else { 0 }
     play.leave_bait()
     expect play.sausages.held() == held - left and play.sausages.dropped() == dropped + left
   }
 
-  follow(edit play, Vector(235.0, 580.0), 400)
+  checked_ticks(edit play, Vector(235.0, 580.0), 400)
   open_door(edit play)
   dash(edit play)
   haul_away(edit play)
@@ -195,9 +195,9 @@ test "the rules hold when he takes back a piece, wherever he's been waiting and 
 ) {
   var play = Show(act)
   bench_policeman(edit play)
-  follow(edit play, spot.at(), 200 + Int(wait))
+  checked_ticks(edit play, spot.at(), 200 + Int(wait))
   lay_string_by_him(edit play)
-  follow(edit play, spot.at(), 30)
+  checked_ticks(edit play, spot.at(), 30)
 
   // Even a benched policeman can be bumped into.
   expect play.sausages.held() == act.sausages or play.bonks > 0
@@ -221,7 +221,7 @@ test "a minute of sweeping above the helmet leaves the door shut" {
 fn unwatched(act: Act) -> Show {
   var play = Show(act)
   bench_policeman(edit play)
-  follow(edit play, Vector(900.0, 440.0), 150)
+  checked_ticks(edit play, Vector(900.0, 440.0), 150)
   play
 }
 
@@ -234,8 +234,8 @@ fn start_leaving(edit play: Show) {
 // He comes to the open door with the string still caught on the hook above it.
 fn snagged_at_the_door() -> Show {
   var play = unwatched(:rooftops)
-  follow(edit play, Vector(990.0, 230.0), 70)
-  follow(edit play, Vector(1090.0, 300.0), 10)
+  checked_ticks(edit play, Vector(990.0, 230.0), 70)
+  checked_ticks(edit play, Vector(1090.0, 300.0), 10)
   open_door(edit play)
   while not play.is_at_door() { checked_tick(edit play, stage.door) }
   expect play.sausages.snagged()?.knot == 5
@@ -254,7 +254,7 @@ test "every piece that he holds is stolen, however the string was cut" (act: Act
 
 test "a string that trails down a trapdoor is hauled out whole" {
   var play = unwatched(each(Act.all))
-  follow(edit play, Vector(1000.0, 580.0), 150)
+  checked_ticks(edit play, Vector(1000.0, 580.0), 150)
   start_leaving(edit play)
   expect play.parts().any(part => part.at.y > stage.floor)
   haul_away(edit play)
@@ -273,7 +273,7 @@ test "if he tugs on at the door, the string snaps at the hook, and he keeps his 
 
 test "he can ease off a snag even at the door, and get away with the whole string" {
   var play = snagged_at_the_door()
-  follow(edit play, Vector(1060.0, 340.0), 60)
+  checked_ticks(edit play, Vector(1060.0, 340.0), 60)
   dash(edit play)
   haul_away(edit play)
   expect play.sausages.stolen == 22
@@ -289,11 +289,11 @@ fn links_safe_from(blow: Vector, play: Show) -> Int {
 
 test "whenever a blow lands in the doorway, he keeps just the links that had got past it" {
   var start = unwatched(each(Act.all)), blows = 0
-  follow(edit start, stage.door, 60)
+  checked_ticks(edit start, stage.door, 60)
   start_leaving(edit start)
   for delay in 0..100 {
     var play = copy start, kept = start.act.sausages
-    follow(edit play, stage.door, delay)
+    checked_ticks(edit play, stage.door, delay)
     post_policeman(edit play, 1000.0)
     while play.progress == :leaving and not play.cues.has(:snap) { checked_tick(edit play, none) }
     if play.cues.has(:snap) and play.policeman.lead is some(aim) {
@@ -320,7 +320,7 @@ test "a getaway ends with some supper, whatever snags, cuts and blows come toget
   var play = if is_snagged { snagged_at_the_door() } else { unwatched(act) }
   for knot in cuts { cut_and_hold(edit play, knot) }
   start_leaving(edit play)
-  follow(edit play, stage.door, delay)
+  checked_ticks(edit play, stage.door, delay)
   post_policeman(edit play, 1050.0 - F64(distance))
   haul_away(edit play)
   expect play.progress == :over(:escaped) and play.bonks == 0 and play.sausages.held() == 0
@@ -330,9 +330,9 @@ test "a getaway ends with some supper, whatever snags, cuts and blows come toget
 fn down_to_one_link() -> Show {
   var play = Show(:high_street)
   bench_policeman(edit play)
-  follow(edit play, Vector(500.0, 440.0), 25)
+  checked_ticks(edit play, Vector(500.0, 440.0), 25)
   cut(edit play, 1)
-  follow(edit play, Vector(995.0, 430.0), 120)
+  checked_ticks(edit play, Vector(995.0, 430.0), 120)
   open_door(edit play)
   expect play.sausages.held() == 1 and play.progress == :sneaking
   play
@@ -343,7 +343,7 @@ fn late_getaway() -> Show {
   var play = down_to_one_link()
   post_policeman(edit play, 900.0)
   while play.policeman.duty != :winding_up { checked_tick(edit play, none) }
-  follow(edit play, Vector(995.0, 430.0), 21)
+  checked_ticks(edit play, Vector(995.0, 430.0), 21)
   dash(edit play)
   play
 }
