@@ -1,7 +1,7 @@
 // The policeman guarding the other trapdoor, in whole shows.
 import ./acts { Act }
 import ./policeman { Duty }
-import ./show { Show, bench_policeman, follow, post_policeman }
+import ./show { Show, follow, root_policeman_aside, set_policeman_walking }
 import ./sight { policeman_sees }
 import ./stage
 import ./vector { Vector }
@@ -75,13 +75,13 @@ test "if he cuts the string as it goes down, he still goes on guard" {
 
 test "after a dive down the right trapdoor in act III, he guards the left one" {
   var play = Show(:rooftops)
-  bench_policeman(edit play)
+  root_policeman_aside(edit play)
   for _ in 0..700 {
     play.tick(if play.sausages.snagged() is none { Vector(900.0, 232.0) } else { none })
   }
 
   // From 750, the last that he sees is a link that has swung wide of the trapdoor.
-  post_policeman(edit play, each(500.0, 600.0, 750.0))
+  set_policeman_walking(edit play, each(500.0, 600.0, 750.0))
   dive_in_the_beam(edit play, 810.0)
   await_duty(edit play, Vector(810.0, cellar), :guarding)
   expect play.sausages.held() == 22

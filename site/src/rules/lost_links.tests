@@ -1,6 +1,6 @@
 // A dropped link that the children can see, and the policeman can't get.
 import ./acts { Act }
-import ./show { Show, bench_policeman, follow, let_fall, ticks_per_second }
+import ./show { Show, follow, let_fall, root_policeman_aside, ticks_per_second }
 import ./sight { policeman_sees }
 import ./stage
 import ./vector { Vector }
@@ -58,7 +58,7 @@ test "a link that's dropped again is news again, and doesn't revive one that the
   play.leave_bait()
   expect follow(edit play, behind_the_shop, 300).all(cue => cue is not :shout(_))
 
-  bench_policeman(edit play)
+  root_policeman_aside(edit play)
   follow(edit play, Vector(315.0, 470.0), 60)
   expect play.sausages.held() == 11
   follow(edit play, Vector(315.0, 450.0), 60)

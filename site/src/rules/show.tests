@@ -12,20 +12,18 @@ pub fn follow(edit show: Show, hand: Vector?, ticks: Int) -> ignorable List<Cue>
   cues
 }
 
-// Stands him still, with his back to the middle of the booth.
-fn park_policeman(edit show: Show, x: F64) {
-  show.policeman = Policeman(Stance { x, facing: :right }, 0.0)
+// He starts a fresh patrol from here, at the act's pace.
+pub fn set_policeman_walking(edit show: Show, x: F64, facing: Facing = :right) {
+  show.policeman = Policeman(Stance { x, facing }, show.act.pace)
 }
 
-// Stands him here, facing the door.
-pub fn post_policeman(edit show: Show, x: F64) {
-  show.policeman = Policeman(Stance { x, facing: :right }, show.act.pace)
+// He can't walk, though he can still look, turn and strike.
+pub fn root_policeman_at(edit show: Show, x: F64, facing: Facing = :right) {
+  show.policeman = Policeman(Stance { x, facing }, 0.0)
 }
 
-// Stands him with his face to the wall, where he can't reach anything.
-pub fn bench_policeman(edit show: Show) {
-  show.policeman = Policeman(Stance { x: 150.0, facing: :left }, 0.0)
-}
+// He can't walk, and has his face to the left wall, where there's nothing to reach.
+pub fn root_policeman_aside(edit show: Show) { root_policeman_at(edit show, 150.0, facing: :left) }
 
 pub fn open_door(edit show: Show) {
   while not show.is_door_open() {
@@ -119,7 +117,7 @@ test "a blow that lands on the string breaks it, and one that lands on nothing i
 test "he pockets the sausage that he can see, and not those just behind the hedge" {
   var show = Show(:high_street)
   show.sausages = strewn(List.filled(11, 770) + [800])
-  show.policeman = Policeman(Stance { x: 900.0, facing: :left }, show.act.pace)
+  set_policeman_walking(edit show, 900.0, facing: :left)
   follow(edit show, Vector(235.0, 410.0), 600)
   expect show.sausages.confiscated == 1
   expect show.sausages.pieces.all(piece => piece.middles()[0].x == 770.0)
@@ -147,7 +145,7 @@ test "a low swoop over the policeman gets three laughs" {
 fn Show.skim_to(edit self, x: F64) -> Int {
   var earned = 0
   for _ in 0..100 {
-    park_policeman(edit self, 800.0)
+    root_policeman_at(edit self, 800.0)
     if follow(edit self, Vector(x, 300.0), 1).has(:laugh(:swoop, 3)) { earned += 3 }
   }
 
@@ -160,7 +158,7 @@ test "a skim earns 3, then nothing, and 3 again once he has vanished" {
   expect [show.skim_to(1050.0), show.skim_to(500.0), show.skim_to(1050.0)] == [3, 0, 0]
   expect show.comedy.laughs == 3 and show.comedy.spent == [:swoop]
 
-  bench_policeman(edit show)
+  root_policeman_aside(edit show)
   expect follow(edit show, Vector(900.0, 580.0), 240).has(:vanish) and show.comedy.spent == []
   follow(edit show, Vector(1000.0, 300.0), 60)
   expect show.skim_to(500.0) == 3 and show.comedy.laughs == 6
@@ -204,13 +202,13 @@ test "one link, shown to one child for one tick, starts the second again" {
 // He lies behind the hedge, and the policeman is put on the other side of him for one tick.
 fn Show.pass_under_his_nose(edit self) -> List<Cue> {
   @comedy.pass_time(300.0)
-  park_policeman(edit self, if @policeman.stance.x < 680.0 { 690.0 } else { 670.0 })
+  root_policeman_at(edit self, if @policeman.stance.x < 680.0 { 690.0 } else { 670.0 })
   follow(edit self, Vector(680.0, 440.0), 1)
 }
 
 test "staying hidden doesn't freshen a gag, before he's been seen or after he has vanished" {
   var show = Show(:high_street)
-  bench_policeman(edit show)
+  root_policeman_aside(edit show)
   expect not follow(edit show, Vector(235.0, 410.0), 300).has(:vanish)
   expect follow(edit show, Vector(680.0, 440.0), 300).has(:vanish)
   expect show.pass_under_his_nose() == [:laugh(:stroll, 5)]
@@ -220,7 +218,7 @@ test "staying hidden doesn't freshen a gag, before he's been seen or after he ha
 
 test "a gag on the very tick of a vanishing pays, and is spent again" {
   var show = Show(:high_street)
-  bench_policeman(edit show)
+  root_policeman_aside(edit show)
   while show.vanishing.ticks_since_seen != 58 { follow(edit show, Vector(680.0, 440.0), 1) }
   expect show.pass_under_his_nose() == [:laugh(:stroll, 5)]
   expect show.pass_under_his_nose() == [:vanish, :laugh(:stroll, 5)]
@@ -235,10 +233,10 @@ test "down one trapdoor and up the other, just behind the policeman's back, is a
     (450.0, 550.0, Facing.right, 0),
   )
   var show = Show(:high_street)
-  bench_policeman(edit show)
+  root_policeman_aside(edit show)
   follow(edit show, Vector(450.0, 580.0), 200)
   follow(edit show, Vector(up, 580.0), 200)
-  show.policeman = Policeman(Stance { x, facing }, 0.0)
+  root_policeman_at(edit show, x, facing: facing)
   expect follow(edit show, Vector(up, 450.0), 25).has(:laugh(:pop_up, 4)) == (laughs > 0)
   expect show.crocodile.at.y < 480.0 and show.comedy.laughs == laughs
 }
@@ -262,7 +260,7 @@ test "a blow is funny only if it nearly lands" {
 
 test "the door stays shut until the act has had its laughs" {
   var show = Show(:high_street)
-  bench_policeman(edit show)
+  root_policeman_aside(edit show)
   follow(edit show, Vector(1070.0, 430.0), 160)
   expect show.is_at_door() and show.progress == :sneaking
 
@@ -275,11 +273,11 @@ test "the door stays shut until the act has had its laughs" {
 
 test "a blow just as the last link clears the door doesn't cost him that link" {
   var show = Show(:high_street)
-  bench_policeman(edit show)
+  root_policeman_aside(edit show)
   follow(edit show, Vector(1070.0, 430.0), 160)
   open_door(edit show)
   follow(edit show, Vector(1070.0, 430.0), 24)
-  post_policeman(edit show, 1000.0)
+  set_policeman_walking(edit show, 1000.0)
   while show.progress == :leaving { show.tick(none) }
   expect show.cues.has(:swish)
   expect show.sausages.stolen == 12
@@ -288,7 +286,7 @@ test "a blow just as the last link clears the door doesn't cost him that link" {
 // Flies high across the first act, until the string catches on its hook.
 fn snagged_show() -> Show {
   var show = Show(:high_street)
-  bench_policeman(edit show)
+  root_policeman_aside(edit show)
   follow(edit show, Vector(400.0, 145.0), 50)
   while show.sausages.snagged() is none and show.ticks < 200 {
     follow(edit show, Vector(1000.0, 145.0), 1)
@@ -341,7 +339,7 @@ test "the string gives away a hiding place, until he has reeled it in" {
     (Act.rooftops, 620.0, 420.0),
   )
   var show = Show(act)
-  bench_policeman(edit show)
+  root_policeman_aside(edit show)
   while show.crocodile.at.distance_to(Vector(x, y)) > 60.0 {
     show.tick(if show.sausages.snagged() is none { Vector(x, y) } else { none })
   }
@@ -356,7 +354,7 @@ test "the string gives away a hiding place, until he has reeled it in" {
 
 test "he vanishes a second after the last link is hidden, and staying there does no more" {
   var show = Show(:high_street)
-  bench_policeman(edit show)
+  root_policeman_aside(edit show)
   follow(edit show, Vector(450.0, 580.0), 30)
   while show.audience.watchers() > 0 { follow(edit show, Vector(450.0, 580.0), 1) }
   expect not follow(edit show, Vector(450.0, 580.0), 58).has(:vanish)
@@ -366,7 +364,7 @@ test "he vanishes a second after the last link is hidden, and staying there does
 
 test "a piece that he snatches while he's hiding is reeled in, and doesn't leap out of sight" {
   var show = Show(:high_street)
-  bench_policeman(edit show)
+  root_policeman_aside(edit show)
   follow(edit show, Vector(700.0, 460.0), 300)
   show.sausages = laid_out(12)
   show.sausages.drop_all()
@@ -380,7 +378,7 @@ test "a piece that he snatches while he's hiding is reeled in, and doesn't leap 
 
 test "a piece that he adds to the string while he's hiding is reeled in, and doesn't leap either" {
   var show = Show(:high_street)
-  bench_policeman(edit show)
+  root_policeman_aside(edit show)
   follow(edit show, Vector(700.0, 460.0), 300)
   show.sausages = laid_out(12)
   cut(edit show, 3)
@@ -392,7 +390,7 @@ test "a piece that he adds to the string while he's hiding is reeled in, and doe
 
 test "the children see his eyes when he peeps out of a trapdoor, and not once he ducks" {
   var show = Show(:high_street)
-  bench_policeman(edit show)
+  root_policeman_aside(edit show)
   follow(edit show, Vector(450.0, 580.0), 300)
   expect show.audience.watchers() == 0
   follow(edit show, Vector(450.0, 503.0), 120)
@@ -425,7 +423,7 @@ test "nobody knows of bait in the cellar, and he takes it back only after moving
 test "leaving bait in a hiding place doesn't jerk the string into view" {
   (act, x, y) = each((Act.high_street, 690.0, 440.0), (Act.rooftops, 620.0, 420.0))
   var show = Show(act)
-  bench_policeman(edit show)
+  root_policeman_aside(edit show)
   follow(edit show, Vector(x, y), 500)
   show.leave_bait()
   for _ in 0..120 {
@@ -452,7 +450,7 @@ fn Show.lure_policeman(edit self) -> List<Text> {
 
 test "children who see only his bait point and shout, but he isn't seen by them" {
   var show = Show(:high_street)
-  bench_policeman(edit show)
+  root_policeman_aside(edit show)
   follow(edit show, Vector(350.0, 450.0), 60)
   show.leave_bait()
   follow(edit show, Vector(200.0, 430.0), 300)
@@ -490,7 +488,7 @@ test "pocketed bait earns nothing if a child can see his tail just then" {
 
 test "a link that was lost to a break or a bonk isn't bait, even if it once was" {
   var show = Show(:high_street)
-  bench_policeman(edit show)
+  root_policeman_aside(edit show)
   follow(edit show, Vector(450.0, 580.0), 200)
   show.leave_bait()
   for (x, y) in [(650.0, 600.0), (450.0, 600.0), (900.0, 600.0), (1020.0, 420.0)] {
@@ -516,7 +514,7 @@ test "a link that was lost to a break or a bonk isn't bait, even if it once was"
 
 test "a bonk flings what he holds, and leaves his bait where it lies" {
   var show = Show(:high_street)
-  bench_policeman(edit show)
+  root_policeman_aside(edit show)
   for (x, y) in [(235.0, 410.0), (700.0, 580.0)] {
     follow(edit show, Vector(x, y), 200)
     show.leave_bait()
@@ -530,9 +528,9 @@ test "a bonk flings what he holds, and leaves his bait where it lies" {
   if each(true, false) {
     show.land_blow(copy show.crocodile.at)
   } else {
-    park_policeman(edit show, 560.0)
+    root_policeman_at(edit show, 560.0)
     follow(edit show, Vector(550.0, 400.0), 1)
-    bench_policeman(edit show)
+    root_policeman_aside(edit show)
   }
 
   expect show.bonks == 1 and show.sausages.dropped() == 12

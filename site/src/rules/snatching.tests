@@ -1,7 +1,7 @@
 // What he snatches back trails as one string with what he holds.
 import ./acts { Act }
 import ./rope
-import ./show { Show, bench_policeman, cut, follow, strike }
+import ./show { Show, cut, follow, root_policeman_aside, strike }
 import ./vector { Vector }
 
 // How far the furthest link that he holds is from his jaws.
@@ -36,7 +36,7 @@ test "bait that's snatched back streams out as far as a string that was never br
 
 test "bait that's snatched back catches on a hook, and snaps there" {
   var play = after_baiting(21)
-  bench_policeman(edit play)
+  root_policeman_aside(edit play)
   follow(edit play, Vector(235.0, 170.0), 60)
   while play.sausages.snagged() is none and play.ticks < 600 {
     follow(edit play, Vector(1000.0, 170.0), 1)
@@ -52,7 +52,7 @@ test "bait that's snatched back catches on a hook, and snaps there" {
 
 test "a string that the truncheon has cut is one string of twelve once he snatches it back" {
   var play = Show(:high_street)
-  bench_policeman(edit play)
+  root_policeman_aside(edit play)
   follow(edit play, Vector(340.0, 150.0), 60)
   strike(edit play, 5)
   follow(edit play, Vector(340.0, 150.0), 90)
@@ -73,7 +73,7 @@ type Losses = List<Loss> where it.size <= 21
 // He loses links in the cellar, sweeps it for them, and then flies across the stage.
 fn after_losing(act: Act, losses: [Loss]) -> Show {
   var play = Show(act)
-  bench_policeman(edit play)
+  root_policeman_aside(edit play)
   follow(edit play, Vector(235.0, 585.0), 200)
   for loss in losses {
     match loss {

@@ -3,8 +3,8 @@ import ./acts { Act }
 import ./comedy { Gag }
 import ./cues { Cue }
 import ./show {
-  Show, bench_policeman, cut, cut_and_hold, lay_string_by_him, open_door, post_policeman,
-  ticks_per_second,
+  Show, cut, cut_and_hold, lay_string_by_him, open_door, root_policeman_aside,
+  set_policeman_walking, ticks_per_second,
 }
 import ./sight { Seat, child_sees, policeman_sees }
 import ./stage
@@ -194,12 +194,12 @@ test "the rules hold when he takes back a piece, wherever he's been waiting and 
   wait: u8,
 ) {
   var play = Show(act)
-  bench_policeman(edit play)
+  root_policeman_aside(edit play)
   checked_ticks(edit play, spot.at(), 200 + Int(wait))
   lay_string_by_him(edit play)
   checked_ticks(edit play, spot.at(), 30)
 
-  // Even a benched policeman can be bumped into.
+  // Even a rooted policeman can be bumped into.
   expect play.sausages.held() == act.sausages or play.bonks > 0
 }
 
@@ -220,7 +220,7 @@ test "a minute of sweeping above the helmet leaves the door shut" {
 
 fn unwatched(act: Act) -> Show {
   var play = Show(act)
-  bench_policeman(edit play)
+  root_policeman_aside(edit play)
   checked_ticks(edit play, Vector(900.0, 440.0), 150)
   play
 }
@@ -294,7 +294,7 @@ test "whenever a blow lands in the doorway, he keeps just the links that had got
   for delay in 0..100 {
     var play = copy start, kept = start.act.sausages
     checked_ticks(edit play, stage.door, delay)
-    post_policeman(edit play, 1000.0)
+    set_policeman_walking(edit play, 1000.0)
     while play.progress == :leaving and not play.cues.has(:snap) { checked_tick(edit play, none) }
     if play.cues.has(:snap) and play.policeman.lead is some(aim) {
       blows += 1
@@ -321,7 +321,7 @@ test "a getaway ends with some supper, whatever snags, cuts and blows come toget
   for knot in cuts { cut_and_hold(edit play, knot) }
   start_leaving(edit play)
   checked_ticks(edit play, stage.door, delay)
-  post_policeman(edit play, 1050.0 - F64(distance))
+  set_policeman_walking(edit play, 1050.0 - F64(distance))
   haul_away(edit play)
   expect play.progress == :over(:escaped) and play.bonks == 0 and play.sausages.held() == 0
 }
@@ -329,7 +329,7 @@ test "a getaway ends with some supper, whatever snags, cuts and blows come toget
 // He waits just short of the open door, with one link in his jaws and the rest left behind.
 fn down_to_one_link() -> Show {
   var play = Show(:high_street)
-  bench_policeman(edit play)
+  root_policeman_aside(edit play)
   checked_ticks(edit play, Vector(500.0, 440.0), 25)
   cut(edit play, 1)
   checked_ticks(edit play, Vector(995.0, 430.0), 120)
@@ -341,7 +341,7 @@ fn down_to_one_link() -> Show {
 // He ducks into the door so late that the blow is still going to land on his head.
 fn late_getaway() -> Show {
   var play = down_to_one_link()
-  post_policeman(edit play, 900.0)
+  set_policeman_walking(edit play, 900.0)
   while play.policeman.duty != :winding_up { checked_tick(edit play, none) }
   checked_ticks(edit play, Vector(995.0, 430.0), 21)
   dash(edit play)
