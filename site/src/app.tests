@@ -1,5 +1,5 @@
 import test_tabs { BrowserTab, becomes_true, css, open_blank_tab, open_tab, wait }
-import ./helpers { aim_at, lead, open_act, position }
+import ./helpers { aim_at, lead, open_act, open_on_phone, position }
 import ./rules/vector { Vector }
 
 with test_tabs
@@ -210,10 +210,7 @@ test "bumping the policeman costs a bonk and the string, and Restart gives them 
 }
 
 test "on a phone, the page fits and the crocodile rides above the finger" {
-  tab = open_blank_tab()
-  tab.add_touch_screen()
-  tab.resize(390, 800)
-  tab.visit("/")
+  tab = open_on_phone(390, 800)
   tab.tap("Play act III: Over the Rooftops")
   expect not tab.overflows_horizontally(css("html"))
   tab.finger_down(css(".picture"), 235.0, 410.0)
@@ -225,10 +222,7 @@ test "on a phone, the page fits and the crocodile rides above the finger" {
 test "on a phone held either way, the buttons are on the screen during play" {
   set_time_limit(120s)
   (width, height) = each((844, 390), (667, 331), (390, 844), (375, 553))
-  tab = open_blank_tab()
-  tab.add_touch_screen()
-  tab.resize(width, height)
-  tab.visit("/")
+  tab = open_on_phone(width, height)
   tab.tap("Play act III: Over the Rooftops")
   tab.press("p")
   wait(100ms)

@@ -1,6 +1,6 @@
 // Leaving bait, by the key and by the button.
-import test_tabs { BrowserTab, becomes_true, css, open_blank_tab, open_tab, wait }
-import ./helpers { lead, open_act, position }
+import test_tabs { BrowserTab, becomes_true, css, open_tab, wait }
+import ./helpers { lead, open_act, open_on_phone, position }
 import ./rules/vector { Vector }
 
 with test_tabs
@@ -54,10 +54,7 @@ test "no link falls while play is stopped, or when it resumes" {
 test "a second finger leaves a link, and the first goes on steering" {
   set_time_limit(120s)
   (width, height) = each((390, 844), (844, 390))
-  tab = open_blank_tab()
-  tab.add_touch_screen()
-  tab.resize(width, height)
-  tab.visit("/")
+  tab = open_on_phone(width, height)
   tab.tap("Play act I: The High Street")
   tab.finger_down(css(".picture"), 235.0, 480.0)
   wait(200ms)

@@ -1,4 +1,4 @@
-import test_tabs { BrowserTab, css, open_tab, wait }
+import test_tabs { BrowserTab, css, open_blank_tab, open_tab, wait }
 import ./rules/vector { Vector }
 
 // Points at a place in the picture, whatever size it's drawn at.
@@ -24,5 +24,14 @@ pub fn lead(tab: BrowserTab, x: F64, y: F64, time: Duration) {
 pub fn open_act() -> BrowserTab {
   tab = open_tab("/")
   tab.click("Play act I: The High Street")
+  tab
+}
+
+// Opens the playbill on a touch screen of this size.
+pub fn open_on_phone(width: Int, height: Int) -> BrowserTab {
+  tab = open_blank_tab()
+  tab.add_touch_screen()
+  tab.resize(width, height)
+  tab.visit("/")
   tab
 }

@@ -1,8 +1,5 @@
-import ./scenery { Flat }
-import ./sight { Kind }
+import ./sight { Kind, one_hut }
 
-// The hut's walls run from x = 495 to 705.
-const beach = Stage { flats: [Flat { prop: :hut, at: Vector(600.0, 500.0) }], trapdoors: [900.0] }
 const constable = Stance { x: 250.0, facing: :right }
 
 fn part_at(kind: Kind, x: F64, y: F64) -> Part { Part { kind, at: Vector(x, y) } }
@@ -10,7 +7,7 @@ fn part_at(kind: Kind, x: F64, y: F64) -> Part { Part { kind, at: Vector(x, y) }
 fn shouts_at(parts: [Part], ticks: Int) -> List<Text> {
   var audience = Audience(), heard = List<Text>()
   for _ in 0..ticks {
-    if audience.watch(parts, beach, constable) is some(shout) {
+    if audience.watch(parts, one_hut, constable) is some(shout) {
       heard.push("{shout.seat.child}: {shout.words()}")
     }
   }

@@ -1,7 +1,6 @@
-import ./scenery { Flat }
+import ./sight { one_hut }
 
 const constable = Stance { x: 600.0, facing: :right }
-const with_hut = Stage { flats: [Flat { prop: :hut, at: Vector(600.0, 500.0) }] }
 
 fn gag_for_passing(y: F64, set: Stage) -> Gag? {
   var comedy = Comedy()
@@ -11,7 +10,7 @@ fn gag_for_passing(y: F64, set: Stage) -> Gag? {
 
 test "passing the policeman is funny only if it's close" {
   expect gag_for_passing(300.0, Stage {}) == :swoop
-  expect gag_for_passing(420.0, with_hut) == :stroll
+  expect gag_for_passing(420.0, one_hut) == :stroll
   expect gag_for_passing(each(200.0, 420.0, 580.0), Stage {}) is none
 }
 

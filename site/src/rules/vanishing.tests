@@ -1,5 +1,4 @@
-import ./scenery { Flat }
-import ./sight { Kind }
+import ./sight { Kind, one_hut }
 
 // Each run is a number of ticks out of sight, and he's seen for one tick between runs. Returns the
 // ticks on which he vanishes.
@@ -20,8 +19,6 @@ test "he vanishes once for each unbroken second, but not before he's been seen" 
   expect vanishings([0, 600, 60]) == [60, 661]
 }
 
-const with_hut = Stage { flats: [Flat { prop: :hut, at: Vector(600.0, 500.0) }] }
-
 test "any part of him or link that he holds gives him away, but not a dropped link" {
   (kind, is_seen) = each(
     (Kind.crocodile, true),
@@ -31,8 +28,8 @@ test "any part of him or link that he holds gives him away, but not a dropped li
   )
   hidden = Part { kind: :crocodile, at: Vector(600.0, 450.0) }
   constable = Stance { x: 200.0, facing: :left }
-  expect not is_in_sight([hidden], with_hut, constable)
-  expect is_in_sight([hidden, Part { kind, at: Vector(900.0, 450.0) }], with_hut, constable)
+  expect not is_in_sight([hidden], one_hut, constable)
+  expect is_in_sight([hidden, Part { kind, at: Vector(900.0, 450.0) }], one_hut, constable)
     == is_seen
 }
 
