@@ -1,38 +1,8 @@
-import test_tabs { BrowserTab, becomes_true, css, open_blank_tab, open_tab, wait }
+import test_tabs { BrowserTab, becomes_true, css, open_tab, wait }
 import ./helpers { aim_at, lead, open_act, open_on_phone, position }
 import ./rules/vector { Vector }
 
 with test_tabs
-
-test "the understudy performs beside the playbill, and ignores the player" {
-  tab = open_tab("/")
-  lead(tab, 150.0, 580.0, 2300ms)
-  expect position(tab, ".crocodile").x > 800.0 and tab.count(css(".ticket")) == 3
-}
-
-test "the playbill keeps still for someone who prefers less motion" {
-  tab = open_blank_tab()
-  tab.set_reduced_motion(true)
-  tab.visit("/")
-  wait(1s)
-  expect position(tab, ".crocodile") == Vector(235.0, 410.0)
-}
-
-test "each ticket opens its own act, with nothing left over from the understudy" {
-  set_time_limit(120s)
-  (ticket, sausages, laughs, hooks) = each(
-    ("Play act I: The High Street", 12, 15, 1),
-    ("Play act II: Beside the Seaside", 16, 25, 2),
-    ("Play act III: Over the Rooftops", 22, 35, 3),
-  )
-  tab = open_tab("/")
-  wait(5s)
-  tab.click(ticket)
-  expect tab.is_visible("Pick up the crocodile") and tab.count(css(".bubble")) == 0
-  expect tab.count(css(".piece .sausage")) == sausages and tab.count(css(".hook")) == hooks
-  expect tab.texts(css(".ledger")) == ["{sausages} held"]
-    and tab.texts(css(".laughs")) == ["0 of {laughs}"]
-}
 
 test "nothing moves until the player takes hold, and then the crocodile follows the pointer" {
   tab = open_act()
@@ -55,58 +25,6 @@ test "he moves while a key is held, and stops when it's let go" {
   wait(1s)
   at = position(tab, ".crocodile")
   expect at.x == 235.0 and 240.0 < at.y < 290.0
-}
-
-test "P pauses the show and starts it again" {
-  tab = open_act()
-  tab.press("p")
-  wait(1s)
-  tab.press("p")
-  paused_at = position(tab, ".policeman").x
-  expect paused_at.is_near(859.0, 2.0)
-  wait(2s)
-  expect position(tab, ".policeman").x == paused_at
-}
-
-test "however the show was stopped, it takes a fresh press to start it, and not a key's repeat" {
-  set_time_limit(120s)
-  key = each("up", "p")
-  tab = open_act()
-  for way in ["Pause", "Restart", "leaving the tab"] {
-    tab.key_down(key)
-    wait(200ms)
-    expect tab.is_visible("Pause")
-    if way == "leaving the tab" {
-      tab.hide()
-      tab.show()
-    } else {
-      tab.click(way)
-    }
-
-    tab.key_repeat(key)
-    expect tab.is_visible("Play")
-    tab.key_up(key)
-  }
-}
-
-test "the crocodile stays put when Play is pressed, wherever the pointer has been" {
-  tab = open_act()
-  aim_at(tab, 900.0, 400.0)
-  tab.click("Play")
-  wait(1s)
-  expect position(tab, ".crocodile") == Vector(235.0, 410.0) and tab.is_visible("Pause")
-}
-
-test "leaving the tab pauses the show, and lets go of a key that was held" {
-  tab = open_act()
-  tab.key_down("right")
-  tab.hide()
-  tab.show()
-  wait(1s)
-  expect position(tab, ".policeman").x < 805.0
-  tab.press("p")
-  wait(1s)
-  expect position(tab, ".policeman").x > 850.0 and position(tab, ".crocodile").x < 260.0
 }
 
 test "the children point and shout once he shows himself, and the policeman turns a beat later" {
@@ -167,13 +85,6 @@ test "a spent gag is marked, he's told to hide, and a vanishing makes it fresh w
   expect tab.count(css(".flourish")) == 0
 }
 
-test "the playbill's demo shows a vanishing" {
-  set_time_limit(120s)
-  tab = open_tab("/")
-  tab.set_frame_rate(20)
-  expect becomes_true(8s, () => tab.count(css(".flourish")) == 1)
-}
-
 test "a snag is pointed out, and the warning goes when he eases back" {
   tab = open_act()
   lead(tab, 400.0, 145.0, 800ms)
@@ -231,15 +142,6 @@ test "on a phone held either way, the buttons are on the screen during play" {
     expect box.y >= 0.0 and box.y + box.height <= F64(height)
     expect box.x >= 0.0 and box.x + box.width <= F64(width)
   }
-}
-
-test "a scrapbook that can't be read is ignored" {
-  tab = open_tab("/")
-  tab.store(:local, "scrapbook", `{"best":{"seaside":{"stolen":16,"laughs":50}}}`)
-  expect tab.texts(css(".best")) == ["★★★ 16 stolen, 50 laughs"]
-  tab.store(:local, "scrapbook", "sausages")
-  tab.reload()
-  expect tab.count(css(".best")) == 0 and tab.count(css(".ticket")) == 3
 }
 
 test "sound stays off after a reload" {

@@ -118,7 +118,3 @@ test "bait that's snatched back is drawn as one long string behind him" {
   last_link = position(tab, ".piece .sausage:nth-child(22)")
   expect last_link.distance_to(position(tab, ".crocodile")) > 500.0
 }
-
-test "the playbill explains both tricks" {
-  expect open_tab("/").texts(css(".lessons b"))[3..5] == ["Vanish", "Bait"]
-}

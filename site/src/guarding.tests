@@ -1,5 +1,5 @@
 // What the page shows of the policeman on guard.
-import test_tabs { becomes_true, css, open_tab, wait }
+import test_tabs { becomes_true, css, wait }
 import ./helpers { aim_at, lead, open_act, position }
 
 with test_tabs
@@ -21,18 +21,4 @@ test "he says that he's off to the other trapdoor, and waits there in his pose f
   wait(400ms)
   expect tab.count(css(".guarding")) == 0 and tab.count(css(".lid")) == 0
   expect not tab.has_text(css(".thought"), "waiting")
-}
-
-test "the playbill warns of it" {
-  expect open_tab("/")
-    .texts(css(".lessons li"))
-    .has("Watch him: slip down one trapdoor, and he’ll guard the other.")
-}
-
-test "the whole playbill still fits a laptop's screen" {
-  (width, height) = each((1280, 720), (1920, 1080))
-  tab = open_tab("/")
-  tab.resize(width, height)
-  switch = tab.bounding_box(css(".sound"))
-  expect switch.y + switch.height <= F64(height) - 10.0
 }

@@ -1,10 +1,62 @@
-// Where the sign goes while play is stopped.
+// Stopping and starting play, and the sign that shows while it's stopped.
 import test_tabs { BrowserTab, css, wait }
-import ./helpers { lead, open_act, position }
+import ./helpers { aim_at, lead, open_act, position }
 import ./rules/stage
 import ./rules/vector { Vector }
 
 with test_tabs
+
+test "P pauses the show and starts it again" {
+  tab = open_act()
+  tab.press("p")
+  wait(1s)
+  tab.press("p")
+  paused_at = position(tab, ".policeman").x
+  expect paused_at.is_near(859.0, 2.0)
+  wait(2s)
+  expect position(tab, ".policeman").x == paused_at
+}
+
+test "however the show was stopped, it takes a fresh press to start it, and not a key's repeat" {
+  set_time_limit(120s)
+  key = each("up", "p")
+  tab = open_act()
+  for way in ["Pause", "Restart", "leaving the tab"] {
+    tab.key_down(key)
+    wait(200ms)
+    expect tab.is_visible("Pause")
+    if way == "leaving the tab" {
+      tab.hide()
+      tab.show()
+    } else {
+      tab.click(way)
+    }
+
+    tab.key_repeat(key)
+    expect tab.is_visible("Play")
+    tab.key_up(key)
+  }
+}
+
+test "the crocodile stays put when Play is pressed, wherever the pointer has been" {
+  tab = open_act()
+  aim_at(tab, 900.0, 400.0)
+  tab.click("Play")
+  wait(1s)
+  expect position(tab, ".crocodile") == Vector(235.0, 410.0) and tab.is_visible("Pause")
+}
+
+test "leaving the tab pauses the show, and lets go of a key that was held" {
+  tab = open_act()
+  tab.key_down("right")
+  tab.hide()
+  tab.show()
+  wait(1s)
+  expect position(tab, ".policeman").x < 805.0
+  tab.press("p")
+  wait(1s)
+  expect position(tab, ".policeman").x > 850.0 and position(tab, ".crocodile").x < 260.0
+}
 
 // The top left and bottom right corners of something, in the picture's units.
 fn corners(tab: BrowserTab, selector: Str) -> (Vector, Vector) {
