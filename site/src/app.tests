@@ -27,6 +27,17 @@ test "he moves while a key is held, and stops when it's let go" {
   expect at.x == 235.0 and 240.0 < at.y < 290.0
 }
 
+test "opposite keys cancel out, until one is let go" {
+  tab = open_act()
+  tab.key_down("left")
+  tab.key_down("right")
+  wait(1s)
+  expect position(tab, ".crocodile") == Vector(235.0, 410.0)
+  tab.key_up("right")
+  wait(1s)
+  expect position(tab, ".crocodile") == Vector(124.0, 410.0)
+}
+
 test "the children point and shout once he shows himself, and the policeman turns a beat later" {
   tab = open_act()
   lead(tab, 235.0, 410.0, 2s)
@@ -90,6 +101,7 @@ test "a snag is pointed out, and the warning goes when he eases back" {
   lead(tab, 400.0, 145.0, 800ms)
   aim_at(tab, 1000.0, 145.0)
   expect becomes_true(2s, () => tab.is_visible("Snagged! Ease back!"))
+  expect tab.texts(css(".advice")) == ["Snagged! Give it slack, or it will snap."]
   lead(tab, 580.0, 160.0, 700ms)
   expect not tab.is_visible("Snagged! Ease back!")
 }

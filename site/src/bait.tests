@@ -24,6 +24,18 @@ test "a key that's held leaves one link, whether it's E, or Enter or Space on th
   }
 }
 
+test "E and P are left to the browser with Ctrl or Alt, but E still works with Shift" {
+  tab = open_act()
+  tab.click("Play")
+  for keys in ["ctrl+e", "alt+e", "ctrl+p", "alt+p"] {
+    tab.press(keys)
+    expect ledger(tab) == "12 held" and tab.is_visible("Pause")
+  }
+
+  tab.press("shift+e")
+  expect ledger(tab) == "11 held + 1 dropped"
+}
+
 test "a click or a tap on the button leaves one link" {
   tab = open_act()
   tab.click("Play")

@@ -1,19 +1,20 @@
 // Whole acts, played through the page as far as the curtain call.
 import test_tabs { BrowserTab, becomes_true, css, open_tab, wait }
-import ./helpers { lead, open_act, position }
+import ./helpers { aim_at, lead, open_act, position }
 
 with test_tabs
 
 // Runs into the policeman until the act is over.
-pub fn blunder(tab: BrowserTab) {
+fn blunder(tab: BrowserTab) {
   for _ in 0..60 {
     if tab.is_visible("Watch the replay") { return }
     lead(tab, position(tab, ".policeman").x, 350.0, 700ms)
   }
 }
 
-// Peeps out of each trapdoor in turn until the door opens, and waits out the policeman to leave.
-pub fn triumph(tab: BrowserTab) {
+// Peeps out of each trapdoor in turn until the door opens, waits out the policeman, and makes for
+// it.
+fn make_for_the_door(tab: BrowserTab) {
   for turn in 0..30 {
     x = if turn % 2 == 0 { 450.0 } else { 900.0 }
     lead(tab, x, 585.0, 1500ms)
@@ -25,7 +26,23 @@ pub fn triumph(tab: BrowserTab) {
   lead(tab, 900.0, 585.0, 1500ms)
   expect becomes_true(20s, () => position(tab, ".policeman").x < 700.0)
   lead(tab, 1070.0, 430.0, 100ms)
+}
+
+fn triumph(tab: BrowserTab) {
+  make_for_the_door(tab)
   expect becomes_true(6s, () => tab.is_visible("Watch the replay"))
+}
+
+test "while he hauls the string out, he's told to heave, and can't leave a link" {
+  set_time_limit(120s)
+  tab = open_act()
+  tab.set_frame_rate(20)
+  make_for_the_door(tab)
+  expect tab.attribute(css(".leave-bait"), "aria-disabled") != "true"
+  expect becomes_true(3s, () => position(tab, ".crocodile").x > 1065.0)
+  expect tab.texts(css(".advice")) == ["Heave! Every link has to clear the door."]
+  expect tab.attribute(css(".leave-bait"), "aria-disabled") == "true"
+  expect tab.texts(css(".ledger")) == ["12 held"]
 }
 
 test "a getaway is counted out link by link, replayed and remembered" {
@@ -90,6 +107,26 @@ test "three bonks steal nothing, and the replay shows the moment that it names" 
   wait(2s)
   expect position(tab, ".crocodile") != lead_in
   expect becomes_true(2s, () => tab.texts(css(".caption")).any(words => words.starts_with(title)))
+}
+
+test "with every link confiscated there's no supper, no star and no best" {
+  set_time_limit(120s)
+  tab = open_act()
+  tab.set_frame_rate(20)
+  lead(tab, 1020.0, 290.0, 2500ms)
+  for _ in 0..3 { tab.press("e") }
+  aim_at(tab, 880.0, 400.0)
+  expect becomes_true(10s, () => tab.texts(css(".bonks")) == ["1 of 3"])
+  aim_at(tab, 880.0, 215.0)
+  expect becomes_true(40s, () => tab.is_visible("No supper tonight!"))
+
+  wait(2s)
+  expect tab.texts(css(".ledger")) == ["12 confiscated"]
+  expect tab.texts(css(".count text")) == ["0", "of 12 links stolen"]
+  expect tab.texts(css(".stars span")) == ["☆", "☆", "☆"]
+  expect tab.texts(css("button")) == ["Play it again", "Watch the replay", "Playbill"]
+  tab.click("Playbill")
+  expect tab.count(css(".best")) == 0 and tab.count(css(".ticket")) == 3
 }
 
 test "leaving in the middle of a replay starts clean, even with a key still down" {

@@ -17,6 +17,20 @@ test "P pauses the show and starts it again" {
   expect position(tab, ".policeman").x == paused_at
 }
 
+test "Escape pauses it too, and starts it again" {
+  tab = open_act()
+  tab.click("Play")
+  wait(500ms)
+  tab.press("escape")
+  paused_at = position(tab, ".policeman").x
+  wait(1s)
+  expect tab.is_visible("Paused") and position(tab, ".policeman").x == paused_at
+  tab.press("escape")
+  wait(1s)
+  expect tab.count(css(".prompt")) == 0
+  expect position(tab, ".policeman").x.is_near(paused_at + 59.0, 2.0)
+}
+
 test "however the show was stopped, it takes a fresh press to start it, and not a key's repeat" {
   set_time_limit(120s)
   key = each("up", "p")

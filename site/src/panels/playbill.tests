@@ -20,6 +20,24 @@ test "each ticket opens its own act, with nothing left over from the understudy"
     and tab.texts(css(".laughs")) == ["0 of {laughs}"]
 }
 
+test "each ticket shows its act's best, and the first act with none is suggested" {
+  tab = open_tab("/")
+  tab.store(:local, "scrapbook", `{"best":{"seaside":{"stolen":16,"laughs":49}}}`)
+  expect tab.texts(css(".best")) == ["★★☆ 16 stolen, 49 laughs"]
+  expect tab.texts(css(".ticket:has(.best) strong")) == ["Beside the Seaside"]
+  expect tab.texts(css(".suggested strong")) == ["The High Street"]
+
+  tab.store(
+    :local,
+    "scrapbook",
+    `{"best":{"seaside":{"stolen":16,"laughs":49},"high_street":{"stolen":1,"laughs":15},`
+      + `"rooftops":{"stolen":21,"laughs":70}}}`,
+  )
+  expect tab.texts(css(".best"))
+    == ["★☆☆ 1 stolen, 15 laughs", "★★☆ 16 stolen, 49 laughs", "★★☆ 21 stolen, 70 laughs"]
+  expect tab.count(css(".suggested")) == 0
+}
+
 test "a scrapbook that can't be read is ignored" {
   tab = open_tab("/")
   tab.store(:local, "scrapbook", `{"best":{"seaside":{"stolen":16,"laughs":50}}}`)
@@ -40,6 +58,25 @@ test "the playbill's demo shows a vanishing" {
   tab = open_tab("/")
   tab.set_frame_rate(20)
   expect becomes_true(8s, () => tab.count(css(".flourish")) == 1)
+}
+
+test "the demo plays each act in turn and starts again, and saves no best" {
+  set_time_limit(120s)
+  tab = open_tab("/")
+  tab.set_frame_rate(10)
+
+  // Each act has as many hooks as its number.
+  var acts = List<Int>()
+  for _ in 0..70 {
+    wait(1s)
+    act = tab.count(css(".hook"))
+    if acts.last() != act { acts.push(act) }
+  }
+
+  // The three acts take 54 seconds, which leaves time for the first again.
+  expect acts == [1, 2, 3, 1, 2]
+  expect tab.stored(:local, "scrapbook") is none and tab.count(css(".best")) == 0
+  expect tab.texts(css(".suggested strong")) == ["The High Street"]
 }
 
 test "the playbill keeps still for someone who prefers less motion" {
