@@ -92,7 +92,7 @@ takes to sink in, and a lead is the clue that the policeman is acting on.
   whistle, a blow or a grab.
 - Proved: he takes aim only at what he sees within reach. His blow or grab lands on that spot, and
   harms only a crocodile who's in the open near it, or a piece with a sausage that is. A bonk still
-  drops the held pieces that are hidden.
+  drops his string, even if it's hidden.
 - Proved: he can't see behind him, beyond his lantern's beam, through the floor or behind scenery.
 - Only tested: that he does see what's lit, gives chase and strikes, that he walks forward at a
   walking pace, how far he can reach, and the bonk for flying into him.

@@ -71,7 +71,7 @@ pub spec fn is_under_the_grab(piece: Piece, grab: Vector?, set: Stage) -> Bool {
   grab is some(at) and not piece.is_held() and piece.shows_within(snatching_distance, at, set)
 }
 
-pub spec fn hits_a_held_piece(blow: Vector?, scene: Show) -> Bool {
+pub spec fn hits_the_string(blow: Vector?, scene: Show) -> Bool {
   any piece in scene.sausages.pieces { is_under_the_blow(piece, blow, scene.act.set()) }
 }
 

@@ -1,5 +1,5 @@
-// Where every sausage is. The string can be broken, dropped, picked up, confiscated and carried
-// offstage, and only this file can do any of those.
+// Where every sausage is. The crocodile holds one piece at most, which is his string, and the other
+// pieces are loose. Only this file can break, drop, pick up, confiscate or steal any of them.
 import ./rope { Knot, Pin }
 import ./snag { Snag }
 import ./stage { Stage }
@@ -31,6 +31,8 @@ pub fn Piece.links(self) -> Int { @knots.size - 1 }
 pub fn Piece.is_held(self) -> Bool { @grip is not none }
 pub fn Piece.is_bait(self) -> Bool { @bait is not none }
 
+fn Piece.gripped_knot(self) -> Int { @grip else panic("this piece is loose") }
+
 pub fn Piece.middles(self) -> List<Vector> {
   claim result.size == @links()
   claim every i, middle in result { identical(middle, @middle_of(i)) }
@@ -59,6 +61,11 @@ pub spec fn Piece.shows_within(self, distance: F64, point: Vector, set: Stage) -
   }
 }
 
+// The policeman can't reach through scenery or the floor.
+fn Piece.is_exposed_near(self, point: Vector, distance: F64, set: Stage) -> Bool {
+  @middles().any(link => link.distance_to(point) <= distance and set.is_in_the_open(link))
+}
+
 fn Piece.is_within(self, distance: F64, point: Vector) -> Bool {
   @middles().any(link => link.distance_to(point) <= distance)
 }
@@ -70,6 +77,11 @@ fn Piece.nearest_knot(self, point: Vector) -> Int {
   }
 
   nearest
+}
+
+fn Piece.let_go(edit self) {
+  @grip = none
+  @caught = none
 }
 
 // The part of a piece from one knot to another, which is held only if the grip is within it. If
@@ -120,6 +132,11 @@ pub type Sausages {
   // The sum isn't kept by an empty piece or a debt.
   claim every piece in @pieces { piece.links() >= 1 }
   claim @stolen >= 0 and @confiscated >= 0
+  // Nor is it kept by moving links to the wrong count. There's one way into each.
+  claim every method { @total == old @total }
+  claim every method except [bank_offstage] { @stolen == old @stolen }
+  claim every method except [confiscate] { @confiscated == old @confiscated }
+  // His grip is on one of the knots.
   claim every piece in @pieces {
     if piece.grip is some(knot) { 0 <= knot <= piece.links() }
   }
@@ -127,17 +144,15 @@ pub type Sausages {
   claim every i, piece in @pieces {
     every j, other in @pieces { i == j or not (piece.is_held() and other.is_held()) }
   }
+  // Only that string is ever caught on a hook.
+  claim every piece in @pieces { piece.is_held() or piece.caught is none }
   // Bait is a single loose link.
   claim every piece in @pieces {
     if piece.is_bait() { piece.links() == 1 and not piece.is_held() }
   }
-  // Nor is it kept by moving links to the wrong count. There's one way into each.
-  claim every method { @total == old @total }
-  claim every method except [bank_offstage] { @stolen == old @stolen }
-  claim every method except [confiscate] { @confiscated == old @confiscated }
   // He loses the last of his supper only to a break or a bonk.
-  claim every method except [break_at, wear_snag, drop_all] {
-    if old @make_a_supper() { @make_a_supper() }
+  claim every method except [break_at, wear_snag, drop_string] {
+    if old @has_supper() { @has_supper() }
   }
   // There's one way to get caught.
   claim every method except [catch_on] {
@@ -156,6 +171,14 @@ pub fn Sausages.new(total: Int, jaws: Vector) -> Sausages {
   })
 
   Sausages { total, pieces: [Piece { knots, grip: 0 }] }
+}
+
+// Which of the pieces is his string, unless his jaws are empty.
+fn Sausages.string_index(self) -> Int? {
+  claim if result is some(string) { 0 <= string < @pieces.size }
+  claim every i, piece in @pieces { piece.is_held() == (result == i) }
+
+  @pieces.find_where(piece => piece.is_held())
 }
 
 pub fn Sausages.held(self) -> Int {
@@ -188,26 +211,25 @@ spec fn have_same_lengths(before: [Piece], after: [Piece]) -> Bool {
   after.size == before.size and every i, piece in before { after[i].links() == piece.links() }
 }
 
-// The first piece that has a sausage in the open within this distance of a point. The policeman
-// can't reach through scenery or the floor.
-pub fn Sausages.exposed_near(
-  self,
-  point: Vector,
-  distance: F64,
-  set: Stage,
-  is_held: Bool,
-) -> Int? {
+// The index of his string, if one of its sausages is in the open within this distance of a point.
+pub fn Sausages.string_exposed_near(self, point: Vector, distance: F64, set: Stage) -> Int? {
+  claim if result is some(i) {
+    0 <= i < @pieces.size and @pieces[i].is_held() and @pieces[i].shows_within(distance, point, set)
+  }
+
+  string = try @string_index()
+  if @pieces[string].is_exposed_near(point, distance, set) { string } else { none }
+}
+
+// The same for the first loose piece that has such a sausage.
+pub fn Sausages.loose_piece_exposed_near(self, point: Vector, distance: F64, set: Stage) -> Int? {
   claim if result is some(i) {
     0 <= i < @pieces.size
-      and @pieces[i].is_held() == is_held
+      and not @pieces[i].is_held()
       and @pieces[i].shows_within(distance, point, set)
   }
 
-  @pieces.find_where(
-    piece => piece.is_held() == is_held
-      and piece.middles()
-        .any(link => link.distance_to(point) <= distance and set.is_in_the_open(link))
-  )
+  @pieces.find_where(piece => not piece.is_held() and piece.is_exposed_near(point, distance, set))
 }
 
 pub fn Sausages.swing(edit self, jaws: Vector, set: Stage, gathered: F64 = 0.0) {
@@ -230,38 +252,34 @@ pub spec fn Sausages.is_free(self) -> Bool {
 }
 
 // Whether he has any at all, in his jaws or through the door.
-pub spec fn Sausages.make_a_supper(self) -> Bool {
+pub spec fn Sausages.has_supper(self) -> Bool {
   @stolen > 0 or any piece in @pieces { piece.is_held() }
 }
 
-// Only one piece is ever caught at a time.
 pub fn Sausages.snagged(self) -> Snag? {
   claim (result is none) == @is_free()
 
-  @pieces.filter_map(piece => piece.caught).first()
+  @pieces[try @string_index()].caught
 }
 
-// Says whether a held piece has just caught on a hook.
+// Says whether his string has just caught on a hook.
 pub fn Sausages.catch_on(edit self, hooks: [Vector]) -> Bool {
   claim have_same_lengths(old @pieces, @pieces)
 
   @ticks_since_snag = if @snagged() is none { @ticks_since_snag + 1 } else { 0 }
   if @ticks_since_snag < ticks_to_get_clear { return false }
-  for edit piece in @pieces {
-    piece.caught = snag.find(piece.knots, piece.grip else continue, hooks)
-    if piece.caught is not none { return true }
-  }
 
-  false
+  index = @string_index() else return false
+  edit string = @pieces[index]
+  string.caught = snag.find(string.knots, string.gripped_knot(), hooks)
+  string.caught is not none
 }
 
 // How far the jaws have to come back to stay on a string that's caught.
 pub fn Sausages.pull_back(self, jaws: Vector) -> Vector {
-  for piece in @pieces {
-    if piece.caught is not none and piece.grip is some(grip) { return piece.knots[grip].at - jaws }
-  }
-
-  Vector {}
+  index = @string_index() else return Vector {}
+  string = @pieces[index]
+  if string.caught is none { Vector {} } else { string.knots[string.gripped_knot()].at - jaws }
 }
 
 // Says whether a caught string has just snapped.
@@ -269,7 +287,7 @@ pub fn Sausages.wear_snag(edit self, is_tugged: Bool) -> Bool {
   claim if not result { have_same_lengths(old @pieces, @pieces) }
   claim if old @is_free() { identical(self, old self) }
 
-  index = @pieces.find_where(piece => piece.caught is not none) else return false
+  index = @string_index() else return false
   var caught = @pieces[index].caught else return false
   outcome = caught.wear(is_tugged)
   @pieces[index].caught = if outcome == :holds { caught } else { none }
@@ -304,27 +322,25 @@ pub fn Sausages.break_at(edit self, index: Int, point: Vector) {
   }
 
   claim every i, piece in old @pieces { i == index or identical(@pieces[i], piece) }
-  claim if whole > 1 and old @make_a_supper() { @make_a_supper() }
+  claim if whole > 1 and old @has_supper() { @has_supper() }
 
   links = @pieces[index].links()
   if links == 1 {
-    @pieces[index].grip = none
+    @pieces[index].let_go()
   } else {
     @split(index, @pieces[index].nearest_knot(point).clamp(1, links - 1))
   }
 }
 
-// Only what he was holding is flung.
-pub fn Sausages.drop_all(edit self, fling: Vector = Vector {}) {
+// His string is flung, and the pieces that were already loose are left alone.
+pub fn Sausages.drop_string(edit self, fling: Vector = Vector {}) {
   claim have_same_lengths(old @pieces, @pieces)
   claim every piece in @pieces { not piece.is_held() and piece.caught is none }
   claim @leaves_dropped_links(old @pieces)
 
-  for edit piece in @pieces {
-    if piece.is_held() { rope.toss(edit piece.knots, fling) }
-    piece.grip = none
-    piece.caught = none
-  }
+  index = @string_index() else return
+  rope.toss(edit @pieces[index].knots, fling)
+  @pieces[index].let_go()
 }
 
 // Lets the link that's in his jaws fall, and the rest of the string closes up over the gap.
@@ -332,8 +348,8 @@ pub fn Sausages.leave_bait(edit self, jaws: Vector) {
   require @held() >= 2
   claim @held() == old @held() - 1 and @dropped() == old @dropped() + 1
 
-  index = @pieces.find_where(piece => piece.is_held()) else panic("he holds some")
-  grip = @pieces[index].grip else panic("it's held")
+  index = @string_index() else panic("he holds some")
+  grip = @pieces[index].gripped_knot()
   _ = @pieces[index].knots.remove(grip)
   @pieces[index].grip = min(grip, @pieces[index].links())
 
@@ -376,7 +392,7 @@ fn Sausages.take_up(edit self, index: Int, jaws: Vector) {
   require 0 <= index < @pieces.size and not @pieces[index].is_held()
   claim @held() == old @held() + old @pieces[index].links()
 
-  if @pieces.find_where(piece => piece.is_held()) is some(string) {
+  if @string_index() is some(string) {
     loose = copy @pieces[index]
     @pieces[string].tie_on(loose)
     _ = @pieces.remove(index)
@@ -406,7 +422,7 @@ pub fn Sausages.confiscate(edit self, hand: Vector, set: Stage) -> Evidence? {
     @has(piece) or (not piece.is_held() and piece.shows_within(snatching_distance, hand, set))
   }
 
-  index = @exposed_near(hand, snatching_distance, set, false) else return none
+  index = @loose_piece_exposed_near(hand, snatching_distance, set) else return none
   evidence: Evidence = if @pieces[index].is_bait() { :bait } else { :lost_link }
   if @pieces[index].links() == 1 {
     _ = @pieces.remove(index)

@@ -38,7 +38,7 @@ test "a break leaves the near part in the jaws, and the far part can be snatched
 
 test "with empty jaws he grips a piece where he touches it, and keeps that part in a break" {
   var sausages = laid_out(7)
-  sausages.drop_all()
+  sausages.drop_string()
   expect sausages.snatch(on_floor(740)) and sausages.pieces[0].grip == 2
   sausages.break_at(0, on_floor(770))
   expect lengths(sausages) == [1, 6] and sausages.pieces[1].grip == 1 and sausages.dropped() == 1
@@ -81,18 +81,18 @@ test "wherever he's gripping the string and wherever it breaks, he keeps just on
 test "a piece is confiscated a sausage at a time, but not while it's held" {
   var sausages = laid_out(2)
   expect sausages.confiscate(on_floor(770), Stage {}) is none
-  sausages.drop_all()
+  sausages.drop_string()
   expect sausages.confiscate(on_floor(770), Stage {}) == :lost_link
   expect lengths(sausages) == [1] and sausages.confiscated == 1
   expect sausages.confiscate(on_floor(770), Stage {}) == :lost_link
   expect sausages.pieces.is_empty() and sausages.confiscated == 2
 }
 
-test "when he drops everything, a piece that had already broken off isn't flung" {
+test "when he drops his string, a piece that had already broken off isn't flung" {
   var sausages = laid_out(10)
   sausages.break_at(0, on_floor(712))
   loose = copy sausages.pieces[1]
-  sausages.drop_all(fling: Vector(9.0, -5.0))
+  sausages.drop_string(fling: Vector(9.0, -5.0))
   expect sausages.pieces[0].knots.all(knot => knot.velocity == Vector(9.0, -5.0))
   expect sausages.pieces[1] == loose
 }
@@ -133,7 +133,7 @@ test "he can snatch his bait only after he's been clear of it, and then it isn't
   expect not sausages.snatch(on_floor(800))
   sausages.move_clear(on_floor(885))
   expect sausages.snatch(on_floor(800))
-  sausages.drop_all()
+  sausages.drop_string()
   expect not sausages.pieces.any(piece => piece.is_bait())
 }
 
@@ -146,7 +146,7 @@ test "the sausages add up after any run of mishaps" (mishaps: List<Mishap>) {
     index = i % sausages.pieces.size
     match mishap {
       :broken(x) => sausages.break_at(index, on_floor(800 - Int(x)))
-      :dropped => sausages.drop_all()
+      :dropped => sausages.drop_string()
       :snatched(x) => _ = sausages.snatch(on_floor(800 - Int(x)))
       :confiscated(x) => _ = sausages.confiscate(on_floor(800 - Int(x)), Stage {})
       :baited(x) => if sausages.held() >= 2 { sausages.leave_bait(on_floor(800 - Int(x))) }

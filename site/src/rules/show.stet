@@ -5,8 +5,7 @@ import ./comedy { Comedy, Gag }
 import ./crocodile { Crocodile }
 import ./cues { Cue, noise_after }
 import ./fair_play {
-  hits_a_held_piece, hits_the_crocodile, is_under_the_blow, is_under_the_grab,
-  reaches_a_loose_piece,
+  hits_the_string, hits_the_crocodile, is_under_the_blow, is_under_the_grab, reaches_a_loose_piece,
 }
 import ./policeman { Deed, Policeman }
 import ./sausages { Sausages }
@@ -66,7 +65,7 @@ pub type Show {
   claim if @progress == :over(:nicked) { @bonks >= bonks_allowed }
   claim if @progress == :over(:empty_jawed) { @sausages.confiscated == @act.sausages }
   // While the player has no control, the string is never caught and he can't lose all of it.
-  claim if @progress == :leaving { @sausages.is_free() and @sausages.make_a_supper() }
+  claim if @progress == :leaving { @sausages.is_free() and @sausages.has_supper() }
 
 pub fn Show.new(act: Act) -> Show {
   // He can't vanish until he has been seen.
@@ -215,7 +214,7 @@ pub fn Show.tick(edit self, hand: Vector?) {
       and @sausages.confiscated == old @sausages.confiscated {
     identical(@sausages, scene.sausages)
       or hits_the_crocodile(blow, scene)
-      or hits_a_held_piece(blow, scene)
+      or hits_the_string(blow, scene)
   }
 
   // Unless the crocodile is hit, a piece that's hidden, or is somewhere else, stays just as it is.
@@ -427,7 +426,7 @@ fn Show.land_blow(edit self, at: Vector) {
   claim if not hits_the_crocodile(at, old self) {
     @bonks == old @bonks
       and identical(@crocodile, old @crocodile)
-      and (identical(@sausages, old @sausages) or hits_a_held_piece(at, old self))
+      and (identical(@sausages, old @sausages) or hits_the_string(at, old self))
       and every piece in old @sausages.pieces {
         @sausages.has(piece) or is_under_the_blow(piece, at, @act.set())
       }
@@ -440,9 +439,9 @@ fn Show.land_blow(edit self, at: Vector) {
   )
   if is_hit and @is_at_risk() {
     @bonk()
-  } else if @sausages.exposed_near(at, blow_radius, @act.set(), true) is some(piece)
-      and @can_break(piece) {
-    @sausages.break_at(piece, at)
+  } else if @sausages.string_exposed_near(at, blow_radius, @act.set()) is some(string)
+      and @can_break(string) {
+    @sausages.break_at(string, at)
     @cues.push(:snap)
   } else {
     @cues.push(:swish)
@@ -453,8 +452,8 @@ fn Show.land_blow(edit self, at: Vector) {
 }
 
 // A lone sausage would be knocked out of his jaws, and once he's leaving he can't go back for it.
-fn Show.can_break(self, piece: Int) -> Bool {
-  @progress != :leaving or @sausages.pieces[piece].links() > 1
+fn Show.can_break(self, string: Int) -> Bool {
+  @progress != :leaving or @sausages.pieces[string].links() > 1
 }
 
 fn Show.is_at_risk(self) -> Bool { @progress == :sneaking and @crocodile.can_be_bonked() }
@@ -465,7 +464,7 @@ fn Show.bonk(edit self) {
   if not @is_at_risk() { return }
   @bonks += 1
   @crocodile.bonk(@policeman.stance.x)
-  @sausages.drop_all(fling: @crocodile.velocity * 0.7)
+  @sausages.drop_string(fling: @crocodile.velocity * 0.7)
   @cues.push(:bonk)
 }
 

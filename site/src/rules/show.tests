@@ -99,7 +99,7 @@ test "the third bonk ends the act, and then nothing moves" {
 test "the act ends once the policeman has picked up every sausage" {
   var show = Show(:high_street)
   show.sausages = Sausages(12, Vector(1040.0, 410.0))
-  show.sausages.drop_all()
+  show.sausages.drop_string()
   follow(edit show, Vector(235.0, 410.0), 2500)
   expect show.progress == :over(:empty_jawed) and show.sausages.confiscated == 12
 }
@@ -367,7 +367,7 @@ test "a piece that he snatches while he's hiding is reeled in, and doesn't leap 
   root_policeman_aside(edit show)
   follow(edit show, Vector(700.0, 460.0), 300)
   show.sausages = laid_out(12)
-  show.sausages.drop_all()
+  show.sausages.drop_string()
   expect follow(edit show, Vector(700.0, 460.0), 1).has(:chomp)
 
   // The far end was lying at x = 440, and the hedge begins at 575.
@@ -504,7 +504,7 @@ test "a link that was lost to a break or a bonk isn't bait, even if it once was"
 
   link = show.parts().last()?.at else panic("it's lying there")
   show.cues.clear()
-  while show.sausages.exposed_near(link, 1.0, show.act.set(), false) is not none {
+  while show.sausages.loose_piece_exposed_near(link, 1.0, show.act.set()) is not none {
     show.carry_out(:grab(link))
   }
 

@@ -244,7 +244,7 @@ fn snagged_at_the_door() -> Show {
 
 type Cuts = List<u8> where it.size <= 6
 
-test "every piece that he holds is stolen, however the string was cut" (act: Act, cuts: Cuts) {
+test "the whole string is stolen, however it was cut and mended" (act: Act, cuts: Cuts) {
   var play = unwatched(act)
   for knot in cuts { cut_and_hold(edit play, knot) }
   start_leaving(edit play)
