@@ -14,19 +14,31 @@ const diving_height = 150.0
 // This is as far from the middle of a trapdoor as the tail of a crocodile who's over it can be.
 const tail_reach = 145.0
 
-// He has caught on to `peeping` when news from one trapdoor is followed by news from the other.
-pub type Theory = flying_past | gone_down | peeping | already_tried
+// README.md promises that a clue is within two links' length of the trapdoor that it makes him
+// suspect. Only the claims use this, so they fail if the opening or its lip is made wider.
+const two_links = 60.0
 
-// It's first-hand if he saw the crocodile himself there, and not just the string.
-pub data Hunch { trapdoor: F64, theory: Theory, is_first_hand: Bool = false }
+pub type Theory = flying_past | gone_down | peeping
 
-// What he thinks once he has seen a clue, or heard of it.
-pub fn hunch_after(hunch: Hunch?, clue: Part, set: Stage, is_seen: Bool) -> Hunch? {
+// Whether a clue came from his own eyes or from a child.
+pub type Source = seen | heard
+
+pub data Hunch {
+  // The last news of the crocodile came from here.
+  trapdoor: F64,
+  // What he makes of that news, if he still makes anything of it.
+  theory: Theory? = none,
+  // He saw the crocodile himself there, and not just the string.
+  is_first_hand: Bool = false,
+}
+
+// What he thinks once he has a new clue.
+pub fn hunch_after(hunch: Hunch?, clue: Part, source: Source, set: Stage) -> Hunch? {
   // He suspects a trapdoor only for the crocodile, or a link that he holds, close beside it.
   claim identical(result, hunch)
     or if result is some(idea) {
       clue.kind != :dropped_sausage
-        and (clue.at.x - idea.trapdoor).abs() <= 60.0
+        and (clue.at.x - idea.trapdoor).abs() <= two_links
         and any x in set.trapdoors { identical(x, idea.trapdoor) }
     }
 
@@ -35,31 +47,44 @@ pub fn hunch_after(hunch: Hunch?, clue: Part, set: Stage, is_seen: Bool) -> Hunc
   claim if clue.kind == :crocodile
       and is_over_one
       and hunch is some(last)
-      and ((clue.at.x - last.trapdoor).abs() > 60.0 or last.theory == :peeping) {
+      and ((clue.at.x - last.trapdoor).abs() > two_links or last.theory == :peeping) {
     result?.theory == :peeping
   }
 
-  if clue.kind == :dropped_sausage { return hunch }
+  if not outranks(clue, hunch, set) { return hunch }
 
-  // The string flails about as it's pulled down, and he isn't put off by that.
-  is_string = clue.kind == :held_sausage
-  if is_string and hunch?.is_first_hand == true { return hunch }
-
-  trapdoor = trapdoor_at(clue.at, set) else {
-    // Nor does a tail that sticks out beside the trapdoor change his mind.
-    is_beside = hunch is some(last) and (clue.at.x - last.trapdoor).abs() <= tail_reach
-    return if clue.kind == :tail and is_beside { hunch } else { none }
-  }
-
-  is_peeping = hunch is some(last) and (last.trapdoor != trapdoor or last.theory == :peeping)
-  if not is_peeping and stage.floor - clue.at.y > diving_height {
-    return Hunch { trapdoor, theory: :flying_past }
-  }
-
+  // News from anywhere but a trapdoor leaves him with no hunch.
+  trapdoor = try trapdoor_at(clue.at, set)
+  theory = theory_about(trapdoor, clue, hunch)
   Hunch {
     trapdoor,
-    theory: if is_peeping { :peeping } else { :gone_down },
-    is_first_hand: is_seen and not is_string,
+    theory,
+    is_first_hand: source == :seen and clue.kind != :held_sausage and theory != :flying_past,
+  }
+}
+
+// Whether a clue replaces what he already thinks. The kinds go from the strongest to the weakest.
+fn outranks(clue: Part, hunch: Hunch?, set: Stage) -> Bool {
+  match clue.kind {
+    :crocodile => true
+    // A tail that only sticks out beside the trapdoor in his mind tells him nothing new.
+    :tail => trapdoor_at(clue.at, set) is not none
+      or not (hunch is some(last) and (clue.at.x - last.trapdoor).abs() <= tail_reach)
+    // The string flails about as it's pulled down, so it can't overrule his own eyes.
+    :held_sausage => hunch?.is_first_hand != true
+    :dropped_sausage => false
+  }
+}
+
+// He catches on to peeping when news from one trapdoor is followed by news from the other, and
+// then height no longer matters.
+fn theory_about(trapdoor: F64, clue: Part, hunch: Hunch?) -> Theory {
+  if hunch is some(last) and (last.trapdoor != trapdoor or last.theory == :peeping) {
+    :peeping
+  } else if stage.floor - clue.at.y > diving_height {
+    :flying_past
+  } else {
+    :gone_down
   }
 }
 

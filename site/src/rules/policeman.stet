@@ -125,7 +125,7 @@ pub fn Policeman.react(edit self, parts: [Part], set: Stage, shouted: Part?) -> 
   claim if @is_on_guard() and not old @is_on_guard() {
     @heard is none
       and @hunch is some(idea)
-      and idea.theory == :already_tried
+      and idea.theory is none
       and @post is some(spot)
       and spot.x != idea.trapdoor
       and (any x in set.trapdoors { identical(x, spot.x) })
@@ -196,11 +196,11 @@ fn Policeman.act_on(edit self, seen: [Part], set: Stage, shouted: Part?) -> Deed
   if shouted is some(clue) {
     @heard = shouted
     @ticks_since_heard = 0
-    @hunch = hunch_after(@hunch, clue, set, false)
+    @hunch = hunch_after(@hunch, clue, :heard, set)
   }
 
   // Even in the middle of a blow, he notices where the crocodile goes.
-  if seen.first() is some(clue) { @hunch = hunch_after(@hunch, clue, set, true) }
+  if seen.first() is some(clue) { @hunch = hunch_after(@hunch, clue, :seen, set) }
   if not @duty.is_absorbing { @choose_lead(seen) }
   if @trapdoor_to_guard(set) is some(trapdoor) { @go_on_guard(trapdoor) }
   @carry_on()
@@ -237,18 +237,19 @@ fn Policeman.check_lead(edit self) {
 // The penny drops when he has puzzled over a clue, and has no shout left to think about.
 fn Policeman.trapdoor_to_guard(self, set: Stage) -> F64? {
   idea = try @hunch
-  ticks_to_think = match idea.theory {
+  ticks_to_think = match try idea.theory {
     :gone_down => puzzle_ticks
     :peeping => glance_ticks
-    :flying_past | :already_tried => return none
+    :flying_past => return none
   }
 
   if @duty != :puzzled or @duty_ticks < ticks_to_think or @heard is not none { return none }
   set.trapdoors.first_where(x => x != idea.trapdoor)
 }
 
+// He acts on a theory only once, so he drops it as he sets out, and remembers just the trapdoor.
 fn Policeman.go_on_guard(edit self, trapdoor: F64) {
-  @hunch = @hunch.map(idea => Hunch { trapdoor: idea.trapdoor, theory: :already_tried })
+  @hunch = @hunch.map(idea => Hunch { trapdoor: idea.trapdoor })
   @post = Vector(trapdoor, stage.floor)
   @face(trapdoor)
   @begin(if @can_reach_post() { :guarding } else { :heading_off })
@@ -311,7 +312,7 @@ fn Policeman.can_reach_post(self) -> Bool { @post is some(spot) and @can_reach(s
 // The rest is for the proofs about guarding.
 
 spec fn Policeman.has_idea_to_try(self) -> Bool {
-  @hunch is some(idea) and idea.theory is :gone_down | :peeping
+  @hunch is some(idea) and idea.theory is some(:gone_down | :peeping)
 }
 
 spec fn is_on_his_beat(x: F64) -> Bool { stage.left + 50.0 <= x <= stage.right - 50.0 }
