@@ -7,7 +7,7 @@ import ./vector { Vector }
 
 const behind_the_shop = Vector(200.0, 430.0)
 
-// It takes him up to 20 seconds to walk his beat there and back.
+// It takes him up to 20 seconds to walk his patrol there and back.
 fn expect_whole_patrol(edit play: Show, hand: Vector) {
   var leftmost = play.policeman.stance.x, rightmost = play.policeman.stance.x
   for _ in 0..20 * ticks_per_second {

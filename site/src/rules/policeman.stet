@@ -1,9 +1,12 @@
 // The policeman's mind. This file knows nothing of the crocodile or the sausages: all that he has
-// to go on is what his lantern lights and what the children shout.
+// to go on is what his lantern lights and what the children shout. The proofs about him are
+// in proofs/fair_play.stet and proofs/guarding.stet.
 import ./hunch { Hunch, hunch_after }
 import ./sight { Part, Stance, policeman_sees }
 import ./stage { Stage }
 import ./vector { Vector }
+
+part proofs/guarding
 
 // He takes this many ticks to understand a shout.
 pub const beat = 48
@@ -20,6 +23,13 @@ const reach = 150.0
 const shoulder_height = 92.0
 const patrol_start = 420.0
 const patrol_end = 1000.0
+
+// A clue can take him past the ends of his patrol, but he stops this far from either wall, which
+// keeps all of his body in the booth.
+const wall_margin = 50.0
+
+// When he checks a clue, he stops this far short of it.
+const checking_distance = 60.0
 
 // He can't be distracted from a duty that he's absorbed in. Speeds are in pixels a tick.
 pub table Duty  | speed: F64 | is_absorbing: Bool {
@@ -149,7 +159,7 @@ pub fn Policeman.react(edit self, parts: [Part], set: Stage, shouted: Part?) -> 
   }
 
   // Nor does he ever get stuck, on the way or there.
-  claim if old @is_steady() and has_trapdoors_on_his_beat(set) { @is_steady() }
+  claim if old @is_steady() and can_walk_to_every_trapdoor(set) { @is_steady() }
   claim if old @is_on_guard() and is_left_alone and old @is_steady() {
     @heard is none and @is_nearer_patrol_than(old self)
   }
@@ -159,35 +169,6 @@ pub fn Policeman.react(edit self, parts: [Part], set: Stage, shouted: Part?) -> 
 
 fn Policeman.sightings(self, parts: [Part], set: Stage) -> List<Part> {
   parts.filter(part => policeman_sees(@stance, part.at, set))
-}
-
-pub fn reaction(
-  take policeman: Policeman,
-  parts: [Part],
-  set: Stage,
-  shouted: Part?,
-) -> (Policeman, Deed?) {
-  deed = policeman.react(parts, set, shouted)
-  (policeman, deed)
-}
-
-// Add, remove or move anything that he can't see, and he does exactly the same.
-pub proof fn he_cannot_cheat(
-  policeman: Policeman,
-  parts: [Part],
-  others: [Part],
-  set: Stage,
-  shouted: Part?,
-) {
-  require identical(
-    parts.filter(part => policeman_sees(policeman.stance, part.at, set)),
-    others.filter(part => policeman_sees(policeman.stance, part.at, set)),
-  )
-
-  claim identical(
-    reaction(policeman, parts, set, shouted),
-    reaction(policeman, others, set, shouted),
-  )
 }
 
 fn Policeman.act_on(edit self, seen: [Part], set: Stage, shouted: Part?) -> Deed? {
@@ -266,12 +247,12 @@ fn Policeman.carry_on(edit self) -> Deed? {
     if @stance.x >= patrol_end { @stance.facing = :left }
   }
 
-  @stance.x = @stance.x.clamp(stage.left + 50.0, stage.right - 50.0)
+  @stance.x = @stance.x.clamp(stage.left + wall_margin, stage.right - wall_margin)
   @follow_up(try @lead)
 }
 
 fn Policeman.follow_up(edit self, lead: Part) -> Deed? {
-  has_arrived = @stance.ahead(lead.at) < 60.0
+  has_arrived = @stance.ahead(lead.at) < checking_distance
   match @duty {
     :startled if @duty_ticks == 0 => return :whistle
     :startled if @duty_ticks >= startle_ticks => @begin(:chasing)
@@ -308,55 +289,3 @@ pub fn Policeman.shoulder(self) -> Vector { Vector(@stance.x, stage.floor - shou
 
 fn Policeman.can_reach(self, point: Vector) -> Bool { @shoulder().distance_to(point) <= reach }
 fn Policeman.can_reach_post(self) -> Bool { @post is some(spot) and @can_reach(spot) }
-
-// The rest is for the proofs about guarding.
-
-spec fn Policeman.has_idea_to_try(self) -> Bool {
-  @hunch is some(idea) and idea.theory is some(:gone_down | :peeping)
-}
-
-spec fn is_on_his_beat(x: F64) -> Bool { stage.left + 50.0 <= x <= stage.right - 50.0 }
-
-pub spec fn has_trapdoors_on_his_beat(set: Stage) -> Bool {
-  every x in set.trapdoors { is_on_his_beat(x) }
-}
-
-// This is how he starts every act, and how every tick leaves him. On his way to a trapdoor, it's
-// still ahead of him, and he has gained at least two pixels on it for every tick.
-pub spec fn Policeman.is_steady(self) -> Bool {
-  0.9 <= @pace <= 1.3
-    and is_on_his_beat(@stance.x)
-    and @duty_ticks >= 0
-    and (@duty == :patrolling or @lead is not none)
-    and (@duty != :guarding or @duty_ticks < guard_ticks)
-    and (@duty != :heading_off
-      or (@duty_ticks < 450
-        and @post is some(spot)
-        and is_on_his_beat(spot.x)
-        and spot.y == stage.floor
-        and 100.0 < @stance.ahead(spot) <= 900.0 - 2.0 * F64(@duty_ticks)))
-}
-
-// The most that his guard can still take.
-spec fn Policeman.guard_ticks_left(self) -> Int {
-  claim if @is_steady() and @is_on_guard() { 0 < result <= 630 }
-
-  (if @duty == :heading_off { 450 } else { 0 }) + guard_ticks - @duty_ticks
-}
-
-spec fn Policeman.is_nearer_patrol_than(self, before: Policeman) -> Bool {
-  @duty == :patrolling or (@is_on_guard() and 0 < @guard_ticks_left() < before.guard_ticks_left())
-}
-
-// `moments` is how he is on each tick while he's left alone, which `react` claims goes like this.
-pub proof fn he_never_gets_stuck_on_guard(moments: [Policeman]) {
-  require moments.size >= 1 and moments[0].is_on_guard()
-  require 0 < moments[0].guard_ticks_left() < moments.size
-  require every i in 1..moments.size {
-    if moments[i - 1].is_on_guard() { moments[i].is_nearer_patrol_than(moments[i - 1]) }
-  }
-
-  claim any moment in moments { moment.duty == :patrolling }
-
-  if moments[1].is_on_guard() { he_never_gets_stuck_on_guard(moments[1..]) }
-}

@@ -4,10 +4,10 @@ import ./audience { Audience }
 import ./comedy { Comedy, Gag }
 import ./crocodile { Crocodile }
 import ./cues { Cue, noise_after }
-import ./fair_play {
+import ./policeman { Deed, Policeman }
+import ./proofs/fair_play {
   hits_the_string, hits_the_crocodile, is_under_the_blow, is_under_the_grab, reaches_a_loose_piece,
 }
-import ./policeman { Deed, Policeman }
 import ./sausages { Sausages }
 import ./sight { Kind, Part, Stance, child_sees, policeman_sees }
 import ./stage
@@ -28,7 +28,7 @@ claim policeman.guard_ticks == 3 * ticks_per_second
 // The children tire of a link after ten.
 claim audience.ticks_to_tire == 10 * ticks_per_second
 
-claim every act: Act { policeman.has_trapdoors_on_his_beat(act.set()) }
+claim every act: Act { policeman.can_walk_to_every_trapdoor(act.set()) }
 
 pub type Ending = escaped | nicked | empty_jawed
 pub type Progress = sneaking | leaving | over(Ending)
@@ -184,7 +184,7 @@ pub fn Show.tick(edit self, hand: Vector?) {
   claim if is_playing {
     identical(
       @policeman,
-      policeman.reaction(old @policeman, scene.parts(), @act.set(), @audience.new_shout()?.part).0,
+      fair_play.reaction(old @policeman, scene.parts(), @act.set(), @audience.new_shout()?.part).0,
     )
   }
 

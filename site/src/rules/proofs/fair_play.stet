@@ -1,10 +1,40 @@
 // What a player can count on from the policeman, over a whole tick. None of this runs on the page.
-import ./sausages { Piece, snatching_distance }
-import ./show { Show, blow_radius }
-import ./sight { Part, Seat, child_sees, policeman_sees }
-import ./stage { Stage }
-import ./vanishing { is_in_sight }
-import ./vector { Vector }
+import ../policeman { Deed, Policeman }
+import ../sausages { Piece, snatching_distance }
+import ../show { Show, blow_radius }
+import ../sight { Part, Seat, child_sees, policeman_sees }
+import ../stage { Stage }
+import ../vanishing { is_in_sight }
+import ../vector { Vector }
+
+pub fn reaction(
+  take policeman: Policeman,
+  parts: [Part],
+  set: Stage,
+  shouted: Part?,
+) -> (Policeman, Deed?) {
+  deed = policeman.react(parts, set, shouted)
+  (policeman, deed)
+}
+
+// Add, remove or move anything that he can't see, and he does exactly the same.
+pub proof fn he_cannot_cheat(
+  policeman: Policeman,
+  parts: [Part],
+  others: [Part],
+  set: Stage,
+  shouted: Part?,
+) {
+  require identical(
+    parts.filter(part => policeman_sees(policeman.stance, part.at, set)),
+    others.filter(part => policeman_sees(policeman.stance, part.at, set)),
+  )
+
+  claim identical(
+    reaction(policeman, parts, set, shouted),
+    reaction(policeman, others, set, shouted),
+  )
+}
 
 fn ticked(take play: Show, hand: Vector?) -> Show {
   play.tick(hand)
