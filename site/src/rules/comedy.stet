@@ -1,6 +1,8 @@
-// Near misses, and the laughs that they earn.
-import ./sight { Stance }
+// Near misses: what earns each gag, and the laughs that it pays.
+import ./sausages { Evidence }
+import ./sight { Part, Stance }
 import ./stage { Stage }
+import ./vanishing { Vanishing }
 import ./vector { Vector }
 
 // `fresh` is what a gag earns when it isn't spent. The sneaky ones earn most.
@@ -16,7 +18,6 @@ pub table Gag | fresh: Int | title: Str       | recipe: Str {
 
 // The crocodile has to travel this far to set a gag up again, so sitting still earns nothing.
 const set_up_distance = 260.0
-const lurk_ticks = 45
 const laugh_ticks = 80
 const flop_ticks = 180
 
@@ -87,7 +88,24 @@ pub fn Comedy.pass_time(edit self, distance: F64) {
   if @flop?.age == flop_ticks { @flop = none }
 }
 
-// Looks for the gags that depend only on where the two puppets are. Call it once a tick.
+// The rest of this file says what earns each gag.
+
+// "Over his head" is a pass within this height of the policeman's helmet.
+const swoop_clearance = 110.0
+
+// "Behind you" is this long spent within this distance of his back.
+const lurk_ticks = 45
+const lurk_distance = 170.0
+
+// "Missed me" is a blow within this distance of the crocodile or his string.
+const whiff_distance = 150.0
+
+// "Too late" needs a hiding place within this distance of the policeman's shoulder, in any
+// direction. That isn't the beam's length, though the two are equal. Only "Pop-up" goes by the
+// beam.
+const too_late_distance = 330.0
+
+// Looks for the four gags that depend only on where the two puppets are. Call it once a tick.
 pub fn Comedy.spot_gag(edit self, crocodile: Vector, policeman: Stance, set: Stage) -> Gag? {
   claim @laughs == old @laughs and identical(@spent, old @spent)
 
@@ -97,7 +115,8 @@ pub fn Comedy.spot_gag(edit self, crocodile: Vector, policeman: Stance, set: Sta
 
   clearance = stage.floor - sight.policeman_height - crocodile.y
   is_in_the_open = set.is_in_the_open(crocodile)
-  is_lurking = is_in_the_open and clearance < 0.0 and -170.0 < policeman.ahead(crocodile) < 0.0
+  is_lurking =
+    is_in_the_open and clearance < 0.0 and -lurk_distance < policeman.ahead(crocodile) < 0.0
   @lurked = if is_lurking { @lurked + 1 } else { 0 }
 
   if @has_swapped_trapdoors(crocodile, set)
@@ -107,7 +126,7 @@ pub fn Comedy.spot_gag(edit self, crocodile: Vector, policeman: Stance, set: Sta
 
   if @lurked == lurk_ticks { return :lurk }
   if not has_passed or not stage.is_onstage(crocodile) { return none }
-  if is_in_the_open and 0.0 < clearance < 110.0 { return :swoop }
+  if is_in_the_open and 0.0 < clearance < swoop_clearance { return :swoop }
   if not is_in_the_open and clearance <= 0.0 { :stroll } else { none }
 }
 
@@ -120,4 +139,19 @@ fn Comedy.has_swapped_trapdoors(edit self, crocodile: Vector, set: Stage) -> Boo
   }
 
   @way_down.take() is some(way_down) and trapdoor != way_down
+}
+
+// A blow has just hit nothing.
+pub fn earns_whiff(blow: Vector, parts: [Part]) -> Bool {
+  parts.any(part => part.kind != :dropped_sausage and part.at.distance_to(blow) < whiff_distance)
+}
+
+// The policeman has just got to a clue, and found nothing.
+pub fn earns_too_late(crocodile: Vector, shoulder: Vector, set: Stage) -> Bool {
+  not set.is_in_the_open(crocodile) and crocodile.distance_to(shoulder) < too_late_distance
+}
+
+// The policeman has just pocketed a link.
+pub fn earns_wrong_way(evidence: Evidence, cover: Vanishing) -> Bool {
+  evidence == :bait and cover.is_out_of_sight()
 }

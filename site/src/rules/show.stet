@@ -409,15 +409,12 @@ fn Show.carry_out(edit self, deed: Deed) {
     :strike(at) => @land_blow(at)
     :grab(at) => if @sausages.confiscate(at, @act.set()) is some(evidence) {
       @cues.push(:pocket)
-      if evidence == :bait and @vanishing.is_out_of_sight() { @play_gag(:wrong_way) }
+      if comedy.earns_wrong_way(evidence, @vanishing) { @play_gag(:wrong_way) }
     }
-    :give_up => if @is_hiding_nearby() { @play_gag(:too_late) }
+    :give_up => if comedy.earns_too_late(@crocodile.at, @policeman.shoulder(), @act.set()) {
+      @play_gag(:too_late)
+    }
   }
-}
-
-fn Show.is_hiding_nearby(self) -> Bool {
-  not @act.set().is_in_the_open(@crocodile.at)
-    and @crocodile.at.distance_to(@policeman.shoulder()) < 330.0
 }
 
 // The truncheon can't hurt a crocodile or a string that has got behind a flat.
@@ -445,9 +442,7 @@ fn Show.land_blow(edit self, at: Vector) {
     @cues.push(:snap)
   } else {
     @cues.push(:swish)
-    if @parts().any(part => part.kind != :dropped_sausage and part.at.distance_to(at) < 150.0) {
-      @play_gag(:whiff)
-    }
+    if comedy.earns_whiff(at, @parts()) { @play_gag(:whiff) }
   }
 }
 
