@@ -14,6 +14,8 @@ import ./stage
 import ./vanishing { Vanishing, count_after, is_in_sight }
 import ./vector { Vector }
 
+part show/looking
+
 pub const ticks_per_second = 60
 pub const bonks_allowed = 3
 pub const blow_radius = 34.0
@@ -82,65 +84,6 @@ pub fn Show.new(act: Act) -> Show {
     comedy: Comedy(),
     vanishing: Vanishing(),
   }
-}
-
-// Whether there really is a thing of this kind in this place.
-pub spec fn Show.really_has(self, part: Part) -> Bool {
-  match part.kind {
-    :crocodile => @crocodile.has_body_at(part.at)
-    :tail => @crocodile.has_tail_at(part.at)
-    :held_sausage => any piece in @sausages.pieces {
-      piece.is_held() and piece.has_link_at(part.at)
-    }
-    :dropped_sausage => any piece in @sausages.pieces {
-      not piece.is_held() and piece.has_link_at(part.at) and piece.ticks_loose == part.ticks_loose
-    }
-  }
-}
-
-// Everything that could be seen, with the most exciting first.
-pub fn Show.parts(self) -> List<Part> {
-  claim every part in result { @really_has(part) }
-  claim audience.has_dropped_links_last(result)
-
-  // His head isn't left out, and nor is any sausage.
-  claim identical(result.first(), some(Part { kind: :crocodile, at: @crocodile.at }))
-  claim every own in @crocodile.parts() {
-    any part in result { identical(part, own) }
-  }
-
-  claim every piece in @sausages.pieces {
-    every link in 0..piece.links() {
-      any part in result {
-        identical(part.at, piece.middle_of(link))
-          and (part.kind == :held_sausage) == piece.is_held()
-      }
-    }
-  }
-
-  @crocodile.parts() + links_of(@sausages, :held_sausage) + links_of(@sausages, :dropped_sausage)
-}
-
-fn links_of(string: Sausages, kind: Kind) -> List<Part> {
-  claim every part in result {
-    part.kind == kind and any piece in string.pieces {
-      piece.is_held() == (kind == :held_sausage)
-        and piece.has_link_at(part.at)
-        and piece.ticks_loose == part.ticks_loose
-    }
-  }
-
-  claim every piece in string.pieces {
-    if piece.is_held() == (kind == :held_sausage) {
-      every link in 0..piece.links() {
-        any part in result { identical(part.at, piece.middle_of(link)) }
-      }
-    }
-  }
-
-  pieces = string.pieces.filter(piece => piece.is_held() == (kind == :held_sausage))
-  pieces.flat_map(piece => piece.middles()
-    .map(at => Part { kind, at, ticks_loose: piece.ticks_loose }))
 }
 
 // What everyone looks at on the next tick: the thief has moved, and nobody has reacted yet. Claims
@@ -370,33 +313,6 @@ fn Show.fight_hooks(edit self) {
   is_tugging = pull.length() > 1.5 and pull.dot(@crocodile.velocity) < 0.0
   if @sausages.wear_snag(is_tugging) { @cues.push(:snap) }
   if @progress == :sneaking and @sausages.catch_on(@act.set().hooks) { @cues.push(:snag) }
-}
-
-fn Show.try_to_vanish(edit self, parts: [Part]) {
-  claim identical(self, Show { ..old self, vanishing: @vanishing, comedy: @comedy, cues: @cues })
-  claim @vanishing.ticks_since_seen == count_after(
-    old @vanishing.ticks_since_seen,
-    is_in_sight(parts, @act.set(), @policeman.stance),
-  )
-  claim @comedy.laughs == old @comedy.laughs
-  claim if @vanishing.ticks_since_seen == ticks_per_second {
-    @comedy.spent.is_empty()
-  } else {
-    identical(@comedy, old @comedy)
-  }
-
-  is_seen = is_in_sight(parts, @act.set(), @policeman.stance)
-  if @vanishing.count(is_seen, @crocodile.at) {
-    @comedy.freshen()
-    @cues.push(:vanish)
-  }
-}
-
-// This is the only place where the children or the policeman learn anything.
-fn Show.let_everyone_look(edit self, parts: [Part]) -> Deed? {
-  shout = @audience.watch(parts, @act.set(), @policeman.stance)
-  if shout is some(cry) { @cues.push(:shout(cry.seat)) }
-  @policeman.react(parts, @act.set(), shout?.part)
 }
 
 fn Show.carry_out(edit self, deed: Deed) {
