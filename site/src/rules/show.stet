@@ -14,7 +14,7 @@ import ./stage
 import ./vanishing { Vanishing, count_after, is_in_sight }
 import ./vector { Vector }
 
-part show/looking
+part show/bait, show/flying, show/looking
 
 pub const ticks_per_second = 60
 pub const bonks_allowed = 3
@@ -247,72 +247,6 @@ pub fn Show.tick(edit self, hand: Vector?) {
   if @comedy.spot_gag(@crocodile.at, @policeman.stance, @act.set()) is some(gag) { @play_gag(gag) }
   @noise = noise_after(@noise, @cues)
   @check_progress()
-}
-
-pub fn Show.can_leave_bait(self) -> Bool {
-  @progress == :sneaking
-    and not @crocodile.is_dazed()
-    and @sausages.snagged() is none
-    and @sausages.held() >= 2
-}
-
-// This comes between ticks, so everyone gets their first look at the bait on the next.
-pub fn Show.leave_bait(edit self) {
-  // Nobody is told of it.
-  claim identical(self, Show { ..old self, sausages: @sausages })
-
-  claim if old @progress == :sneaking
-      and not old @crocodile.is_dazed()
-      and old @sausages.is_free()
-      and old @sausages.held() >= 2 {
-    @sausages.held() == old @sausages.held() - 1
-      and @sausages.dropped() == old @sausages.dropped() + 1
-  } else {
-    identical(self, old self)
-  }
-
-  if @can_leave_bait() { @sausages.leave_bait(@crocodile.jaws()) }
-}
-
-fn Show.move_thief(edit self, hand: Vector?) {
-  claim identical(@policeman, old @policeman) and identical(@audience, old @audience)
-  claim @act == old @act and @progress == old @progress and @comedy.laughs == old @comedy.laughs
-  claim identical(@comedy.spent, old @comedy.spent) and identical(@vanishing, old @vanishing)
-  claim @sausages.stolen == old @sausages.stolen
-    and @sausages.confiscated == old @sausages.confiscated
-
-  set = @act.set()
-  start = copy @crocodile.at
-  @crocodile.ticks_since_bonk += 1
-  if @progress == :leaving { @crocodile.haul(set) } else { @crocodile.swoop(hand, set) }
-  @comedy.pass_time(start.distance_to(@crocodile.at))
-  if sight.policeman_covers(@policeman.stance.x, @crocodile.at)
-      and set.is_in_the_open(@crocodile.at) {
-    @bonk()
-  }
-
-  @sausages.move_clear(@crocodile.jaws())
-  if not @crocodile.is_dazed() and @sausages.snatch(@crocodile.jaws()) {
-    @cues.push(:chomp)
-
-    // None of the new piece has been reeled in yet.
-    @crocodile.gathered = 0.0
-  }
-
-  @crocodile.gather(set, @sausages.snagged() is not none)
-  @sausages.swing(@crocodile.jaws(), set, gathered: @crocodile.gathered)
-  @fight_hooks()
-}
-
-// Nothing new catches once he's leaving, since the player could no longer ease off.
-fn Show.fight_hooks(edit self) {
-  pull = @sausages.pull_back(@crocodile.jaws())
-  @crocodile.at += pull
-
-  // A slack string that swings against him isn't his doing.
-  is_tugging = pull.length() > 1.5 and pull.dot(@crocodile.velocity) < 0.0
-  if @sausages.wear_snag(is_tugging) { @cues.push(:snap) }
-  if @progress == :sneaking and @sausages.catch_on(@act.set().hooks) { @cues.push(:snag) }
 }
 
 fn Show.carry_out(edit self, deed: Deed) {
