@@ -1,15 +1,14 @@
-// One act as it's being played, which moves on by a tick at a time.
+// One act as it's being played, which moves on by a tick at a time. `Show.tick` puts the steps of a
+// tick in order, and the parts in show/ carry them out.
 import ./acts { Act }
 import ./audience { Audience }
 import ./comedy { Comedy, Gag }
 import ./crocodile { Crocodile }
 import ./cues { Cue, noise_after }
 import ./policeman { Deed, Policeman }
-import ./proofs/fair_play {
-  hits_the_string, hits_the_crocodile, is_under_the_blow, is_under_the_grab, reaches_a_loose_piece,
-}
+import ./proofs/fair_play { hits_the_crocodile, hits_the_string, is_under_the_blow }
 import ./sausages { Sausages }
-import ./sight { Kind, Part, Stance, child_sees, policeman_sees }
+import ./sight { Kind, Part, Seat, Stance, child_sees, policeman_sees }
 import ./stage
 import ./vanishing { Vanishing, count_after, is_in_sight }
 import ./vector { Vector }
@@ -95,44 +94,23 @@ pub fn Show.next_scene(take self, hand: Vector?) -> Show {
   self
 }
 
-// `hand` is where the player wants the crocodile to go.
+// `hand` is where the player wants the crocodile to go. The claims follow the rules in README.md.
 pub fn Show.tick(edit self, hand: Vector?) {
   spec scene = (old self).next_scene(hand)
-  spec is_playing = old @progress is not :over(_)
-  spec blow = old @policeman.aim_while(:winding_up)
-  spec grab = old @policeman.aim_while(:pocketing)
+  spec is_over = old @progress is :over(_)
 
-  // A new shout is about something that's really there, and is visible from the shouter's seat.
-  claim if is_playing and @audience.ticks_since_shout == 0 {
-    @audience.latest is some(shout)
-      and scene.really_has(shout.part)
-      and child_sees(shout.seat, shout.part.at, @act.set(), old @policeman.stance.x)
-      and shout.hint.is_true_of(shout.part.at, @act.set(), old @policeman.stance)
-  } else {
-    identical(@audience.latest, old @audience.latest)
-  }
+  // Nothing changes once the curtain is down.
+  claim if is_over { identical(self, Show { ..old self, cues: [] }) }
 
-  // Nobody goes on sending him after a link that he can't get.
-  claim if is_playing
-      and @audience.new_shout() is some(shout)
-      and shout.part.kind == :dropped_sausage {
-    @act.set().is_in_the_open(shout.part.at) or shout.part.ticks_loose < 10 * ticks_per_second
-  }
-
-  claim if is_playing {
-    @audience.points_at(scene.parts(), @act.set(), old @policeman.stance.x)
-  }
-
-  // All that he does is his own reaction to the scene and the shout. The show never nudges him.
-  claim if is_playing {
-    identical(
-      @policeman,
-      fair_play.reaction(old @policeman, scene.parts(), @act.set(), @audience.new_shout()?.part).0,
-    )
-  }
-
-  // So `he_never_gets_stuck_on_guard` applies at every moment of every act.
-  claim if old @policeman.is_steady() { @policeman.is_steady() }
+  // Rule 1. The policeman acts only on what he sees or what the audience has shouted.
+  claim is_over or fair_play.he_only_reacts(old self, scene, self)
+  claim is_over or fair_play.he_hears_every_shout(old self, self)
+  claim is_over or fair_play.his_lead_was_seen_or_shouted(old self, scene, self)
+  claim is_over or fair_play.he_turns_a_beat_late(old self, scene, self)
+  claim is_over or fair_play.he_bonks_only_where_he_aimed(old self, scene, self)
+  claim is_over or fair_play.he_cuts_only_where_he_aimed(old self, scene, self)
+  claim is_over or fair_play.he_pockets_only_where_he_aimed(old self, scene, self)
+  claim is_over or fair_play.he_leaves_other_pieces_alone(old self, scene, self)
 
   // His blow and his grab land just where he chose.
   claim before Show.land_blow(_, at) {
@@ -143,83 +121,35 @@ pub fn Show.tick(edit self, hand: Vector?) {
     last Policeman.react returned some(:grab(aim)) and identical(at, aim)
   }
 
-  // He harms only what's at the spot where he took aim, and can't home in on a dodge.
-  claim if is_playing and not hits_the_crocodile(blow, scene) {
-    @bonks == scene.bonks and identical(@crocodile, scene.crocodile)
+  // Rule 2. The policeman never gets stuck on guard.
+  // This makes `he_never_gets_stuck_on_guard` apply at every moment of every act.
+  claim if old @policeman.is_steady() { @policeman.is_steady() }
+
+  // Nobody goes on sending him after a link that he can't get.
+  claim if not is_over
+      and @audience.new_shout() is some(shout)
+      and shout.part.kind == :dropped_sausage {
+    @act.set().is_in_the_open(shout.part.at) or shout.part.ticks_loose < 10 * ticks_per_second
   }
 
-  claim @sausages.confiscated == old @sausages.confiscated
-    or (@sausages.confiscated == old @sausages.confiscated + 1
-      and reaches_a_loose_piece(grab, scene))
-
-  claim if is_playing
-      and @sausages.stolen == old @sausages.stolen
-      and @sausages.confiscated == old @sausages.confiscated {
-    identical(@sausages, scene.sausages)
-      or hits_the_crocodile(blow, scene)
-      or hits_the_string(blow, scene)
-  }
-
-  // Unless the crocodile is hit, a piece that's hidden, or is somewhere else, stays just as it is.
-  claim if is_playing and not hits_the_crocodile(blow, scene) {
-    every piece in scene.sausages.pieces {
-      @sausages.has(piece)
-        or is_under_the_blow(piece, blow, @act.set())
-        or is_under_the_grab(piece, grab, @act.set())
-        or piece.is_in_the_wings()
-    }
-  }
-
-  // The policeman hears every shout, and its age is counted in ticks.
-  claim if is_playing {
-    if @audience.new_shout() is some(shout) {
-      identical(@policeman.heard, some(shout.part))
-    } else {
-      @audience.ticks_since_shout == old @audience.ticks_since_shout + 1
-    }
-  }
-
-  // A new lead is the latest shout, once it's a whole beat old, or something real that he can see.
-  claim identical(@policeman.lead, old @policeman.lead)
-    or (identical(@policeman.lead, old @policeman.heard)
-      and identical(@policeman.lead, @audience.latest?.part)
-      and @audience.ticks_since_shout >= policeman.beat)
-    or (@policeman.lead is some(lead)
-      and scene.really_has(lead)
-      and policeman_sees(old @policeman.stance, lead.at, @act.set()))
-
-  // With nothing else to attend to, he does turn toward that shout when the beat is up.
-  claim if is_playing
-      and old @policeman.heard is some(clue)
-      and @audience.ticks_since_shout >= policeman.beat
-      and not old @policeman.duty.is_absorbing
-      and not scene.parts()
-        .any(part => policeman_sees(old @policeman.stance, part.at, @act.set())) {
-    identical(@policeman.lead, some(clue))
-      and (@policeman.stance.facing == :left) == (clue.at.x < old @policeman.stance.x)
-  }
-
-  // There's no near miss without a risk, so nothing is funny while he's safe from a bonk.
-  claim if old @progress != :sneaking or not @crocodile.can_be_bonked() {
-    @comedy.laughs == old @comedy.laughs
-  }
-
-  // The count toward a vanishing goes by what everyone is looking at.
-  claim if is_playing {
-    @vanishing.ticks_since_seen == count_after(
-      old @vanishing.ticks_since_seen,
-      is_in_sight(scene.parts(), @act.set(), old @policeman.stance),
-    )
-  }
-
-  // No gag pays twice without a vanishing in between, and a vanishing makes them all fresh first.
-  claim if is_playing and @vanishing.ticks_since_seen == ticks_per_second {
-    @comedy.pays_once(old @comedy.laughs, [])
+  // Rule 3. Children shout only about things visible from their seats.
+  claim if not is_over and @audience.ticks_since_shout == 0 {
+    @audience.latest is some(shout)
+      and scene.really_has(shout.part)
+      and child_sees(shout.seat, shout.part.at, @act.set(), old @policeman.stance.x)
+      and shout.hint.is_true_of(shout.part.at, @act.set(), old @policeman.stance)
   } else {
-    @comedy.pays_once(old @comedy.laughs, old @comedy.spent)
+    identical(@audience.latest, old @audience.latest)
   }
 
-  // He starts to leave only at the door, and nothing is stolen before then.
+  // The same goes for what they point at.
+  claim if not is_over {
+    @audience.points_at(scene.parts(), @act.set(), old @policeman.stance.x)
+  }
+
+  // Rule 4. When the string breaks, its pieces add up to the original number of sausages.
+  // The sum itself is a claim on Sausages. He starts to leave only at the door, and nothing is
+  // stolen before then.
   claim if old @progress != :leaving {
     @sausages.stolen == old @sausages.stolen and (@progress != :leaving or @is_at_door())
   }
@@ -229,9 +159,29 @@ pub fn Show.tick(edit self, hand: Vector?) {
     every piece in @sausages.pieces { not piece.is_in_the_wings() }
   }
 
-  // The curtain waits for every link that he's holding, and after it nothing changes.
+  // The curtain waits for every link that he's holding.
   claim if old @progress == :leaving { (@progress is :over(_)) == (@sausages.held() == 0) }
-  claim if old @progress is :over(_) { identical(self, Show { ..old self, cues: [] }) }
+
+  // Rule 5. No gag pays twice without a vanishing, which takes a whole second out of sight.
+  // A vanishing makes them all fresh first.
+  claim if not is_over and @vanishing.ticks_since_seen == ticks_per_second {
+    @comedy.pays_once(old @comedy.laughs, [])
+  } else {
+    @comedy.pays_once(old @comedy.laughs, old @comedy.spent)
+  }
+
+  // The count toward a vanishing goes by what everyone is looking at.
+  claim if not is_over {
+    @vanishing.ticks_since_seen == count_after(
+      old @vanishing.ticks_since_seen,
+      is_in_sight(scene.parts(), @act.set(), old @policeman.stance),
+    )
+  }
+
+  // There's no near miss without a risk, so nothing is funny while he's safe from a bonk.
+  claim if old @progress != :sneaking or not @crocodile.can_be_bonked() {
+    @comedy.laughs == old @comedy.laughs
+  }
 
   @cues.clear()
   if @progress is :over(_) { return }

@@ -1,13 +1,13 @@
-// What a player can count on from the policeman, over a whole tick. None of this runs on the page.
+// The policeman acts only on what he sees or what the audience has shouted. None of this runs on
+// the page.
 import ../policeman { Deed, Policeman }
 import ../sausages { Piece, snatching_distance }
 import ../show { Show, blow_radius }
-import ../sight { Part, Seat, child_sees, policeman_sees }
+import ../sight { Part, policeman_sees }
 import ../stage { Stage }
-import ../vanishing { is_in_sight }
 import ../vector { Vector }
 
-pub fn reaction(
+fn reaction(
   take policeman: Policeman,
   parts: [Part],
   set: Stage,
@@ -64,25 +64,98 @@ pub proof fn what_is_hidden_makes_no_difference(
   )
 
   claim identical(ticked(one, hand).policeman, ticked(other, other_hand).policeman)
+
+  // The show only ever has him react, so this follows from the proof above.
+  proof he_cannot_cheat(
+    one.policeman,
+    one.next_scene(hand).parts(),
+    other.next_scene(other_hand).parts(),
+    one.act.set(),
+    ticked(one, hand).audience.new_shout()?.part,
+  )
 }
 
-spec fn anyone_sees(point: Vector, scene: Show) -> Bool {
-  policeman_sees(scene.policeman.stance, point, scene.act.set()) or any seat: Seat {
-    child_sees(seat, point, scene.act.set(), scene.policeman.stance.x)
+// `Show.tick` claims each of the next eight. They compare the show before a tick and after it, and
+// `scene` is what there was to see in between.
+
+// All that he does is his own reaction to the scene and the shout. The show never nudges him.
+pub spec fn he_only_reacts(before: Show, scene: Show, after: Show) -> Bool {
+  identical(
+    after.policeman,
+    reaction(before.policeman, scene.parts(), after.act.set(), after.audience.new_shout()?.part).0,
+  )
+}
+
+// He hears every shout, and its age is counted in ticks.
+pub spec fn he_hears_every_shout(before: Show, after: Show) -> Bool {
+  if after.audience.new_shout() is some(shout) {
+    identical(after.policeman.heard, some(shout.part))
+  } else {
+    after.audience.ticks_since_shout == before.audience.ticks_since_shout + 1
   }
 }
 
-// He's in sight just when someone sees one of his own points, or a link that he holds.
-pub proof fn only_what_he_holds_gives_him_away(scene: Show, parts: [Part]) {
-  require identical(parts, scene.parts())
-  claim is_in_sight(parts, scene.act.set(), scene.policeman.stance)
-    == ((any part in scene.crocodile.parts() { anyone_sees(part.at, scene) })
-      or any piece in scene.sausages.pieces {
-        piece.is_held()
-          and any link in 0..piece.links() { anyone_sees(piece.middle_of(link), scene) }
-      })
+// A new lead is the latest shout, once it's a whole beat old, or something real that he can see.
+pub spec fn his_lead_was_seen_or_shouted(before: Show, scene: Show, after: Show) -> Bool {
+  identical(after.policeman.lead, before.policeman.lead)
+    or (identical(after.policeman.lead, before.policeman.heard)
+      and identical(after.policeman.lead, after.audience.latest?.part)
+      and after.audience.ticks_since_shout >= policeman.beat)
+    or (after.policeman.lead is some(lead)
+      and scene.really_has(lead)
+      and policeman_sees(before.policeman.stance, lead.at, after.act.set()))
+}
 
-  prove every seat: Seat { Seat.all.has(seat) }
+// With nothing else to attend to, he does turn toward that shout when the beat is up.
+pub spec fn he_turns_a_beat_late(before: Show, scene: Show, after: Show) -> Bool {
+  if before.policeman.heard is some(clue)
+      and after.audience.ticks_since_shout >= policeman.beat
+      and not before.policeman.duty.is_absorbing
+      and not scene.parts()
+        .any(part => policeman_sees(before.policeman.stance, part.at, after.act.set())) {
+    identical(after.policeman.lead, some(clue))
+      and (after.policeman.stance.facing == :left) == (clue.at.x < before.policeman.stance.x)
+  }
+}
+
+// He can't home in on a dodge.
+pub spec fn he_bonks_only_where_he_aimed(before: Show, scene: Show, after: Show) -> Bool {
+  blow = before.policeman.aim_while(:winding_up)
+  if not hits_the_crocodile(blow, scene) {
+    after.bonks == scene.bonks and identical(after.crocodile, scene.crocodile)
+  }
+}
+
+// Unless a link is stolen or pocketed, only a blow that hits can change the sausages.
+pub spec fn he_cuts_only_where_he_aimed(before: Show, scene: Show, after: Show) -> Bool {
+  blow = before.policeman.aim_while(:winding_up)
+  if after.sausages.stolen == before.sausages.stolen
+      and after.sausages.confiscated == before.sausages.confiscated {
+    identical(after.sausages, scene.sausages)
+      or hits_the_crocodile(blow, scene)
+      or hits_the_string(blow, scene)
+  }
+}
+
+// He takes one link at most, and only if his grab reaches a loose piece.
+pub spec fn he_pockets_only_where_he_aimed(before: Show, scene: Show, after: Show) -> Bool {
+  after.sausages.confiscated == before.sausages.confiscated
+    or (after.sausages.confiscated == before.sausages.confiscated + 1
+      and reaches_a_loose_piece(before.policeman.aim_while(:pocketing), scene))
+}
+
+// Unless the crocodile is hit, a piece that's hidden, or is somewhere else, stays just as it is.
+pub spec fn he_leaves_other_pieces_alone(before: Show, scene: Show, after: Show) -> Bool {
+  blow = before.policeman.aim_while(:winding_up)
+  grab = before.policeman.aim_while(:pocketing)
+  if not hits_the_crocodile(blow, scene) {
+    every piece in scene.sausages.pieces {
+      after.sausages.has(piece)
+        or is_under_the_blow(piece, blow, after.act.set())
+        or is_under_the_grab(piece, grab, after.act.set())
+        or piece.is_in_the_wings()
+    }
+  }
 }
 
 pub spec fn hits_the_crocodile(blow: Vector?, scene: Show) -> Bool {
@@ -97,7 +170,7 @@ pub spec fn is_under_the_blow(piece: Piece, blow: Vector?, set: Stage) -> Bool {
   blow is some(at) and piece.is_held() and piece.shows_within(blow_radius, at, set)
 }
 
-pub spec fn is_under_the_grab(piece: Piece, grab: Vector?, set: Stage) -> Bool {
+spec fn is_under_the_grab(piece: Piece, grab: Vector?, set: Stage) -> Bool {
   grab is some(at) and not piece.is_held() and piece.shows_within(snatching_distance, at, set)
 }
 
@@ -105,6 +178,6 @@ pub spec fn hits_the_string(blow: Vector?, scene: Show) -> Bool {
   any piece in scene.sausages.pieces { is_under_the_blow(piece, blow, scene.act.set()) }
 }
 
-pub spec fn reaches_a_loose_piece(grab: Vector?, scene: Show) -> Bool {
+spec fn reaches_a_loose_piece(grab: Vector?, scene: Show) -> Bool {
   any piece in scene.sausages.pieces { is_under_the_grab(piece, grab, scene.act.set()) }
 }

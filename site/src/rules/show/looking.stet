@@ -86,3 +86,22 @@ fn Show.let_everyone_look(edit self, parts: [Part]) -> Deed? {
   if shout is some(cry) { @cues.push(:shout(cry.seat)) }
   @policeman.react(parts, @act.set(), shout?.part)
 }
+
+spec fn anyone_sees(point: Vector, scene: Show) -> Bool {
+  policeman_sees(scene.policeman.stance, point, scene.act.set()) or any seat: Seat {
+    child_sees(seat, point, scene.act.set(), scene.policeman.stance.x)
+  }
+}
+
+// He's in sight just when someone sees one of his own points, or a link that he holds.
+pub proof fn only_what_he_holds_gives_him_away(scene: Show, parts: [Part]) {
+  require identical(parts, scene.parts())
+  claim is_in_sight(parts, scene.act.set(), scene.policeman.stance)
+    == ((any part in scene.crocodile.parts() { anyone_sees(part.at, scene) })
+      or any piece in scene.sausages.pieces {
+        piece.is_held()
+          and any link in 0..piece.links() { anyone_sees(piece.middle_of(link), scene) }
+      })
+
+  prove every seat: Seat { Seat.all.has(seat) }
+}

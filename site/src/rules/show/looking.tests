@@ -1,5 +1,3 @@
-import ../sight { Seat }
-
 test "a crocodile who stays on his mark is never noticed" {
   var show = Show(each(Act.all))
   expect follow(edit show, Vector(235.0, 410.0), 1200).is_empty()
