@@ -1,5 +1,6 @@
 // How the act is going, while it's being played.
 import ../game
+import ../rules/advice { Advice }
 import ../rules/comedy { Gag }
 import ../rules/sausages { Sausages }
 import ../rules/show { Show, bonks_allowed }
@@ -10,7 +11,7 @@ pub view Scoreboard(play: Show) {
     <p class="kicker">"Act {play.act.numeral}"</p>
     <h2>{play.act.title}</h2>
   </header>
-  <p class="advice" role="status">{advice(play)}</p>
+  <p class="advice" role="status">{Advice.of(play).words()}</p>
   <dl class="figures">
     <div>
       <dt>"Laughs"</dt>
@@ -84,48 +85,6 @@ view VanishingMeter(ticks_since_seen: Int?) {
       value={min(ticks_since_seen else 0, ticks_to_vanish)}
     ></progress>
   </dd>
-}
-
-fn advice(play: Show) -> Text {
-  // With empty jaws, nothing else can save the act.
-  claim if play.progress == :sneaking and play.sausages.held() == 0 { result.starts_with("Touch") }
-
-  // He's never sent to a door that won't let him out, or told to give up his last links.
-  claim if result.starts_with("The stage door is open") {
-    play.is_door_open() and play.sausages.held() > 0 and play.sausages.is_free()
-  }
-
-  claim if result.starts_with("Your bait is down") { play.sausages.held() > 0 }
-
-  if play.progress != :sneaking { return "Heave! Every link has to clear the door." }
-  if play.sausages.held() == 0 {
-    return "Touch a link to snatch it back. You can’t leave without one."
-  }
-
-  if play.sausages.snagged() is not none { return "Snagged! Give it slack, or it will snap." }
-  if play.comedy.flop is some(flop) {
-    remedy = if play.vanishing.is_possible() {
-      "Hide for a second to freshen it."
-    } else {
-      "Show yourself, then hide again."
-    }
-
-    return "“{flop.gag.title}” is spent. {remedy}"
-  }
-
-  if play.sausages.pieces.any(piece => not piece.is_held() and not piece.is_bait()) {
-    return "Touch the dropped sausages to snatch them back."
-  }
-
-  if play.is_door_open() {
-    return "The stage door is open! Leave now, or stay for more laughs."
-  }
-
-  if play.sausages.dropped() > 0 {
-    return "Your bait is down. Be out of sight when he pockets it."
-  }
-
-  "Earn laughs to open the stage door, but don’t bump the policeman."
 }
 
 // Accounts for every sausage, in words and with a pip for each.

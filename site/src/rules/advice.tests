@@ -1,5 +1,5 @@
-import ../rules/show { follow, open_door }
-import ../rules/vector { Vector }
+import ./show { follow, open_door }
+import ./vector { Vector }
 
 test "someone who tries a spent gag after vanishing is told to be seen first" {
   var play = Show(:high_street)
@@ -9,7 +9,7 @@ test "someone who tries a spent gag after vanishing is told to be seen first" {
     play.tick(Vector(if play.ticks / 30 % 2 == 0 { 670.0 } else { 690.0 }, 440.0))
   }
 
-  expect advice(play) == "“Under his nose” is spent. Show yourself, then hide again."
+  expect Advice.of(play).words() == "“Under his nose” is spent. Show yourself, then hide again."
 }
 
 fn follow_until(edit play: Show, hand: Vector, is_done: fn(Show) -> Bool) {
@@ -17,7 +17,7 @@ fn follow_until(edit play: Show, hand: Vector, is_done: fn(Show) -> Bool) {
   expect is_done(play)
 }
 
-fn is_told_to_snatch(play: Show) -> Bool { advice(play).contains("snatch") }
+fn is_told_to_snatch(play: Show) -> Bool { Advice.of(play) == :fill_empty_jaws }
 
 // He leaves three links by the door, and is bonked with the other nine.
 fn bonked_after_baiting() -> Show {
@@ -46,7 +46,7 @@ test "once he has snatched one back, the rest is bait again" {
   link = play.parts().last()?.at else panic("there are three")
   follow(edit play, Vector(link.x, 260.0), 15)
   follow_until(edit play, link, now => now.sausages.held() > 0)
-  expect advice(play) == "Your bait is down. Be out of sight when he pockets it."
+  expect Advice.of(play).words() == "Your bait is down. Be out of sight when he pockets it."
 }
 
 test "with empty jaws he isn't told to leave, even in the open doorway" {
@@ -60,5 +60,21 @@ test "with empty jaws he isn't told to leave, even in the open doorway" {
   follow_until(edit play, Vector(1065.0, 430.0), now => now.is_at_door())
   expect is_told_to_snatch(play)
   follow_until(edit play, Vector(620.0, 600.0), now => now.sausages.held() > 0)
-  expect advice(play) == "The stage door is open! Leave now, or stay for more laughs."
+  expect Advice.of(play).words() == "The stage door is open! Leave now, or stay for more laughs."
+}
+
+// The claims go by which advice is chosen, so this checks that each one says what its name does.
+test "each piece of advice has its own words" {
+  (advice, words) = each(
+    (Advice.heave, "Heave! Every link has to clear the door."),
+    (Advice.fill_empty_jaws, "Touch a link to snatch it back. You can’t leave without one."),
+    (Advice.give_slack, "Snagged! Give it slack, or it will snap."),
+    (Advice.hide_to_freshen(:lurk), "“Behind you” is spent. Hide for a second to freshen it."),
+    (Advice.be_seen_then_hide(:pop_up), "“Pop-up” is spent. Show yourself, then hide again."),
+    (Advice.fetch_lost_links, "Touch the dropped sausages to snatch them back."),
+    (Advice.go_to_the_door, "The stage door is open! Leave now, or stay for more laughs."),
+    (Advice.let_bait_be_pocketed, "Your bait is down. Be out of sight when he pockets it."),
+    (Advice.earn_laughs, "Earn laughs to open the stage door, but don’t bump the policeman."),
+  )
+  expect advice.words() == words
 }
