@@ -12,7 +12,7 @@ part proofs/guarding
 pub const beat = 48
 
 pub const wind_up_ticks = 26
-pub const swing_ticks = 34
+const swing_ticks = 34
 const startle_ticks = 16
 const pocket_ticks = 36
 const puzzle_ticks = 80

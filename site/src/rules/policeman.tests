@@ -166,8 +166,8 @@ test "he isn't too wise to go after a dropped link, or a crocodile who stays up"
 }
 
 test "he faces the trapdoor and stays put, if it's already within reach" {
-  (x, facing) = each((782.0, Facing.right), (1018.0, Facing.left))
-  var policeman = Policeman(Stance { x, facing: facing.opposite() }, 1.0)
+  (x, away, facing) = each((782.0, Facing.left, Facing.right), (1018.0, Facing.right, Facing.left))
+  var policeman = Policeman(Stance { x, facing: away }, 1.0)
   policeman.lead = part_at(:crocodile, 450.0)
   policeman.go_on_guard(900.0)
   expect policeman.leave_alone(179) == [:guarding] and policeman.stance == Stance { x, facing }

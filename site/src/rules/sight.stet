@@ -23,7 +23,7 @@ pub table Seat | child: Str | x: F64 {
 pub const scenery_depth = 0.04
 
 pub const policeman_height = 176.0
-pub const policeman_half_width = 34.0
+const policeman_half_width = 34.0
 
 // The lantern lights a wedge in front of the policeman, from the floor up to a rising edge.
 pub const beam_length = 330.0
@@ -58,10 +58,6 @@ pub fn child_sees(seat: Seat, point: Vector, set: Stage, policeman_x: F64) -> Bo
 pub table Facing | sign: F64 {
   left           | -1.0
   right          | 1.0
-}
-
-pub fn Facing.opposite(self) -> Facing {
-  if self == :left { :right } else { :left }
 }
 
 // Where the policeman stands, and which way he's looking.
