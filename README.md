@@ -1,9 +1,12 @@
 # The Sausages Go Missing
 
-A Punch and Judy stealth game, in HTML and SVG. You work the crocodile, who has to get a long
-string of sausages offstage while six children tell the policeman everything that they can see.
+This is a Punch and Judy stealth game for a web browser, drawn in HTML and SVG. You are the
+crocodile, and have to get a long string of sausages offstage while six children tell the policeman
+everything that they can see. In this file, "he" is always the policeman.
 
-It's written in Stet, whose pages are experimental, and has been tried only in Chromium.
+## Running it
+
+The game is written in Stet, whose pages are experimental, and has been tried only in Chromium.
 
     stet run --watch    # serves the page, and needs Node 22.15 or later
     stet prove          # proves the claims
@@ -13,187 +16,223 @@ It's written in Stet, whose pages are experimental, and has been tried only in C
 ## How to play
 
 Choose an act, and pick up the crocodile. Steer with the pointer, a finger, the arrow keys or WASD.
-E leaves a link as bait, and P pauses. The "Paused" sign hangs below the cellar, clear of him.
+E leaves a link as bait, and P or Escape pauses.
 
-- **Hide** behind scenery or down a trapdoor. If he keeps still there, he reels the string in. The
-  children at the ends of the row can see a little way round the edges.
-- **Tease** the policeman. Seven gags earn laughs, and enough laughs open the stage door. A gag pays
-  its full worth once, and is then spent. He has to move about before the same gag pays again, and
-  nothing is funny for three seconds after a bonk, or once he's leaving.
-- **Vanish** to make every gag fresh. He's out of sight when neither a child nor the policeman can
-  see him or a link that he holds, and he vanishes after one unbroken second of that. He has to be
-  seen before each vanishing. A gag on the very tick of a vanishing comes after it.
-- **Leave bait** with E or "Leave a link". One link falls from his jaws, unless he holds fewer than
-  two, is dazed, snagged or leaving, or play is stopped. He won't snatch it until it has been about
-  three links from his jaws, and once he does it's no longer bait. If the policeman pockets it while
-  he's out of sight, that's "Wrong way".
-- **Pop up.** Go down one trapdoor and come up the other, behind the policeman's back and no further
-  from him than his beam is long.
-- **Watch the policeman.** If the last that he saw or heard of the crocodile was low over a
-  trapdoor, he checks the spot, is puzzled, and then guards the other one. If news from over one
-  trapdoor is followed by news from over the other, at any height, he has caught on, and only
-  glances toward the clue before he goes. He walks until the trapdoor is within reach, waits three
-  seconds facing it, and goes back to his patrol. A fresh clue draws him off. So wait him out, or
-  double back.
-- **Mind the string.** The truncheon breaks it, and so does tugging when it's caught on a hook.
-  Touch a dropped piece to snatch it back before the policeman confiscates it, link by link. What
-  you snatch is tied to the tail of the string. He can't hit or pocket a piece that's hidden.
-- **Mind your head.** A blow to the head or body, or flying into the policeman, is a bonk, which
-  flings all that he holds, and disturbs no link that was already dropped. Three bonks end the act,
-  and so does having every sausage confiscated. A blow on the tail isn't a bonk, and can earn
-  "Missed me".
+Tease the policeman with near misses, called gags, until you have enough laughs to open the stage
+door on the right. Then leave by it with as many links as you can. Between gags, hide behind scenery
+or down a trapdoor. If he guards the other trapdoor, wait him out or double back.
 
-While he holds no link, the advice is to snatch one back, ahead of any other.
+To try it, run `stet run --watch` and open http://127.0.0.1:8080.
 
-"Seen by" counts the children who can see him or a link that he holds. They still point at dropped
-links, and shout about them. But the policeman can't get a link that's behind scenery, so they tire
-of one there ten seconds after it was dropped, and he goes back to his rounds.
+1. Click "Play act I". A sign says "Pick up the crocodile", and the panel says "12 held".
+2. Click "Play", and press E. The panel says "11 held + 1 dropped", and advises "Your bait is down.
+   Be out of sight when he pockets it."
+3. Hold the up arrow for two seconds. You rise above the butcher's shop, the children point and
+   shout, and the panel says that you're "In sight" and seen by "6 children".
+4. Press P. The sign says "Paused", and everyone stops.
 
-He must free a snag before he can leave. Once he's leaving, a blow can still cut the string, but he
-always keeps some of it. A piece is stolen once its last link is through the door.
-The curtain call counts the links, replays the loudest moment, and gives up to three stars. The
-browser remembers each act's best getaway, and whether the sound is on.
+## The rules
 
-The brief leaves open what laughs are for and how an act is lost. The door that needs laughs and
-the three bonks are this page's answers. Without the door, a dash across the top would win.
+There are 60 ticks in a second. On each tick you move, then everyone looks, and then the policeman
+acts. The rules about sight apply at the moment of looking.
 
-### Limits
+### 1. The policeman acts only on what he sees or what the audience has shouted
 
-- Sight goes by points: six on the crocodile, and the middle of each sausage. So up to half a
-  sausage, or his chin, feet or crest, can show unnoticed, and that doesn't stop a vanishing.
-- The policeman guards on a hunch. A dive that he neither sees nor hears of doesn't bring one on,
-  and a crocodile who was last seen passing low over a trapdoor does.
-- He catches on to peeping only by where along the floor the news comes from. A flight that's
-  reported over one trapdoor and next over the other looks like peeping. A peeper whose head or
-  body is reported anywhere else in between makes him start again. And a few rhythms still get past
-  him: 17 of 2,500 that were tried earned over three pop-ups in 20 peeps, and none over seven.
-- A snatched piece jumps to the tail of the string at once, however far off that is. With empty jaws
-  he grips a piece where he touches it, so both of its ends may trail.
-- Only the knots bump into the boards, so a link may briefly lie across them. It can still be
-  snatched.
-- "Missed me" pays for ducking down a trapdoor, even for a blind peeper, since that's a real dodge
-  at the risk of a bonk.
-- E goes by its place on the keyboard, as WASD does, and P by its letter. So on another layout, the
-  key for bait is the one where QWERTY has its E.
+A shout takes a beat, which is 0.8 seconds, to sink in.
 
-## The rules that it keeps
-
-The proofs are about the code in site/src/rules, and cover the calls that return. They reach as far
-as `Show.tick` and `Show.leave_bait`, which are what the page calls. On each tick the crocodile
-moves, then everyone looks, and then the policeman acts. So "really there" and "out of sight" mean
-at the moment of looking. There are 60 ticks in a second. A beat is the 0.8 seconds that a shout
-takes to sink in, and a lead is the clue that the policeman is acting on.
-
-**The policeman acts only on what he sees or what the audience has shouted.**
-- Proved: in two shows where he starts a tick alike, and sees and hears the same, he walks, faces
-  and aims the same, whatever is hidden. He hears every shout and nothing else.
-- Proved: each new lead is something real that he sees, or the latest shout once it's a whole beat
+**Proved**
+- In two shows where he starts a tick alike, and sees and hears the same, he walks, faces and aims
+  the same, whatever is hidden. He hears every shout and nothing else.
+- Each new clue that he acts on is something real that he sees, or the latest shout once it's a beat
   old. He does turn toward that shout then, unless he can see something or is in the middle of a
   whistle, a blow or a grab.
-- Proved: he takes aim only at what he sees within reach. His blow or grab lands on that spot, and
-  harms only a crocodile who's in the open near it, or a piece with a sausage that is. A bonk still
-  drops his string, even if it's hidden.
-- Proved: he can't see behind him, beyond his lantern's beam, through the floor or behind scenery.
-- Only tested: that he does see what's lit, gives chase and strikes, that he walks forward at a
-  walking pace, how far he can reach, and the bonk for flying into him.
+- He can't see behind him, beyond his lantern's beam, through the floor or behind scenery.
+- He takes aim only at what he sees within reach. His blow or grab lands on that spot, and harms you
+  or a piece of string only if you or one of its links is in the open nearby. A bonk still drops
+  your string, even if that's hidden.
 
-**The policeman never gets stuck on guard.**
-- Proved: once he has set out to guard, and is left alone, he's back on patrol within 10.5 seconds.
-  He keeps still at the trapdoor, for three seconds at most. He doesn't go on guard again without
-  news.
-- "Left alone" means that he sees nothing, hears nothing and has no shout sinking in.
-- Proved: nobody shouts about a link behind scenery once it has been loose for ten seconds. Only
-  tested: that a link's time goes up on every tick of the show, that he pockets those in the open,
-  and that he's patrolling and guarding again within 30 seconds.
-- Proved: he suspects a trapdoor only for the crocodile or a held link within two links' length of
-  its middle, measured along the floor. He sets out facing the other one, and never while a shout is
+**Only tested**
+- He sees what's lit, gives chase, and strikes what's within five links' length of his shoulder. He
+  always walks forward, at a walking pace.
+- A blow to your head or body is a bonk, and so is flying into him. A blow on your tail isn't one,
+  and can earn "Missed me".
+
+### 2. The policeman never gets stuck on guard
+
+**Proved**
+- He suspects a trapdoor only for a clue of you or your string within two links' length of its
+  middle, measured along the floor. He sets out facing the other one, and never while a shout is
   sinking in. Anything that he sees, or a shout that's a beat old, draws him off.
-- Proved: while he has one trapdoor in mind, a clue of the crocodile's head or body over the other
-  makes him suspect peeping, however high it is.
-- Only tested: that he does go on guard and how soon, where he stops, that he waits the whole three
-  seconds, that he returns to his patrol from anything but guarding, and that "Pop-up" can still be
-  earned in each act. So are which clues he weighs, what he does about peeping, and how little that
-  then pays.
+- While he has one trapdoor in mind, a clue of your head or body over the other makes him suspect
+  peeping, however high it is.
+- If he sees and hears nothing, and has no shout sinking in, he's back on patrol within 10.5 seconds
+  of setting out. He keeps still at the trapdoor, for three seconds at most, and doesn't go on guard
+  again without news.
+- Nobody shouts about a link behind scenery, where he can't get it, once it has been loose for ten
+  seconds.
 
-**Children shout only about things visible from their seats.**
-- Proved: each shout is about something that's really there, is the kind of thing that its words
-  name, and is visible from the shouter's seat. Nothing is visible in the cellar or the wings, or
-  where the line of sight meets scenery or the policeman.
-- Proved: "behind you" and "in front of you" are only chosen for a spot on that side of him, "up in
-  the air" for one that's higher than his helmet, "over your head" for one that's close to him too,
-  and a prop or a trapdoor for one near it.
-- Proved: each child points at something real that's visible from their seat, and at nothing only
-  if there's none, apart from links that they've tired of. "Seen by" is the number of seats from
-  which he, or a link that he holds, is visible. The crocodile's head and every sausage are among
-  the things to see.
-- Only tested: that they do see what's in the open and shout about it, that his eyes, snout and
-  tail are among the things to see, whose turn it is, and the words for each place.
-- Sight treats the policeman as a rectangle. A bubble stays up long enough to read, even if the
-  thing has moved.
+**Only tested**
+- If the last that he saw or heard of you was low over a trapdoor, he checks the spot, is puzzled,
+  and then guards the other one. Which clues he weighs, and how he ranks them, is only tested too.
+- Once he suspects peeping, he only glances toward the clue before he goes, so peeping pays little.
+- He walks until the trapdoor is within reach, and waits the whole three seconds facing it. He
+  returns to his patrol from his other duties too.
+- A dropped link's time goes up on every tick. He pockets the links that are in the open, and is
+  patrolling and guarding again within 30 seconds of a drop.
 
-**When the string breaks, its pieces add up to the original number of sausages.**
-- Proved: the held, dropped, confiscated and stolen sausages always add up to the act's number. No
-  piece is empty, and the two halves of a break add up to the piece that broke.
-- Proved: all the links that he holds are one piece. A snatch moves links from dropped to held, and
-  gains or loses none.
-- Proved: no break, snag or bonk changes the stolen or the confiscated count. Links are confiscated
-  one at a time, from a loose piece, and only by the policeman's grab.
-- Proved: a bonk changes neither the place nor the speed of a link that was already dropped, and
-  bait stays bait.
-- Proved: nothing is stolen until he has his laughs and has reached the door. From then on, just the
-  pieces that are wholly through it are stolen, and the curtain waits until he holds none. A lost
-  act steals nothing.
-- Proved: an act is lost only after three bonks, or once every sausage has been confiscated. The
-  string is never caught while he's leaving.
-- Only tested: where it breaks, when he snatches, how it swings, snags and is reeled in, that a
-  mended string trails as far as an unbroken one, and that a getaway ends.
+### 3. Children shout only about things visible from their seats
 
-**No gag pays twice without a vanishing, and he vanishes only after a whole second out of sight.**
-- Proved: a spent gag stays spent until he vanishes, which makes them all fresh before any gag on
-  that tick. A tick's laughs are just the full worth of the gags that it spends, once each.
-- Proved: he vanishes just when 60 ticks in a row have passed out of sight, straight after one in
-  sight. He's in sight just when a child or the policeman sees one of his points or a held link.
-- Only tested: what counts as each gag, moving about between uses, that a spent gag makes no noise,
-  that sweeping leaves the door shut, and that each act can be won with every link.
+**Proved**
+- Each shout is about something that's really there, is the kind of thing that its words name, and
+  is visible from the shouter's seat. Nothing is visible in the cellar or the wings, or where the
+  line of sight meets scenery or the policeman.
+- "Behind you" and "in front of you" are only chosen for a spot on that side of him, "up in the air"
+  for one that's higher than his helmet, "over your head" for one that's close to him too, and a
+  prop or a trapdoor for one near it.
+- Each child points at something real that's visible from their seat, if there is anything, apart
+  from the old links in rule 2. Your head and every link, held or dropped, are among the things to
+  see.
+- "Seen by" is the number of seats from which you or your string can be seen.
 
-**Bait is one link, which has to be seen to be known about.**
-- Proved: leaving bait moves exactly one link from held to dropped, and changes nothing but the
-  sausages. It changes nothing at all if he holds fewer than two, or is dazed, snagged or leaving.
-- Proved: bait is always a single loose link. So what's proved above of the policeman and the
-  children covers it: he learns of it only by sight or a shout, and they shout only if they see it.
-- Only tested: the key and the button, that they do nothing in a pause, when he can snatch bait
-  back, and "Wrong way".
+**Only tested**
+- The children take turns to shout about what's in the open, including your eyes, snout and tail,
+  and use the right words for each place.
+- Those at the ends of the row can see a little way round the edges of scenery.
 
-**The advice doesn't strand him.**
-- Proved: while he's sneaking with empty jaws, it tells him to touch a link. It sends him to the
-  door only if that's open, he holds a link and the string is free, and tells him to let his bait be
-  pocketed only if he holds a link. The claims know each piece of advice by its first words.
-- Only tested: the rest of its words, and which advice he gets otherwise.
+### 4. When the string breaks, its pieces add up to the original number of sausages
 
-It's also proved that no laugh is earned while he's safe from a bonk, that the clip for the replay
-holds the loudest frame that it was given, that an act's review has its stolen count, and that the
-curtain call's count ends at the number that it was given. Handing those over is only tested, as are
-the stars, the controls, the playbill's demo and all that's drawn. The notes of two sounds are
-tested, but nobody has listened to them.
+**Proved**
+- The held, dropped, confiscated and stolen links always add up to the act's number. No piece is
+  empty, and the two halves of a break add up to the piece that broke.
+- All the links that you hold are one string. Snatching a piece moves its links from dropped to
+  held.
+- No break, snag or bonk changes the stolen or the confiscated count. Links are confiscated one at a
+  time, from a loose piece, and only by his grab.
+- A bonk changes neither the place nor the speed of a link that was already dropped, and bait stays
+  bait.
+- Nothing is stolen until you have your laughs and have reached the door, and you must free a snag
+  before you can leave. From then on the string never catches, and you always keep some of it.
+- While you leave, just the pieces that are wholly through the door are stolen, and the curtain
+  waits until you hold nothing.
+- An act is lost only after three bonks, or once every link has been confiscated. A lost act steals
+  nothing.
 
-The claims share their geometry with the code, so that's only tested: distances, which side of the
-policeman a spot is on, where a line of sight passes, and what he and the scenery cover.
+**Only tested**
+- The string drags, swings and catches on hooks. If you keep still in a hiding place, you reel it
+  in.
+- It breaks where the truncheon hits it, even while you're leaving, or at a hook if you keep
+  tugging. A bonk flings all of it from your jaws.
+- You snatch a dropped piece back by touching it. It's tied to the tail of your string, which then
+  trails as far as an unbroken one.
+- A getaway always ends, and so does an act that's lost. Each act can be won with every link.
 
-rules/whole_acts.tests plays generated routes as far as the curtain, and checks every tick. It also
-arranges getaways with a mended string, with a snag, and with a blow at each moment in the doorway.
-Only one of its routes reaches the door snagged, so retuning the physics may mean finding another.
+### 5. No gag pays twice without a vanishing, which takes a whole second out of sight
+
+**Proved**
+- Laughs come only from a fresh gag, which pays its full worth and is then spent. Only a vanishing
+  makes the gags fresh again, and it comes before any gag on the same tick.
+- You vanish just when 60 ticks in a row have passed out of sight, straight after one in sight.
+  You're in sight just when a child or the policeman sees you or your string.
+- No laugh is earned while you're safe from a bonk, or once you're leaving.
+
+**Only tested**
+- There are seven gags, and the panel says how to earn each. "Pop-up" is going down one trapdoor and
+  coming up the other, behind his back and no further from him than his beam is long. It can be
+  earned in every act. "Wrong way" is being out of sight when he pockets your bait.
+- You have to move about before the same gag pays again, and you're safe for about three seconds
+  after a bonk.
+- A spent gag makes no noise, and sweeping to and fro above his helmet leaves the door shut.
+
+### 6. Bait is one link, which has to be seen to be known about
+
+**Proved**
+- Leaving bait moves exactly one link from held to dropped, and changes nothing but the sausages. It
+  does nothing if you hold fewer than two, or are dazed, snagged or leaving.
+- Bait is always a loose link, so rules 1 and 3 cover it like any other.
+
+**Only tested**
+- E and the "Leave a link" button each drop one from your jaws, unless play is stopped.
+- You can't snatch bait until it has been about three links' length from your jaws. Once you do,
+  it's no longer bait.
+
+### 7. The advice doesn't strand you
+
+**Proved**
+- While your jaws are empty and you aren't leaving, the advice is to snatch a link, ahead of any
+  other.
+- It sends you to the door only if that's open, you hold a link and the string is free. It tells you
+  to let your bait be pocketed only if you hold a link.
+
+**Only tested**
+- Each piece of advice has the right words, and you get the right one at other times.
+
+### 8. The curtain call counts the stolen links, and replays the loudest moment
+
+**Proved**
+- An act's review has its stolen count, the counting ends at the number that it was given, and the
+  replay holds the loudest frame that it was given.
+
+**Only tested**
+- The page hands over the right number and the right frames, and awards up to three stars.
+- The browser remembers each act's best getaway, and whether the sound is on.
+
+### What the proofs leave out
+
+The proofs are about the code in site/src/rules, as far as `Show.tick`, `Show.leave_bait` and
+`Advice.of`, which the page calls. They cover the calls that return. They share their geometry with
+the code, so that's only tested: distances, which side of the policeman a spot is on, where a line
+of sight passes, and what he and the scenery cover.
+
+The controls, the playbill's demo and all that's drawn are only tested. So are the notes of two
+sounds, but nobody has listened to them.
+
+## Limits
+
+- Sight goes by points: six on the crocodile, and the middle of each link. So up to half a link, or
+  your chin, feet or crest, can show unnoticed, and that doesn't stop a vanishing. The children's
+  sight treats the policeman as a rectangle.
+- A speech bubble stays up long enough to read, even if the thing has moved.
+- The "Paused" sign hangs below the cellar, clear of you, but it can cover a speech bubble.
+- The policeman doesn't guard for a dive that he neither sees nor hears of, and he does if you were
+  only passing low over a trapdoor.
+- He catches on to peeping only by where along the floor the news comes from. A flight that's
+  reported over one trapdoor and next over the other looks like peeping, and news of your head or
+  body anywhere else in between makes him start again. A few rhythms of peeping still get past him.
+- "Missed me" pays for ducking down a trapdoor, even if you peep blindly, since that's a real dodge
+  at the risk of a bonk.
+- A snatched piece jumps to the tail of the string at once, however far off that is. With empty jaws
+  you grip a piece where you touch it, so both of its ends may trail.
+- Only the knots bump into the boards, so a link may briefly lie across them. It can still be
+  snatched.
+- E goes by its place on the keyboard, as WASD does, and P by its letter. So on another layout, the
+  key for bait is the one where QWERTY has its E.
+- On a phone, the panel says how to earn each gag only in a pause.
+
+SPEC.md leaves open what laughs are for and how an act is lost. The door that needs laughs and the
+three bonks are this game's answers. Without the door, a dash across the top would win.
 
 ## The code
 
-| In site/src | |
+| In site/src | What it holds |
 |-|-|
-| rules/ | The play itself, with no vars or views. Start at show.stet. fair_play.stet is all proof. |
+| rules/ | The play itself, with no vars or views. Start at `Show.tick` in show.stet, whose claims are numbered as the rules are here. |
+| rules/show/ | The parts of show.stet: flying, looking, blows, laughs, bait and endings. |
+| rules/policeman.stet, hunch.stet | His mind, and which clues he believes. |
+| rules/sausages.stet, comedy.stet, advice.stet | Where every link is, what earns each gag, and what you're told to do. |
+| rules/proofs/ | The proofs about the policeman: fair_play.stet for rule 1, and guarding.stet for rule 2. |
 | art/ | The SVG. theater.stet puts the layers in order. |
 | panels/ | The playbill, the scoreboard and the notices beside the booth. |
-| game.stet, controls.stet | The page's state, its clock and its input. |
+| app.stet, game.stet, controls.stet | The page, its state and clock, and its input. |
 | score.stet, synth.stet | The sound. |
 
-On a phone the panel lists the gags without their recipes during play, and gives them in a pause.
+Tests sit beside the code that they test, or in a file that's named for their subject. Tests of the
+page share helpers.tests, and tests of whole shows share rules/show.tests.
+
+rules/whole_acts.tests plays generated routes and awkward getaways, and checks every tick. Only one
+of its routes reaches the door snagged, so retuning the physics may mean finding another.
+
+Some spec functions and checks look like copies of the code, such as `next_scene`, `count_after` and
+the `check_` functions in whole_acts.tests. Keep them separate, so that one slip can't change both.
 
 The panel uses Stet's look. It leaves out widgets/dialog, since a modal would cover the curtain
 call, and widgets/shortcuts, which reports presses while steering needs keys that are held.

@@ -4,6 +4,27 @@ import ./rules/vector { Vector }
 
 with test_tabs
 
+test "the example in README.md goes as it says" {
+  set_time_limit(120s)
+  tab = open_act()
+  tab.set_frame_rate(20)
+  expect tab.is_visible("Pick up the crocodile") and tab.texts(css(".ledger")) == ["12 held"]
+  tab.click("Play")
+
+  // A reader may take a while between the steps.
+  wait(each(0s, 6s))
+  tab.press("e")
+  expect tab.texts(css(".ledger")) == ["11 held + 1 dropped"]
+  expect tab.is_visible("Your bait is down. Be out of sight when he pockets it.")
+  tab.key_down("up")
+  wait(2s)
+  tab.key_up("up")
+  expect tab.count(css(".pointing")) == 6 and tab.count(css(".bubble")) == 1
+  expect tab.texts(css(".cover")) == ["In sight"] and tab.texts(css(".watchers")) == ["6 children"]
+  tab.press("p")
+  expect tab.is_visible("Paused")
+}
+
 test "nothing moves until the player takes hold, and then the crocodile follows the pointer" {
   tab = open_act()
   aim_at(tab, 300.0, 200.0)
