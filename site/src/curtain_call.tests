@@ -12,8 +12,7 @@ fn blunder(tab: BrowserTab) {
   }
 }
 
-// Peeps out of each trapdoor in turn until the door opens, waits out the policeman, and makes for
-// it.
+// Peeps out of each trapdoor in turn until the door opens, and goes once the policeman is clear.
 fn make_for_the_door(tab: BrowserTab) {
   for turn in 0..30 {
     x = if turn % 2 == 0 { 450.0 } else { 900.0 }

@@ -101,8 +101,7 @@ const lurk_distance = 170.0
 const whiff_distance = 150.0
 
 // "Too late" needs a hiding place within this distance of the policeman's shoulder, in any
-// direction. That isn't the beam's length, though the two are equal. Only "Pop-up" goes by the
-// beam.
+// direction. It isn't tied to the beam's length, as "Pop-up" is, though the two are equal.
 const too_late_distance = 330.0
 
 // Looks for the four gags that depend only on where the two puppets are. Call it once a tick.
